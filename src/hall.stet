@@ -1,0 +1,92 @@
+// The state that all connections share: the rooms, and what each client has yet to be sent.
+// A room closes when its last player disconnects, so the listener's limit on connections bounds
+// both.
+import shared_state { SharedState, Table, Tx, Visitor }
+import tasks
+import ./command { Name, RoomCommand }
+import ./refusal { Refusal }
+import ./room { ClientId, Room }
+
+pub const max_outbox_size = 64 << 10  // A client that falls further behind is disconnected.
+const output_added = tasks.Notify.new()
+
+// If `is_last` is set, the connection ends once `text` has been sent.
+pub data Outbox { text: Text = "", is_last: Bool = false }
+
+pub shared port Shared = SharedState<Hall>
+
+pub type Hall {
+  rooms: Table<Name, Room> = Table(),
+  room_names: Table<ClientId, Name> = Table(),
+  outboxes: Table<ClientId, Outbox> = Table(),
+  connection_count: Int = 0,
+}
+
+fn Hall.visit_tables(edit self, edit visitor: Visitor) {
+  @rooms.visit(edit visitor)
+  @room_names.visit(edit visitor)
+  @outboxes.visit(edit visitor)
+}
+
+pub fn new() -> SharedState<Hall> { shared_state.new(Hall {}, Hall.visit_tables) }
+
+pub fn Hall.connect(edit self) -> ClientId {
+  @connection_count += 1
+  client = ClientId(@connection_count)
+  @outboxes.put(client, Outbox {})
+  client
+}
+
+pub fn Hall.disconnect(edit self, edit tx: Tx, client: ClientId) {
+  if @room_names.get(client) is some(room_name) {
+    @rooms.at_to_edit(room_name).leave(client)
+    @settle(edit tx, room_name)
+  }
+
+  @room_names.remove(client)
+  @outboxes.remove(client)
+}
+
+pub fn Hall.join(edit self, edit tx: Tx, client: ClientId, room_name: Name, name: Name) {
+  if @room_names.has(client) { fail Refusal.in_a_room }
+  @rooms.get_or_insert(room_name, Room()).join(client, name)
+  @room_names.put(client, room_name)
+  @settle(edit tx, room_name)
+}
+
+pub fn Hall.run(edit self, edit tx: Tx, client: ClientId, request: RoomCommand) {
+  room_name = @room_names.get(client) else fail Refusal.not_in_a_room
+  @rooms.at_to_edit(room_name).run(client, request)
+  @settle(edit tx, room_name)
+}
+
+// Follows each change to a room, to deliver its letters and close it if it's deserted.
+fn Hall.settle(edit self, edit tx: Tx, room_name: Name) {
+  letters = @rooms.at_to_edit(room_name).take_letters()
+  for letter in letters { @tell(edit tx, letter.to, letter.text) }
+  if @rooms.at(room_name).is_deserted() { @rooms.remove(room_name) }
+}
+
+pub fn Hall.tell(edit self, edit tx: Tx, client: ClientId, text: Str) {
+  edit outbox = @outboxes.at_to_edit(client)
+  if outbox.is_last { return }
+  outbox.is_last = outbox.text.size + text.size >= max_outbox_size
+  outbox.text.add(if outbox.is_last { "! You fell too far behind." } else { text })
+  outbox.text.add("\n")
+  tx.wake_all(output_signal(client))
+}
+
+// Sends a last line, and then ends the connection.
+pub fn Hall.dismiss(edit self, edit tx: Tx, client: ClientId, text: Str) {
+  @tell(edit tx, client, text)
+  @outboxes.at_to_edit(client).is_last = true
+}
+
+// This is woken when the client's outbox grows.
+pub fn output_signal(client: ClientId) -> tasks.Notify { output_added.derive(Int(client)) }
+
+pub fn Hall.has_output(self, client: ClientId) -> Bool { @outboxes.at(client).text != "" }
+
+pub fn Hall.take_outbox(edit self, client: ClientId) -> Outbox {
+  replace(edit @outboxes.at_to_edit(client), Outbox {})
+}

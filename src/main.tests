@@ -1,0 +1,84 @@
+// These tests run the real main on a simulated network and clock.
+import tasks
+import server/scenarios { checkpoint, close, send_sigterm, wait, write_bytes }
+import ./guide
+import ./refusal { Refusal }
+
+fn with_server(scenario: fn()) {
+  scenarios.run(main, settings: ["--listen", "127.0.0.1:8090"], scenario)
+}
+
+// Sends a line on the named connection, and returns all that has arrived since it was last read.
+fn send(connection: Str, line: Str) -> Text {
+  write_bytes(connection, "{line}\n", 200ms).bytes().utf8_lossy()
+}
+
+fn receive(connection: Str) -> Text { write_bytes(connection, "", 200ms).bytes().utf8_lossy() }
+
+fn refused(reason: Refusal) -> Text { "! {reason.message}\n" }
+
+test "players in a room hear each other, and nobody else does" with scenarios {
+  with_server(() => {
+    expect receive("ann") == "{guide.welcome}\n"
+    expect send("ann", "say hello") == refused(:not_in_a_room)
+    expect send("ann", "join attic ann").starts_with("ann joins. Here: ann.")
+    expect send("ann", "join cellar ann") == refused(:in_a_room)
+    _ = send("bob", "join attic bob")
+    _ = send("cy", "join cellar cy")
+    _ = receive("ann")
+
+    expect send("bob", "say Hello!\r") == "<bob> Hello!\n"
+    expect receive("ann") == "<bob> Hello!\n"
+    expect receive("cy") == ""
+  })
+}
+
+test "a mistyped or overlong line is refused, and the connection stays open" with scenarios {
+  with_server(() => {
+    _ = receive("ann")
+    expect send("ann", "dance") == refused(:unknown_command)
+    expect send("ann", "say {"x".repeat(5000)}") == refused(:line_too_long)
+    expect send("ann", "help") == "{guide.help}\n"
+  })
+}
+
+test "quitting or dropping the connection frees the name" with scenarios {
+  with_server(() => {
+    for name in ["ann", "bob", "cy"] { _ = send(name, "join attic {name}") }
+    _ = receive("ann")
+    expect send("other", "join attic bob").ends_with(refused(:name_taken))
+
+    expect write_bytes("bob", "quit\n", 1s).is_closed()
+    close("cy")
+    expect receive("ann") == "bob leaves.\ncy leaves.\n"
+    expect send("other", "join attic bob").starts_with("bob joins. Here: ann, bob.")
+  })
+}
+
+test "when nine join at once, eight get in" with scenarios {
+  with_server(() => {
+    replies = simulate(only: [], () => tasks.map_index(9, i => send("p{i}", "join attic p{i}")))
+    expect replies.count(reply => reply.ends_with(refused(:room_full))) == 1
+  })
+}
+
+test "a silent connection is dropped, unless it's in a room" with scenarios {
+  with_server(() => {
+    _ = receive("lurker")
+    _ = send("ann", "join attic ann")
+    wait(11m)
+    expect receive("lurker") == "! You were silent for too long.\n"
+    expect send("ann", "say still here") == "<ann> still here\n"
+  })
+}
+
+test "a shutdown tells the players, and doesn't wait for them" with scenarios {
+  with_server(() => {
+    _ = send("ann", "join attic ann")
+    since = checkpoint()
+    send_sigterm()
+    expect since.exit_codes() == [0]
+    expect checkpoint().at - since.at < 4000
+    expect receive("ann") == "! The server is shutting down.\n"
+  })
+}
