@@ -1,13 +1,19 @@
 // Each reason to refuse a line, with what the player is told.
 
-pub table Refusal | message: Str {
-  unknown_command | "That isn't a command. Type `help` for the list, or `say TEXT` to talk."
-  unprintable     | "A line has to be UTF-8 text with no control characters."
-  line_too_long   | "That line is too long."
-  bad_join        | "Type `join ROOM NAME`, as in `join attic ann`."
-  bad_name        | "A name is 1 to 12 letters or digits from a-z and 0-9, and begins with a letter."
-  not_in_a_room   | "Join a room first, as in `join attic ann`."
-  in_a_room       | "You're already in a room."
-  name_taken      | "Someone in that room already has that name."
-  room_full       | "That room already has eight apprentices."
+pub table Refusal  | message: Str {
+  unknown_command  | "That isn't a command. Type `help` for the list, or `say TEXT` to talk."
+  unprintable      | "A line has to be UTF-8 text with no control characters."
+  line_too_long    | "That line is too long."
+  bad_join         | "Type `join ROOM NAME`, as in `join attic ann`."
+  bad_name         | "A name is 1 to 12 letters or digits from a-z and 0-9, and begins with a letter."
+  not_in_a_room    | "Join a room first, as in `join attic ann`."
+  in_a_room        | "You're already in a room."
+  name_taken       | "Someone in that room already has that name."
+  room_full        | "That room already has eight apprentices."
+  too_few          | "A game needs at least five apprentices."
+  wrong_phase      | "It isn't the time for that. Type `look` to see what's next."
+  sitting_out      | "You're sitting out tonight."
+  no_such_spot     | "The circle has no such spot."
+  not_promised     | "You can only draw inside the arc that you promised."
+  not_enough_chalk | "You don't hold that much chalk. Each spot takes one piece."
 }

@@ -1,0 +1,97 @@
+// All that the whole room knows about a game. A seat is a position in `names`, and in each other
+// list that has an item for every apprentice.
+import ./circle { Arc }
+
+pub const spots_per_player = 5
+pub const nights_to_win = 3
+
+pub type Phase = promising | drawing | over
+pub type Side = loyal | traitor
+pub type Outcome = held | breached(stretch: Arc)
+
+pub data Night {
+  promises: List<Arc?>,  // Whoever sits out has none.
+  outcome: Outcome? = none,
+}
+
+pub data Board {
+  names: List<Text>,
+  phase: Phase = :promising,
+  is_done: List<Bool>,  // who has made their move in this phase
+  tonight: Night,
+  past: List<Night> = [],
+}
+
+pub fn Board.new(names: [Text]) -> Board {
+  Board {
+    names: copy names,
+    is_done: List.filled(names.size, false),
+    tonight: Night.new(names.size, none),
+  }
+}
+
+// Promises begin as an even split of the circle, in an order that changes each night.
+pub fn Night.new(player_count: Size, sitting_out: Int?) -> Night {
+  var order = List<Int>()
+  for seat in 0..player_count {
+    if sitting_out != seat { order.insert(Random.below(order.size + 1), seat) }
+  }
+
+  size = player_count * spots_per_player
+  var promises: List<Arc?> = List.filled(player_count, none)
+  for place, seat in order {
+    first = place * size / order.size + 1
+    promises[seat] = Arc { first, last: (place + 1) * size / order.size }
+  }
+
+  Night { promises }
+}
+
+pub fn Board.circle_size(self) -> Size { @names.size * spots_per_player }
+
+pub fn Board.has_spot(self, spot: Int) -> Bool { 1 <= spot <= @circle_size() }
+
+pub fn Board.has_arc(self, arc: Arc) -> Bool { @has_spot(arc.first) and @has_spot(arc.last) }
+
+pub fn Board.nights(self) -> List<Night> { @past + [@tonight] }
+
+pub fn Board.holds(self) -> Int { @nights().count(night => night.outcome is some(:held)) }
+
+pub fn Board.breaches(self) -> Int {
+  @nights().count(night => night.outcome is some(:breached(_)))
+}
+
+pub fn Board.winner(self) -> Side? {
+  if @holds() >= nights_to_win { return :loyal }
+  if @breaches() >= nights_to_win { return :traitor }
+  none
+}
+
+// Whether this phase still needs a move from the seat.
+pub fn Board.awaits(self, seat: Int) -> Bool {
+  match @phase {
+    :promising | :drawing => not @is_done[seat] and not @tonight.is_sitting_out(seat)
+    :over => false
+  }
+}
+
+// A night's ration is an even share of the circle, give or take a little. It's usually enough, but
+// it falls short often enough to give the traitor an excuse.
+pub fn Board.ration_range(self) -> (Size, Size) {
+  share = @circle_size().ceil_div(@tonight.promises.count(promise => promise is not none))
+  (share - 1, share + 2)
+}
+
+pub fn Board.promised_spots(self, seat: Int) -> List<Int> {
+  circle.spots_of(@circle_size(), [@tonight.promises[seat] else return []])
+}
+
+pub fn Night.is_sitting_out(self, seat: Int) -> Bool { @promises[seat] is none }
+
+pub fn Night.has_promised(self, seat: Int, spot: Int) -> Bool {
+  @promises[seat] is some(arc) and arc.covers(spot)
+}
+
+pub fn Night.promised_layers(self, spot: Int) -> Int {
+  @promises.count(promise => promise is some(arc) and arc.covers(spot))
+}

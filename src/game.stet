@@ -1,0 +1,120 @@
+// The rules of one game. Its secrets are private to this module, so the code that writes to players
+// can learn them only from `secrets_of`.
+import ./board { Board, Night, Phase }
+import ./chalk { Hand }
+import ./circle { Arc }
+import ./refusal { Refusal }
+
+pub const min_players = 5
+pub const max_players = 8
+
+pub type Move = promise(Arc) | ready | draw(List<Arc>) | draw_all
+
+pub type Game { pub readonly board: Board, traitor: Int, hands: List<Hand> }
+  claim 5 <= @hands.size <= 8 and @board.names.size == @hands.size
+  claim 0 <= @traitor < @hands.size
+
+// What one apprentice knows that the others don't.
+pub data Secrets { is_traitor: Bool, hand: Hand }
+
+pub fn Game.new(names: [Text]) -> Game fails Refusal {
+  claim succeeds == (5 <= names.size <= 8)
+
+  if names.size < min_players { fail Refusal.too_few }
+  if names.size > max_players { fail Refusal.room_full }
+  Game {
+    board: Board(names),
+    traitor: Random.below(names.size),
+    hands: List.filled(names.size, Hand()),
+  }
+}
+
+pub fn Game.secrets_of(self, seat: Int) -> Secrets {
+  Secrets { is_traitor: seat == @traitor, hand: @hands[seat] }
+}
+
+pub fn Game.play(edit self, seat: Int, move: Move) fails Refusal {
+  claim if fails { identical(self, old self) }
+
+  if @board.phase != phase_of(move) { fail Refusal.wrong_phase }
+  if @board.tonight.is_sitting_out(seat) { fail Refusal.sitting_out }
+  match move {
+    :promise(arc) => return @promise(seat, arc)
+    :ready => {}
+    :draw(arcs) => @draw(seat, arcs)
+    :draw_all => @draw(seat, [@board.tonight.promises[seat] else fail Refusal.sitting_out])
+  }
+
+  @board.is_done[seat] = true
+}
+
+table phase_of(move: Move) -> Phase {
+  :promise(_) or :ready => :promising
+  :draw(_) or :draw_all => :drawing
+}
+
+fn Game.promise(edit self, seat: Int, arc: Arc) {
+  if not @board.has_arc(arc) { fail Refusal.no_such_spot }
+  @board.tonight.promises[seat] = arc
+  @board.is_done = List.filled(@hands.size, false)  // What they agreed to has changed.
+}
+
+fn Game.draw(edit self, seat: Int, arcs: [Arc]) {
+  if not arcs.all(arc => @board.has_arc(arc)) { fail Refusal.no_such_spot }
+  spots = circle.spots_of(@board.circle_size(), arcs)
+  if not spots.all(spot => @board.tonight.has_promised(seat, spot)) { fail Refusal.not_promised }
+  if not @hands[seat].draw(spots) { fail Refusal.not_enough_chalk }
+}
+
+// Ends this phase and begins the next, whether or not everyone has moved.
+pub fn Game.advance(edit self) {
+  match @board.phase {
+    :promising => @deal_chalk()
+    :drawing => {
+      @draw_for_latecomers()
+      @let_spirit_arrive()
+      if @board.winner() is none { @begin_night() }
+    }
+    :over => {}
+  }
+}
+
+fn Game.begin_phase(edit self, phase: Phase) {
+  @board.phase = phase
+  @board.is_done = List.filled(@hands.size, false)
+}
+
+fn Game.deal_chalk(edit self) {
+  (least, most) = @board.ration_range()
+  for seat in 0..@hands.size {
+    if not @board.tonight.is_sitting_out(seat) {
+      @hands[seat].receive(least + Random.below(most - least + 1))
+    }
+  }
+
+  @begin_phase(:drawing)
+}
+
+// Whoever hasn't drawn keeps as much of their promise as they can, beginning with the spots that
+// the fewest others promised. So a dropped connection doesn't wreck the circle.
+fn Game.draw_for_latecomers(edit self) {
+  for seat in 0..@hands.size {
+    if not @board.awaits(seat) { continue }
+    spots = @board.promised_spots(seat).sorted_by(spot => @board.tonight.promised_layers(spot))
+    if not @hands[seat].draw(spots.first_items(@hands[seat].chalk)) {
+      panic("the spots were cut to fit the chalk")
+    }
+  }
+}
+
+fn Game.let_spirit_arrive(edit self) {
+  entry = chalk.find_entry(@board.circle_size(), @hands)
+  @board.tonight.outcome = if entry is some(stretch) { :breached(stretch) } else { :held }
+  if @board.winner() is not none { @begin_phase(:over) }
+}
+
+fn Game.begin_night(edit self) {
+  @board.past.push(replace(edit @board.tonight, Night.new(@hands.size, none)))
+  for edit hand in @hands { hand.begin_night() }
+  @begin_phase(:promising)
+}
