@@ -5,13 +5,18 @@ import ./circle { Arc }
 pub const spots_per_player = 5
 pub const nights_to_win = 3
 
-pub type Phase = promising | drawing | over
+pub type Phase = promising | drawing | examining | over
 pub type Side = loyal | traitor
 pub type Outcome = held | breached(stretch: Arc)
+
+// It has no room for a name.
+pub data Examination { spot: Int, layers: Int }
 
 pub data Night {
   promises: List<Arc?>,  // Whoever sits out has none.
   outcome: Outcome? = none,
+  picks: List<Int?>,  // the spot that each wants to examine
+  examination: Examination? = none,
 }
 
 pub data Board {
@@ -44,7 +49,7 @@ pub fn Night.new(player_count: Size, sitting_out: Int?) -> Night {
     promises[seat] = Arc { first, last: (place + 1) * size / order.size }
   }
 
-  Night { promises }
+  Night { promises, picks: List.filled(player_count, none) }
 }
 
 pub fn Board.circle_size(self) -> Size { @names.size * spots_per_player }
@@ -67,13 +72,16 @@ pub fn Board.winner(self) -> Side? {
   none
 }
 
-// Whether this phase still needs a move from the seat.
-pub fn Board.awaits(self, seat: Int) -> Bool {
+pub fn Board.takes_part(self, seat: Int) -> Bool {
   match @phase {
-    :promising | :drawing => not @is_done[seat] and not @tonight.is_sitting_out(seat)
+    :promising | :drawing => not @tonight.is_sitting_out(seat)
+    :examining => true
     :over => false
   }
 }
+
+// Whether this phase still needs a move from the seat.
+pub fn Board.awaits(self, seat: Int) -> Bool { @takes_part(seat) and not @is_done[seat] }
 
 // A night's ration is an even share of the circle, give or take a little. It's usually enough, but
 // it falls short often enough to give the traitor an excuse.

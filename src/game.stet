@@ -1,14 +1,15 @@
 // The rules of one game. Its secrets are private to this module, so the code that writes to players
 // can learn them only from `secrets_of`.
-import ./board { Board, Night, Phase }
+import ./board { Board, Examination, Night, Phase }
 import ./chalk { Hand }
 import ./circle { Arc }
 import ./refusal { Refusal }
+import ./tally
 
 pub const min_players = 5
 pub const max_players = 8
 
-pub type Move = promise(Arc) | ready | draw(List<Arc>) | draw_all
+pub type Move = promise(Arc) | ready | draw(List<Arc>) | draw_all | examine(Int)
 
 pub type Game { pub readonly board: Board, traitor: Int, hands: List<Hand> }
   claim 5 <= @hands.size <= 8 and @board.names.size == @hands.size
@@ -37,12 +38,16 @@ pub fn Game.play(edit self, seat: Int, move: Move) fails Refusal {
   claim if fails { identical(self, old self) }
 
   if @board.phase != phase_of(move) { fail Refusal.wrong_phase }
-  if @board.tonight.is_sitting_out(seat) { fail Refusal.sitting_out }
+  if not @board.takes_part(seat) { fail Refusal.sitting_out }
   match move {
     :promise(arc) => return @promise(seat, arc)
     :ready => {}
     :draw(arcs) => @draw(seat, arcs)
     :draw_all => @draw(seat, [@board.tonight.promises[seat] else fail Refusal.sitting_out])
+    :examine(spot) => {
+      if not @board.has_spot(spot) { fail Refusal.no_such_spot }
+      @board.tonight.picks[seat] = spot
+    }
   }
 
   @board.is_done[seat] = true
@@ -51,6 +56,7 @@ pub fn Game.play(edit self, seat: Int, move: Move) fails Refusal {
 table phase_of(move: Move) -> Phase {
   :promise(_) or :ready => :promising
   :draw(_) or :draw_all => :drawing
+  :examine(_)           => :examining
 }
 
 fn Game.promise(edit self, seat: Int, arc: Arc) {
@@ -73,7 +79,10 @@ pub fn Game.advance(edit self) {
     :drawing => {
       @draw_for_latecomers()
       @let_spirit_arrive()
-      if @board.winner() is none { @begin_night() }
+    }
+    :examining => {
+      @examine()
+      @begin_night()
     }
     :over => {}
   }
@@ -110,7 +119,14 @@ fn Game.draw_for_latecomers(edit self) {
 fn Game.let_spirit_arrive(edit self) {
   entry = chalk.find_entry(@board.circle_size(), @hands)
   @board.tonight.outcome = if entry is some(stretch) { :breached(stretch) } else { :held }
-  if @board.winner() is not none { @begin_phase(:over) }
+  @begin_phase(if @board.winner() is none { :examining } else { :over })
+}
+
+// A tie is settled by lot.
+fn Game.examine(edit self) {
+  spots = tally.favorite_spots(@board.circle_size(), @board.tonight.picks)
+  spot = spots[Random.below(spots.size)]
+  @board.tonight.examination = Examination { spot, layers: chalk.layers(@hands, spot) }
 }
 
 fn Game.begin_night(edit self) {

@@ -78,6 +78,17 @@ test "a latecomer who is short of chalk skips the overlap" {
   expect game.board.holds() == 1
 }
 
+test "the most popular spot is examined, and shows what was drawn and not what was promised" {
+  (spot, layers) = each((4, 2), (25, 0), (1, 1))
+  var game = game_at_drawing(6)
+  game.play(0, :draw([arc(1, 4)]))
+  game.advance()
+  expect game.play(0, :examine(26)) fails :no_such_spot
+  for seat, pick in [10, spot, spot] { game.play(seat, :examine(pick)) }
+  game.advance()
+  expect game.board.nights()[0].examination == Examination { spot, layers }
+}
+
 test "three nights win the game for either side" {
   is_closed = each(true, false)
   var game = Game(everyone[..5])
