@@ -1,11 +1,12 @@
 // All that the whole room knows about a game. A seat is a position in `names`, and in each other
 // list that has an item for every apprentice.
 import ./circle { Arc }
+import ./tally { Ballot }
 
 pub const spots_per_player = 5
 pub const nights_to_win = 3
 
-pub type Phase = promising | drawing | examining | over
+pub type Phase = promising | drawing | examining | voting | over
 pub type Side = loyal | traitor
 pub type Outcome = held | breached(stretch: Arc)
 
@@ -17,6 +18,7 @@ pub data Night {
   outcome: Outcome? = none,
   picks: List<Int?>,  // the spot that each wants to examine
   examination: Examination? = none,
+  ballots: List<Ballot?>,
 }
 
 pub data Board {
@@ -49,7 +51,11 @@ pub fn Night.new(player_count: Size, sitting_out: Int?) -> Night {
     promises[seat] = Arc { first, last: (place + 1) * size / order.size }
   }
 
-  Night { promises, picks: List.filled(player_count, none) }
+  Night {
+    promises,
+    picks: List.filled(player_count, none),
+    ballots: List.filled(player_count, none),
+  }
 }
 
 pub fn Board.circle_size(self) -> Size { @names.size * spots_per_player }
@@ -75,7 +81,7 @@ pub fn Board.winner(self) -> Side? {
 pub fn Board.takes_part(self, seat: Int) -> Bool {
   match @phase {
     :promising | :drawing => not @tonight.is_sitting_out(seat)
-    :examining => true
+    :examining | :voting => true
     :over => false
   }
 }

@@ -4,12 +4,12 @@ import ./board { Board, Examination, Night, Phase }
 import ./chalk { Hand }
 import ./circle { Arc }
 import ./refusal { Refusal }
-import ./tally
+import ./tally { Ballot }
 
 pub const min_players = 5
 pub const max_players = 8
 
-pub type Move = promise(Arc) | ready | draw(List<Arc>) | draw_all | examine(Int)
+pub type Move = promise(Arc) | ready | draw(List<Arc>) | draw_all | examine(Int) | trust(List<Int>)
 
 pub type Game { pub readonly board: Board, traitor: Int, hands: List<Hand> }
   claim 5 <= @hands.size <= 8 and @board.names.size == @hands.size
@@ -48,6 +48,7 @@ pub fn Game.play(edit self, seat: Int, move: Move) fails Refusal {
       if not @board.has_spot(spot) { fail Refusal.no_such_spot }
       @board.tonight.picks[seat] = spot
     }
+    :trust(seats) => @board.tonight.ballots[seat] = Ballot { trusted: seats + [seat] }
   }
 
   @board.is_done[seat] = true
@@ -57,6 +58,7 @@ table phase_of(move: Move) -> Phase {
   :promise(_) or :ready => :promising
   :draw(_) or :draw_all => :drawing
   :examine(_)           => :examining
+  :trust(_)             => :voting
 }
 
 fn Game.promise(edit self, seat: Int, arc: Arc) {
@@ -80,10 +82,8 @@ pub fn Game.advance(edit self) {
       @draw_for_latecomers()
       @let_spirit_arrive()
     }
-    :examining => {
-      @examine()
-      @begin_night()
-    }
+    :examining => @examine()
+    :voting => @begin_night()
     :over => {}
   }
 }
@@ -122,15 +122,20 @@ fn Game.let_spirit_arrive(edit self) {
   @begin_phase(if @board.winner() is none { :examining } else { :over })
 }
 
-// A tie is settled by lot.
 fn Game.examine(edit self) {
-  spots = tally.favorite_spots(@board.circle_size(), @board.tonight.picks)
-  spot = spots[Random.below(spots.size)]
+  spot = draw_lots(tally.favorite_spots(@board.circle_size(), @board.tonight.picks))
+    else panic("a circle has spots")
   @board.tonight.examination = Examination { spot, layers: chalk.layers(@hands, spot) }
+  @begin_phase(:voting)
 }
 
 fn Game.begin_night(edit self) {
-  @board.past.push(replace(edit @board.tonight, Night.new(@hands.size, none)))
+  sitting_out = draw_lots(tally.least_trusted(@board.tonight.ballots))
+  @board.past.push(replace(edit @board.tonight, Night.new(@hands.size, sitting_out)))
   for edit hand in @hands { hand.begin_night() }
   @begin_phase(:promising)
+}
+
+fn draw_lots(tied: [Int]) -> Int? {
+  if tied.is_empty() { none } else { tied[Random.below(tied.size)] }
 }

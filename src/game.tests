@@ -89,6 +89,24 @@ test "the most popular spot is examined, and shows what was drawn and not what w
   expect game.board.nights()[0].examination == Examination { spot, layers }
 }
 
+test "the least trusted sits out one night, and the others get more chalk" {
+  var game = game_at_drawing(6)
+  while game.board.phase != :voting { game.advance() }
+  for seat in 0..5 { game.play(seat, :trust([0, 1, 2, 4])) }
+  game.advance()
+  expect game.play(3, :promise(arc(1, 5))) fails :sitting_out
+  expect game.board.ration_range() == (6, 9)
+
+  game.advance()
+  expect game.hands[3].chalk == 1  // This is left from the first night.
+  expect game.play(3, :draw([])) fails :sitting_out
+
+  game.advance()
+  game.play(3, :examine(1))
+  while game.board.phase != :promising { game.advance() }
+  expect game.board.awaits(3)
+}
+
 test "three nights win the game for either side" {
   is_closed = each(true, false)
   var game = Game(everyone[..5])

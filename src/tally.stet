@@ -14,3 +14,24 @@ pub fn favorite_spots(size: Size, picks: [Int?]) -> List<Int> {
 }
 
 fn votes_for(picks: [Int?], spot: Int) -> Int { picks.count(pick => pick == spot) }
+
+// The seats that one voter trusts.
+pub data Ballot { trusted: List<Int> }
+
+pub fn doubters(ballots: [Ballot?], seat: Int) -> Int {
+  ballots.count(ballot => ballot is some(cast) and not cast.trusted.has(seat))
+}
+
+pub fn turnout(ballots: [Ballot?]) -> Int { ballots.count(ballot => ballot is not none) }
+
+// Returns the seats that the most voters doubt, if that's more than half of those who voted.
+pub fn least_trusted(ballots: [Ballot?]) -> List<Int> {
+  claim every seat in result {
+    0 <= seat < ballots.size and 2 * doubters(ballots, seat) > turnout(ballots)
+  }
+
+  seats = List.filled_by(ballots.size, seat => seat)
+  most = seats.map(seat => doubters(ballots, seat)).max() else return []
+  if 2 * most <= turnout(ballots) { return [] }
+  seats.filter(seat => doubters(ballots, seat) == most)
+}
