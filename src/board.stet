@@ -100,6 +100,11 @@ pub fn Board.promised_spots(self, seat: Int) -> List<Int> {
   circle.spots_of(@circle_size(), [@tonight.promises[seat] else return []])
 }
 
+// The seat's promised spots, beginning with those that the fewest others promised.
+pub fn Board.spots_by_need(self, seat: Int) -> List<Int> {
+  @promised_spots(seat).sorted_by(spot => @tonight.promised_layers(spot))
+}
+
 pub fn Night.is_sitting_out(self, seat: Int) -> Bool { @promises[seat] is none }
 
 pub fn Night.has_promised(self, seat: Int, spot: Int) -> Bool {

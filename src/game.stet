@@ -104,12 +104,12 @@ fn Game.deal_chalk(edit self) {
   @begin_phase(:drawing)
 }
 
-// Whoever hasn't drawn keeps as much of their promise as they can, beginning with the spots that
-// the fewest others promised. So a dropped connection doesn't wreck the circle.
+// Whoever hasn't drawn keeps as much of their promise as they can, so that a dropped connection
+// doesn't wreck the circle.
 fn Game.draw_for_latecomers(edit self) {
   for seat in 0..@hands.size {
     if not @board.awaits(seat) { continue }
-    spots = @board.promised_spots(seat).sorted_by(spot => @board.tonight.promised_layers(spot))
+    spots = @board.spots_by_need(seat)
     if not @hands[seat].draw(spots.first_items(@hands[seat].chalk)) {
       panic("the spots were cut to fit the chalk")
     }

@@ -1,0 +1,165 @@
+// Puts a game into words. It's given only the public board, and the secrets of the one who'll read.
+import ./board { Board, Night, nights_to_win }
+import ./chart
+import ./circle
+import ./game { Move, Secrets }
+import ./tally { Ballot }
+
+pub fn role(secrets: Secrets) -> Text {
+  if secrets.is_traitor {
+    "You are the TRAITOR. Let the spirit in on {nights_to_win} nights, and don't get caught."
+  } else {
+    "You are LOYAL. Close the circle on {nights_to_win} nights. One of the others wants it open."
+  }
+}
+
+// Tells the room about a move that was just made. It never says what was drawn.
+pub fn move_made(board: Board, seat: Int, move: Move) -> Text {
+  name = board.names[seat]
+  match move {
+    :promise(arc) => "{name} promises {arc}. {unpromised(board)} Everyone has to be `ready` again."
+    :ready => "{name} is ready."
+    :draw(_) | :draw_all => "{name} has finished drawing."
+    :examine(spot) => "{name} wants to examine spot {spot}."
+    :trust(seats) => "{name} {stance(board, Ballot { trusted: seats + [seat] })}."
+  }
+}
+
+pub fn own_drawing(board: Board, secrets: Secrets) -> Text {
+  drawn = spot_list(board, secrets.hand.drawn)
+  "In secret, you draw {drawn}, and keep {secrets.hand.unused()} chalk."
+}
+
+// Tells how the last phase ended, just after the board has moved on from it.
+pub fn news(board: Board) -> List<Text> {
+  match board.phase {
+    :promising => if board.past.is_empty() { [] } else { [verdict(board)] }
+    :drawing => ["The promises are made."]
+    :examining | :over => [outcome(board.tonight)]
+    :voting => findings(board.tonight)
+  }
+}
+
+// Shows where things stand, and what the seat should do next.
+pub fn scene(board: Board, seat: Int, secrets: Secrets) -> List<Text> {
+  score = "held {board.holds()}, breached {board.breaches()}"
+  [
+    "",
+    "== Night {board.past.size + 1}: {board.phase.name} ({score}) ==",
+    chart.promises(board, board.tonight),
+    prompt(board, seat, secrets),
+  ]
+}
+
+// The answer to `look`.
+pub fn status(board: Board, seat: Int, secrets: Secrets) -> List<Text> {
+  var lines = scene(board, seat, secrets) + findings(board.tonight)
+  lines.push(role(secrets))
+  if not secrets.hand.drawn.is_empty() { lines.push(own_drawing(board, secrets)) }
+  lines + ["Waiting for {names_where(board, other => board.awaits(other))}."]
+}
+
+// The answer to `history`.
+pub fn history(board: Board) -> List<Text> {
+  var lines = List<Text>()
+  for index, night in board.nights() {
+    lines += ["", "-- Night {index + 1} --", chart.promises(board, night)]
+    if night.outcome is not none { lines.push(outcome(night)) }
+    lines += findings(night)
+    for seat, ballot in night.ballots {
+      if ballot is some(cast) { lines.push("{board.names[seat]} {stance(board, cast)}.") }
+    }
+  }
+
+  lines
+}
+
+fn prompt(board: Board, seat: Int, secrets: Secrets) -> Text {
+  held = secrets.hand.chalk
+  match board.phase {
+    :promising => {
+      promise = board.tonight.promises[seat] else return "You sit out tonight, but you may talk."
+      (least, most) = board.ration_range()
+      "Your arc is {promise}. You have {held} chalk saved, and will be dealt {least} to {most}.\n"
+        + "Type `promise FIRST-LAST` to change your arc, and `ready` when you agree with them all."
+    }
+    :drawing => {
+      promise = board.tonight.promises[seat] else return "You sit out while the others draw."
+      length = board.promised_spots(seat).size
+      choices = if length <= held { "`draw all`, or pick" } else { "You're short, so pick" }
+      "You hold {held} chalk. You promised {promise}, which takes {length}. No talking!\n"
+        + "{choices} arcs and spots, as in `draw {example_drawing(board, seat, held)}`."
+    }
+    :examining => "Type `examine SPOT`. The layers are counted at the most popular spot."
+    :voting => {
+      "Type `trust NAME NAME ...`, `trust all` or `trust all but NAME`.\n"
+        + "The least trusted sits out the next night, if most voters doubt them."
+    }
+    :over => {
+      is_won = (board.winner() == :traitor) == secrets.is_traitor
+      "{ending(board)} {if is_won { "You win!" } else { "You lose." }}"
+    }
+  }
+}
+
+// Suggests a drawing that the seat can afford, and that falls short of its promise.
+fn example_drawing(board: Board, seat: Int, held: Size) -> Text {
+  spots = board.spots_by_need(seat)
+  spot_list(board, spots.first_items(min(held, max(spots.size - 1, 1))))
+}
+
+fn ending(board: Board) -> Text {
+  if board.winner() == :traitor {
+    "The spirit has the run of the house, and is putting frogs in all the boots."
+  } else {
+    "The spirit gives up, and goes off to bother the neighbors."
+  }
+}
+
+fn outcome(night: Night) -> Text {
+  match night.outcome else panic("the spirit has arrived") {
+    :held => "The spirit prowls all the way round, and finds no gap. THE CIRCLE HOLDS."
+    :breached(stretch) => "A cold giggle! THE SPIRIT GETS IN, somewhere in {stretch}."
+  }
+}
+
+fn findings(night: Night) -> List<Text> {
+  found = night.examination else return []
+  layers = found.layers.with_noun("layer", "layers")
+  ["Spot {found.spot} has {layers} of chalk, of {night.promised_layers(found.spot)} promised."]
+}
+
+fn verdict(board: Board) -> Text {
+  seat = board.tonight.promises.find_where(promise => promise is none)
+    else return "Most voters trust each of you, so everyone draws tonight."
+  ballots = board.past[board.past.size - 1].ballots
+  count = "{tally.doubters(ballots, seat)} of {tally.turnout(ballots)}"
+  by_lot = if tally.least_trusted(ballots).size > 1 { ", loses the drawing of lots" } else { "" }
+  "{board.names[seat]} is doubted by {count}{by_lot}, and sits out tonight."
+}
+
+fn stance(board: Board, ballot: Ballot) -> Text {
+  doubted = names_where(board, seat => not ballot.trusted.has(seat))
+  if doubted == "" { "trusts everyone" } else { "trusts everyone but {doubted}" }
+}
+
+fn unpromised(board: Board) -> Text {
+  spots =
+    circle.all_spots(board.circle_size()).filter(spot => board.tonight.promised_layers(spot) == 0)
+  if spots.is_empty() { "Every spot is promised." } else { "NOBODY has {spot_list(board, spots)}!" }
+}
+
+// Words spots as `draw` takes them.
+fn spot_list(board: Board, spots: [Int]) -> Text {
+  if spots.is_empty() { return "none" }
+  circle.arcs_of(board.circle_size(), spots).map(arc => "{arc}").join(" ")
+}
+
+fn names_where(board: Board, is_listed: fn(Int) -> Bool) -> Text {
+  var names = List<Text>()
+  for seat, name in board.names {
+    if is_listed(seat) { names.push(name) }
+  }
+
+  names.join(", ")
+}

@@ -1,0 +1,41 @@
+import ./board { Examination }
+import ./chalk { Hand }
+import ./circle { Arc }
+
+fn arc(first: Int, last: Int) -> Arc { Arc { first, last } }
+
+fn example() -> Board {
+  var made = Board(["ann", "bob", "cy", "di", "ed"])
+  made.tonight.promises = [arc(24, 4), arc(4, 8), arc(9, 13), arc(14, 18), arc(19, 22)]
+  made
+}
+
+test "a promise warns of the spots that nobody has" {
+  expect move_made(example(), 4, :promise(arc(19, 22)))
+    == "ed promises 19-22. NOBODY has 23! Everyone has to be `ready` again."
+}
+
+test "the room can't tell one drawing from another" {
+  expect move_made(example(), 0, each(:draw_all, :draw([]), :draw([arc(1, 2)])))
+    == "ann has finished drawing."
+}
+
+test "an apprentice who is short is shown a drawing that skips the overlap" {
+  var hand = Hand()
+  hand.receive(5)
+  expect prompt(Board { ..example(), phase: :drawing }, 0, Secrets { is_traitor: false, hand })
+    == """
+      You hold 5 chalk. You promised 24-4, which takes 6. No talking!
+      You're short, so pick arcs and spots, as in `draw 24-3`.
+      """
+}
+
+test "an examination is told without a name" {
+  var voting = Board { ..example(), phase: :voting }
+  voting.tonight.examination = Examination { spot: 4, layers: 1 }
+  expect news(voting) == ["Spot 4 has 1 layer of chalk, of 2 promised."]
+}
+
+test "a voter trusts themselves" {
+  expect move_made(example(), 0, :trust([1, 3])) == "ann trusts everyone but cy, ed."
+}
