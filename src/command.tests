@@ -8,6 +8,18 @@ expect parse(" Say  It wasn't me, Zoë ") == :in_room(:say("It wasn't me, Zoë")
 expect parse("say a\r<bob> b") fails :unprintable
 expect parse([0xff]) fails :unprintable
 expect parse("dance") fails :unknown_command
+expect parse("join attic All") fails :reserved_name
+expect parse("promise 24-3") == :in_room(:play(:promise(Arc { first: 24, last: 3 })))
+expect parse(each("promise", "promise 3-", "promise -3", "promise 1-2-3")) fails :bad_promise
+
+expect parse("draw 3-5 7")
+  == :in_room(:play(:draw([Arc { first: 3, last: 5 }, Arc { first: 7, last: 7 }])))
+
+expect parse(each("draw", "draw all 3", "draw 18446744073709551615")) fails :bad_draw
+expect parse("examine 3-4") fails :bad_examine
+expect parse("trust Ann, bob") == :in_room(:trust(["ann", "bob"]))
+expect parse("trust all but cy") == :in_room(:trust_all_but(["cy"]))
+expect parse("trust all but") fails :bad_trust
 
 test "any bytes are either a command or refused" (bytes: List<u8>) {
   _ = parse(bytes) catch _ {}

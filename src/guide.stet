@@ -3,12 +3,32 @@
 pub const welcome: Str = """
   THE GAP IN THE CHALK
   Five to eight apprentices must close a circle, and one of them wants it to fail.
-  Type `join ROOM NAME` to meet your friends in a room, or `help`.
+  Type `join ROOM NAME` to meet your friends in a room, or `rules` or `help`.
   """
 
 pub const help: Str = """
-  join ROOM NAME    enter a room, or open a new one
-  say TEXT          talk to the room
-  look              show where things stand
-  help, quit
+  join ROOM NAME       enter a room, or open a new one
+  say TEXT             talk to the room
+  start                begin a game, once five to eight are in the room
+  promise FIRST-LAST   change your arc, as in `promise 3-8` or `promise 24-2`
+  ready                agree to the promises as they stand
+  draw ARC ...         draw in secret, as in `draw 3-5 7`, `draw all` or `draw none`
+  examine SPOT         choose where to count the layers
+  trust NAME ...       vote, or `trust all`, `trust all but NAME ...` or `trust none`
+  look                 show where things stand
+  history              show each night so far
+  rules, help, quit
+  """
+
+pub const rules: Str = """
+  The circle has five spots for each of you, numbered clockwise. The last is next to 1.
+  If it holds on three nights, the loyal win. If the spirit gets in on three, the traitor wins.
+  Each night:
+  1. PROMISE an arc, in public. You begin with an even split. Arcs may overlap.
+  2. DRAW any of your arc, in secret and in silence. A spot takes one piece of chalk.
+     You learn your ration only now, and it may fall short. What you don't use, you keep.
+  3. The SPIRIT gets in if any spot is bare. You're told ten spots, and a gap is among them.
+  4. EXAMINE one spot together. You learn how many layers it has, but not whose they are.
+  5. VOTE on whom to trust. The least trusted sits out a night, if most voters doubt them.
+  You may change a move until the phase ends. Ties are settled by lot.
   """

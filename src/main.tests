@@ -82,3 +82,80 @@ test "a shutdown tells the players, and doesn't wait for them" with scenarios {
     expect receive("ann") == "! The server is shutting down.\n"
   })
 }
+
+const five: List<Text> = ["ann", "bob", "cy", "di", "ed"]
+
+// Adds what each of the five has heard since their own reply.
+fn with_the_rest(replies: [Text]) -> List<Text> {
+  List.filled_by(five.size, seat => replies[seat] + receive(five[seat]))
+}
+
+fn all_send(line: Str) -> List<Text> { with_the_rest(five.map(name => send(name, line))) }
+
+// Returns what each of the five has heard, from joining on.
+fn start_game() -> List<Text> {
+  joined = five.map(name => send(name, "join attic {name}"))
+  started = all_send("start")
+  List.filled_by(five.size, seat => joined[seat] + started[seat])
+}
+
+test "a game needs five, has one traitor, and shuts the door" with scenarios {
+  with_server(() => {
+    _ = send("zed", "join cellar zed")
+    expect send("zed", "start") == refused(:too_few)
+    expect send("zed", "ready") == refused(:no_game)
+
+    heard = start_game()
+    expect heard.count(text => text.contains("You are the TRAITOR")) == 1
+    expect heard.count(text => text.contains("You are LOYAL")) == 4
+    expect send("flo", "join attic flo").ends_with(refused(:game_going_on))
+  })
+}
+
+test "a night goes from promises to a vote" with scenarios {
+  with_server(() => {
+    _ = start_game()
+    _ = all_send("promise 25-2")
+    expect all_send("ready").all(text => text.contains("You promised 25-2, which takes 3."))
+
+    expect send("ann", "say psst") == refused(:silence)
+    expect send("ann", "draw all").contains("you draw 25-2,")
+    expect send("bob", "draw 1").starts_with("ann has finished drawing.\nIn secret, you draw 1,")
+    expect send("cy", "look").ends_with("Waiting for cy, di, ed.\n")
+    for name in ["cy", "di", "ed"] { _ = send(name, "draw none") }
+    expect receive("ann").contains("THE SPIRIT GETS IN")
+
+    expect all_send("examine 1")
+      .all(text => text.contains("\nSpot 1 has 2 layers of chalk, of 5 promised.\n"))
+    expect send("ann", "trust zed") == refused(:no_such_player)
+    expect all_send("trust all but di").all(text => text.contains("di is doubted by 4 of 5"))
+    expect send("di", "ready") == refused(:sitting_out)
+    expect send("di", "history").contains("Spot 1 has 2 layers")
+  })
+}
+
+test "when everyone moves at once, each phase ends once" with scenarios {
+  with_server(() => {
+    _ = start_game()
+    replies = simulate(only: [], () => {
+      tasks.map(five, name => ["ready", "draw none"].map(line => send(name, line)).join(""))
+    })
+
+    heard = with_the_rest(replies)
+    expect heard.all(text => text.count(": drawing") == 1 and text.count("SPIRIT GETS IN") == 1)
+  })
+}
+
+test "a game goes on without those who leave, and then the room is open again" with scenarios {
+  with_server(() => {
+    _ = start_game()
+    _ = send("ann", "ready")
+    for name in five[1..] { close(name) }
+    expect receive("ann").contains("Night 1: drawing")
+
+    night: List<Text> = ["draw none", "examine 1", "trust all"]
+    heard = (night + ["ready"] + night + ["ready", "draw none"]).map(line => send("ann", line))
+    expect heard[heard.size - 1].contains("over (held 0, breached 3)")
+    expect send("bob", "join attic bob").contains("Here: ann, bob. Waiting for 3 more.")
+  })
+}

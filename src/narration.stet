@@ -86,7 +86,7 @@ fn prompt(board: Board, seat: Int, secrets: Secrets) -> Text {
     :drawing => {
       promise = board.tonight.promises[seat] else return "You sit out while the others draw."
       length = board.promised_spots(seat).size
-      choices = if length <= held { "`draw all`, or pick" } else { "You're short, so pick" }
+      choices = if length <= held { "Type `draw all`, or pick" } else { "You're short, so pick" }
       "You hold {held} chalk. You promised {promise}, which takes {length}. No talking!\n"
         + "{choices} arcs and spots, as in `draw {example_drawing(board, seat, held)}`."
     }

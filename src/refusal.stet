@@ -16,4 +16,13 @@ pub table Refusal  | message: Str {
   no_such_spot     | "The circle has no such spot."
   not_promised     | "You can only draw inside the arc that you promised."
   not_enough_chalk | "You don't hold that much chalk. Each spot takes one piece."
+  reserved_name    | "The game uses that word, so choose another name."
+  bad_promise      | "Type `promise FIRST-LAST`, as in `promise 3-8`."
+  bad_draw         | "Type `draw all`, `draw none`, or arcs and spots, as in `draw 3-5 7`."
+  bad_examine      | "Type `examine SPOT`, as in `examine 7`."
+  bad_trust        | "Type `trust NAME NAME ...`, `trust all`, `trust all but NAME` or `trust none`."
+  no_such_player   | "Nobody in the game has that name."
+  no_game          | "No game is going on. Type `start` to begin one."
+  game_going_on    | "A game is going on in that room."
+  silence          | "Hush! The circle is drawn in silence."
 }

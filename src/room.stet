@@ -1,8 +1,8 @@
-// A room of players: who is in it, and who is told what.
+// A room of players: who is in it, the game that they're playing, and who is told what.
 import ./command { Name, RoomCommand }
+import ./game { Game, Move, max_players, min_players }
+import ./narration
 import ./refusal { Refusal }
-
-const max_players = 8
 
 // Identifies one connection.
 pub type ClientId = distinct Int
@@ -10,17 +10,20 @@ pub type ClientId = distinct Int
 // Lines for one connection. A room returns these, and the hall delivers them.
 pub data Letter { to: ClientId, text: Text }
 
-data Member { name: Name, client: ClientId }
+// A member who disconnects during a game keeps their seat until it ends, with no client.
+data Member { name: Name, client: ClientId? }
 
-pub type Room { members: List<Member> = [], letters: List<Letter> = [] }
+// During a game, a member's position is their seat in it.
+pub type Room { members: List<Member> = [], game: Game? = none, letters: List<Letter> = [] }
 
 pub fn Room.new() -> Room { Room {} }
 
-pub fn Room.is_deserted(self) -> Bool { @members.is_empty() }
+pub fn Room.is_deserted(self) -> Bool { @members.all(member => member.client is none) }
 
 pub fn Room.take_letters(edit self) -> List<Letter> { replace(edit @letters, []) }
 
 pub fn Room.join(edit self, client: ClientId, name: Name) fails Refusal {
+  if @game is not none { fail Refusal.game_going_on }
   if @members.size >= max_players { fail Refusal.room_full }
   if @members.any(member => member.name == name) { fail Refusal.name_taken }
   @members.push(Member { name, client })
@@ -28,19 +31,108 @@ pub fn Room.join(edit self, client: ClientId, name: Name) fails Refusal {
 }
 
 pub fn Room.leave(edit self, client: ClientId) {
-  member = @members.remove(@seat_of(client))
-  @tell_everyone("{member.name} leaves.")
+  seat = @seat_of(client)
+  @members[seat].client = none
+  @tell_everyone("{@members[seat].name} leaves.")
+  if @game is none { @free_empty_seats() } else { @advance_while_nobody_is_awaited() }
 }
 
-pub fn Room.run(edit self, client: ClientId, request: RoomCommand) {
+pub fn Room.run(edit self, client: ClientId, request: RoomCommand) fails Refusal {
   seat = @seat_of(client)
   match request {
-    :say(text) => @tell_everyone("<{@members[seat].name}> {text}")
-    :look => @tell(seat, @describe_lobby())
+    :say(text) => {
+      if @game?.board.phase == :drawing { fail Refusal.silence }
+      @tell_everyone("<{@members[seat].name}> {text}")
+    }
+    :look => @tell(seat, @describe(seat))
+    :history => @tell(seat, narration.history(@current_game().board).join("\n"))
+    :start => @start()
+    :play(move) => @play(seat, move)
+    :trust(names) => @play(seat, :trust(@seats_named(names)))
+    :trust_all_but(names) => {
+      doubted = @seats_named(names)
+      seats = List.filled_by(@members.size, other => other)
+      @play(seat, :trust(seats.filter(other => not doubted.has(other))))
+    }
   }
 }
 
-fn Room.describe_lobby(self) -> Text { "Here: {@members.map(member => member.name).join(", ")}." }
+fn Room.start(edit self) {
+  if @game is not none { fail Refusal.game_going_on }
+  started = Game(@members.map(member => Text(member.name)))
+  for seat in 0..@members.size { @tell(seat, narration.role(started.secrets_of(seat))) }
+  @announce_phase(started)
+  @game = started
+}
+
+fn Room.play(edit self, seat: Int, move: Move) {
+  var played = copy @current_game()
+  was_awaited = played.board.awaits(seat)
+  played.play(seat, move)
+
+  is_drawing = played.board.phase == :drawing
+  if is_drawing {
+    @tell(seat, narration.own_drawing(played.board, played.secrets_of(seat)))
+  }
+
+  // A change of mind about a drawing is as secret as the drawing.
+  if was_awaited or not is_drawing {
+    @tell_everyone(narration.move_made(played.board, seat, move))
+  }
+
+  @game = played
+  @advance_while_nobody_is_awaited()
+}
+
+fn Room.advance_while_nobody_is_awaited(edit self) {
+  while @game is not none and not @is_deserted() and @awaited_seats().is_empty() { @advance() }
+}
+
+// Nobody waits for a player who has disconnected.
+fn Room.awaited_seats(self) -> List<Int> {
+  current = @game else return []
+  List
+    .filled_by(@members.size, seat => seat)
+    .filter(seat => current.board.awaits(seat) and @members[seat].client is not none)
+}
+
+fn Room.advance(edit self) {
+  var current = @game.take() else panic("only a game has phases")
+  current.advance()
+  @announce_phase(current)
+  if current.board.phase == :over {
+    @free_empty_seats()
+    @tell_everyone(@describe_lobby())
+  } else {
+    @game = current
+  }
+}
+
+fn Room.announce_phase(edit self, current: Game) {
+  for line in narration.news(current.board) { @tell_everyone(line) }
+  for seat in 0..@members.size {
+    @tell(seat, narration.scene(current.board, seat, current.secrets_of(seat)).join("\n"))
+  }
+}
+
+fn Room.free_empty_seats(edit self) { @members.retain(member => member.client is not none) }
+
+fn Room.describe(self, seat: Int) -> Text {
+  current = @game else return @describe_lobby()
+  narration.status(current.board, seat, current.secrets_of(seat)).join("\n")
+}
+
+fn Room.describe_lobby(self) -> Text {
+  missing = min_players - @members.size
+  next = if missing > 0 { "Waiting for {missing} more." } else { "Anyone may type `start`." }
+  "Here: {@members.map(member => member.name).join(", ")}. {next}"
+}
+
+fn Room.current_game(self) -> read Game { @game else fail Refusal.no_game }
+
+fn Room.seats_named(self, names: [Text]) -> List<Int> {
+  names.map(name => @current_game().board.names.find(name) else fail Refusal.no_such_player)
+}
 
 fn Room.seat_of(self, client: ClientId) -> Int {
   @members.find_where(member => member.client == client)
@@ -48,7 +140,7 @@ fn Room.seat_of(self, client: ClientId) -> Int {
 }
 
 fn Room.tell(edit self, seat: Int, text: Str) {
-  @letters.push(Letter { to: @members[seat].client, text })
+  if @members[seat].client is some(to) { @letters.push(Letter { to, text }) }
 }
 
 fn Room.tell_everyone(edit self, text: Str) {

@@ -46,6 +46,7 @@ fn run_next_line(edit connection: listener.Connection, client: ClientId) {
   line = read_line(edit connection, client) else return
   match command.parse(line) else return {
     :help => tell(client, guide.help)
+    :rules => tell(client, guide.rules)
     :quit => shared_state.change(Shared, (state, tx) => state.dismiss(edit tx, client, "Goodbye."))
     :join(room_name, name) => {
       shared_state.change(Shared, (state, tx) => state.join(edit tx, client, room_name, name))
