@@ -31,4 +31,5 @@ pub const rules: Str = """
   4. EXAMINE one spot together. You learn how many layers it has, but not whose they are.
   5. VOTE on whom to trust. The least trusted sits out a night, if most voters doubt them.
   You may change a move until the phase ends. Ties are settled by lot.
+  If time runs out, your promise stands, you draw as much of it as you can, and you don't vote.
   """

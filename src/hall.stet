@@ -8,6 +8,7 @@ import ./refusal { Refusal }
 import ./room { ClientId, Room }
 
 pub const max_outbox_size = 64 << 10  // A client that falls further behind is disconnected.
+const alarm_check_interval = 1s
 const output_added = tasks.Notify.new()
 
 // If `is_last` is set, the connection ends once `text` has been sent.
@@ -16,6 +17,7 @@ pub data Outbox { text: Text = "", is_last: Bool = false }
 pub shared port Shared = SharedState<Hall>
 
 pub type Hall {
+  phase_time: Duration,
   rooms: Table<Name, Room> = Table(),
   room_names: Table<ClientId, Name> = Table(),
   outboxes: Table<ClientId, Outbox> = Table(),
@@ -28,7 +30,9 @@ fn Hall.visit_tables(edit self, edit visitor: Visitor) {
   @outboxes.visit(edit visitor)
 }
 
-pub fn new() -> SharedState<Hall> { shared_state.new(Hall {}, Hall.visit_tables) }
+pub fn new(phase_time: Duration) -> SharedState<Hall> {
+  shared_state.new(Hall { phase_time }, Hall.visit_tables)
+}
 
 pub fn Hall.connect(edit self) -> ClientId {
   @connection_count += 1
@@ -49,7 +53,7 @@ pub fn Hall.disconnect(edit self, edit tx: Tx, client: ClientId) {
 
 pub fn Hall.join(edit self, edit tx: Tx, client: ClientId, room_name: Name, name: Name) {
   if @room_names.has(client) { fail Refusal.in_a_room }
-  @rooms.get_or_insert(room_name, Room()).join(client, name)
+  @rooms.get_or_insert(room_name, Room(@phase_time)).join(client, name)
   @room_names.put(client, room_name)
   @settle(edit tx, room_name)
 }
@@ -57,6 +61,30 @@ pub fn Hall.join(edit self, edit tx: Tx, client: ClientId, room_name: Name, name
 pub fn Hall.run(edit self, edit tx: Tx, client: ClientId, request: RoomCommand) {
   room_name = @room_names.get(client) else fail Refusal.not_in_a_room
   @rooms.at_to_edit(room_name).run(client, request)
+  @settle(edit tx, room_name)
+}
+
+// Runs until the server stops. A panic in one room doesn't stop the others' clocks.
+pub fn ring_alarms() {
+  while tasks.sleep(alarm_check_interval) is :woke {
+    now = Clock.monotonic()
+    due = shared_state.read(
+      Shared,
+      state => state.rooms.keys_where((_, one) => one.is_alarm_due(now)),
+    )
+    for room_name in due {
+      tasks.isolated(() => {
+        shared_state.change(Shared, (state, tx) => state.ring_alarm(edit tx, room_name, now))
+      }) catch stop {
+        Log.line("a room's alarm failed: {stop}")
+      }
+    }
+  }
+}
+
+fn Hall.ring_alarm(edit self, edit tx: Tx, room_name: Name, now: MonotonicTime) {
+  edit due = @rooms.get_to_edit(room_name) else return  // It may have just closed.
+  due.ring_alarm_if_due(now)
   @settle(edit tx, room_name)
 }
 

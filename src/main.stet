@@ -7,14 +7,17 @@ import server/listener
 import ./hall { Shared }
 import ./talk
 
+type PhaseTime = Duration where it > 0s
+
 data Options is cli.Cli {
-  listen: net.Address,  // where players connect
+  listen: net.Address,         // where players connect
+  phase_time: PhaseTime = 3m,  // how long each phase waits for everyone to move
 }
 
 // The exit code is 2 for a bad option, and 1 for any other failure.
 fn main() {
-  Options { listen: address } = cli.read<Options>("chalk")
-  with Shared = hall.new() {
+  Options { listen: address, phase_time } = cli.read<Options>("chalk")
+  with Shared = hall.new(phase_time) {
     has_listened = listener.serve(
       address.host,
       address.port,
@@ -22,6 +25,7 @@ fn main() {
       port => Console.line("listening on {address.line_with_port(port)}"),
       connection => talk.handle_connection(edit connection),
       talk.send_goodbye,
+      background: hall.ring_alarms,
     )
     if not has_listened { tasks.quit(1) }
   }

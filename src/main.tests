@@ -159,3 +159,39 @@ test "a game goes on without those who leave, and then the room is open again" w
     expect send("bob", "join attic bob").contains("Here: ann, bob. Waiting for 3 more.")
   })
 }
+
+test "those who are slow are warned, and then the game goes on without them" with scenarios {
+  with_server(() => {
+    _ = start_game()
+    _ = send("ann", "ready")
+    wait(165s)
+    expect receive("ann") == ""
+    expect receive("bob") == "ann is ready.\nHurry! You have 20s left to move.\n"
+    wait(15s)
+    expect receive("ann").starts_with("Time is up.\nThe promises are made.\n")
+  })
+}
+
+test "changing a promise doesn't buy time, and a new phase gets all of its own" with scenarios {
+  with_server(() => {
+    _ = start_game()
+    wait(150s)
+    _ = send("ann", "promise 1-3")
+    wait(30s)
+    expect receive("ann").contains("Night 1: drawing")
+
+    wait(150s)
+    _ = all_send("draw none")
+    wait(150s)
+    expect receive("ann") == ""
+  })
+}
+
+test "a game in which nobody moves still ends" with scenarios {
+  with_server(() => {
+    _ = start_game()
+    for _ in 0..5 { wait(12m) }
+    expect receive("ann").ends_with("Anyone may type `start`.\n")
+    expect send("ann", "start").contains("Night 1: promising (held 0, breached 0)")
+  })
+}

@@ -4,6 +4,8 @@ import ./game { Game, Move, max_players, min_players }
 import ./narration
 import ./refusal { Refusal }
 
+const warning_time = 20s
+
 // Identifies one connection.
 pub type ClientId = distinct Int
 
@@ -13,10 +15,18 @@ pub data Letter { to: ClientId, text: Text }
 // A member who disconnects during a game keeps their seat until it ends, with no client.
 data Member { name: Name, client: ClientId? }
 
-// During a game, a member's position is their seat in it.
-pub type Room { members: List<Member> = [], game: Game? = none, letters: List<Letter> = [] }
+type Alarm = warning(at: MonotonicTime) | deadline(at: MonotonicTime)
 
-pub fn Room.new() -> Room { Room {} }
+// During a game, a member's position is their seat in it.
+pub type Room {
+  phase_time: Duration,
+  members: List<Member> = [],
+  game: Game? = none,
+  alarm: Alarm? = none,
+  letters: List<Letter> = [],
+}
+
+pub fn Room.new(phase_time: Duration) -> Room { Room { phase_time } }
 
 pub fn Room.is_deserted(self) -> Bool { @members.all(member => member.client is none) }
 
@@ -57,12 +67,37 @@ pub fn Room.run(edit self, client: ClientId, request: RoomCommand) fails Refusal
   }
 }
 
+pub fn Room.is_alarm_due(self, now: MonotonicTime) -> Bool {
+  match @alarm else return false {
+    :warning(at) | :deadline(at) => now >= at
+  }
+}
+
+pub fn Room.ring_alarm_if_due(edit self, now: MonotonicTime) {
+  if not @is_alarm_due(now) { return }
+  if @alarm is some(:warning(at)) {
+    for seat in @awaited_seats() { @tell(seat, "Hurry! You have {warning_time} left to move.") }
+    @alarm = :deadline(at + warning_time)
+  } else {
+    @tell_everyone("Time is up.")
+    @advance()
+    @advance_while_nobody_is_awaited()
+  }
+}
+
+fn Room.set_alarm(edit self) {
+  end = Clock.monotonic() + @phase_time
+  @alarm = if @phase_time > warning_time { :warning(end - warning_time) } else { :deadline(end) }
+}
+
 fn Room.start(edit self) {
   if @game is not none { fail Refusal.game_going_on }
   started = Game(@members.map(member => Text(member.name)))
   for seat in 0..@members.size { @tell(seat, narration.role(started.secrets_of(seat))) }
+  @tell_everyone("Each phase ends when everyone has moved, or after {@phase_time}.")
   @announce_phase(started)
   @game = started
+  @set_alarm()
 }
 
 fn Room.play(edit self, seat: Int, move: Move) {
@@ -101,10 +136,12 @@ fn Room.advance(edit self) {
   current.advance()
   @announce_phase(current)
   if current.board.phase == :over {
+    @alarm = none
     @free_empty_seats()
     @tell_everyone(@describe_lobby())
   } else {
     @game = current
+    @set_alarm()
   }
 }
 
