@@ -17,7 +17,13 @@ fn is_name(word: Str) -> Bool {
     and word.bytes.all(byte => byte is 'a'..='z' | '0'..='9')
 }
 
-pub type Command = help | rules | quit | join(room: Name, name: Name) | in_room(RoomCommand)
+pub type Command =
+  | help
+  | rules
+  | quit
+  | join(room: Name, name: Name)
+  | rejoin(room: Name, key: Text)
+  | in_room(RoomCommand)
 
 pub type RoomCommand =
   | say(Text)
@@ -45,6 +51,8 @@ pub fn parse(bytes: [u8]) -> Command? fails Refusal {
       :join(parse_name(room), parse_name(name))
     }
     ["join", ..] => fail Refusal.bad_join
+    ["rejoin", room, key] => :rejoin(parse_name(room), key)
+    ["rejoin", ..] => fail Refusal.bad_rejoin
     ["say", _, ..] => :in_room(:say(line["say".size..].trim()))
     else => :in_room(parse_room_command(words))
   }

@@ -8,6 +8,7 @@ pub const welcome: Str = """
 
 pub const help: Str = """
   join ROOM NAME       enter a room, or open a new one
+  rejoin ROOM KEY      take back your seat, with the key that you got when the game began
   say TEXT             talk to the room
   start                begin a game, once five to eight are in the room
   promise FIRST-LAST   change your arc, as in `promise 3-8` or `promise 24-2`

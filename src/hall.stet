@@ -53,7 +53,19 @@ pub fn Hall.disconnect(edit self, edit tx: Tx, client: ClientId) {
 
 pub fn Hall.join(edit self, edit tx: Tx, client: ClientId, room_name: Name, name: Name) {
   if @room_names.has(client) { fail Refusal.in_a_room }
-  @rooms.get_or_insert(room_name, Room(@phase_time)).join(client, name)
+  @rooms.get_or_insert(room_name, Room(room_name, @phase_time)).join(client, name)
+  @room_names.put(client, room_name)
+  @settle(edit tx, room_name)
+}
+
+pub fn Hall.rejoin(edit self, edit tx: Tx, client: ClientId, room_name: Name, key: Str) {
+  if @room_names.has(client) { fail Refusal.in_a_room }
+  edit found = @rooms.get_to_edit(room_name) else fail Refusal.wrong_key
+  if found.rejoin(client, key) is some(replaced) {
+    @room_names.remove(replaced)
+    @dismiss(edit tx, replaced, "! You have rejoined from another connection.")
+  }
+
   @room_names.put(client, room_name)
   @settle(edit tx, room_name)
 }

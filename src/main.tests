@@ -195,3 +195,47 @@ test "a game in which nobody moves still ends" with scenarios {
     expect send("ann", "start").contains("Night 1: promising (held 0, breached 0)")
   })
 }
+
+fn rejoin_line(heard: Str) -> Text {
+  heard.split('`').first_where(part => part.starts_with("rejoin attic ")) else panic("no key")
+}
+
+test "only a player's key takes back their seat" with scenarios {
+  with_server(() => {
+    heard = start_game()
+    before = send("bob", "look")
+    close("bob")
+
+    expect send("thief", "join attic bob").ends_with(refused(:game_going_on))
+    guess = write_bytes("thief", "rejoin attic {"0".repeat(32)}\n", 1s)
+    expect guess.bytes() == refused(:wrong_key).bytes and guess.is_closed()
+
+    expect send("phone", rejoin_line(heard[1])).ends_with("bob is back.\n{before}")
+    expect receive("ann") == "bob leaves.\nbob is back.\n"
+    expect send("ann", rejoin_line(heard[1])) == refused(:in_a_room)
+  })
+}
+
+test "when several rejoin one seat at once, one connection keeps it" with scenarios {
+  with_server(() => {
+    line = rejoin_line(start_game()[1])
+    devices = ["phone", "laptop", "tablet"]
+    replies = simulate(only: [], () => tasks.map(devices, device => send(device, line)))
+    expect receive("bob").ends_with("! You have rejoined from another connection.\n")
+
+    kept = [0, 1, 2].filter(i => not (replies[i] + receive(devices[i])).contains("have rejoined"))
+    expect kept.size == 1
+    expect send(devices[kept[0]], "say me") == "<bob> me\n"
+    expect receive("ann") == "{"bob is back.\n".repeat(3)}<bob> me\n"
+  })
+}
+
+test "a room closes when its last player goes" with scenarios {
+  with_server(() => {
+    line = rejoin_line(start_game()[0])
+    for name in five { close(name) }
+    wait(1s)
+    expect send("phone", line).ends_with(refused(:wrong_key))
+    expect send("flo", "join attic flo").contains("Here: flo.")
+  })
+}

@@ -25,4 +25,6 @@ pub table Refusal  | message: Str {
   no_game          | "No game is going on. Type `start` to begin one."
   game_going_on    | "A game is going on in that room."
   silence          | "Hush! The circle is drawn in silence."
+  bad_rejoin       | "Type `rejoin ROOM KEY`, as you were told when the game began."
+  wrong_key        | "That room has no seat with that key. Its game may be over."
 }

@@ -1,10 +1,13 @@
 // A room of players: who is in it, the game that they're playing, and who is told what.
+import codec
+import sha256
 import ./command { Name, RoomCommand }
 import ./game { Game, Move, max_players, min_players }
 import ./narration
 import ./refusal { Refusal }
 
 const warning_time = 20s
+const key_size = 16
 
 // Identifies one connection.
 pub type ClientId = distinct Int
@@ -12,13 +15,15 @@ pub type ClientId = distinct Int
 // Lines for one connection. A room returns these, and the hall delivers them.
 pub data Letter { to: ClientId, text: Text }
 
-// A member who disconnects during a game keeps their seat until it ends, with no client.
-data Member { name: Name, client: ClientId? }
+// A member who disconnects during a game keeps their seat until it ends, with no client. Their
+// key takes it back.
+data Member { name: Name, key: Text, client: ClientId? }
 
 type Alarm = warning(at: MonotonicTime) | deadline(at: MonotonicTime)
 
 // During a game, a member's position is their seat in it.
 pub type Room {
+  name: Name,
   phase_time: Duration,
   members: List<Member> = [],
   game: Game? = none,
@@ -26,7 +31,7 @@ pub type Room {
   letters: List<Letter> = [],
 }
 
-pub fn Room.new(phase_time: Duration) -> Room { Room { phase_time } }
+pub fn Room.new(name: Name, phase_time: Duration) -> Room { Room { name, phase_time } }
 
 pub fn Room.is_deserted(self) -> Bool { @members.all(member => member.client is none) }
 
@@ -36,8 +41,18 @@ pub fn Room.join(edit self, client: ClientId, name: Name) fails Refusal {
   if @game is not none { fail Refusal.game_going_on }
   if @members.size >= max_players { fail Refusal.room_full }
   if @members.any(member => member.name == name) { fail Refusal.name_taken }
-  @members.push(Member { name, client })
+  @members.push(Member { name, key: codec.hex(Random.bytes(key_size)), client })
   @tell_everyone("{name} joins. {@describe_lobby()}")
+}
+
+// Returns the connection that had the seat, since the server may not have noticed that it's dead.
+pub fn Room.rejoin(edit self, client: ClientId, key: Str) -> ClientId? fails Refusal {
+  seat = @members.find_where(member => sha256.constant_time_eq(member.key, key))
+    else fail Refusal.wrong_key
+  replaced = replace(edit @members[seat].client, client)
+  @tell_everyone("{@members[seat].name} is back.")
+  @tell(seat, @describe(seat))
+  replaced
 }
 
 pub fn Room.leave(edit self, client: ClientId) {
@@ -93,7 +108,11 @@ fn Room.set_alarm(edit self) {
 fn Room.start(edit self) {
   if @game is not none { fail Refusal.game_going_on }
   started = Game(@members.map(member => Text(member.name)))
-  for seat in 0..@members.size { @tell(seat, narration.role(started.secrets_of(seat))) }
+  for seat in 0..@members.size {
+    @tell(seat, "If you're cut off, connect again and type `rejoin {@name} {@members[seat].key}`.")
+    @tell(seat, narration.role(started.secrets_of(seat)))
+  }
+
   @tell_everyone("Each phase ends when everyone has moved, or after {@phase_time}.")
   @announce_phase(started)
   @game = started

@@ -37,7 +37,12 @@ pub fn handle_connection(edit connection: listener.Connection) {
 
     connection.mark_idle()
     run_next_line(edit connection, session.client) catch Refusal(reason) {
-      tell(session.client, "! {reason.message}")
+      reply = "! {reason.message}"
+      if reason == :wrong_key {
+        dismiss(session.client, reply)
+      } else {
+        tell(session.client, reply)
+      }
     }
   }
 }
@@ -47,10 +52,14 @@ fn run_next_line(edit connection: listener.Connection, client: ClientId) {
   match command.parse(line) else return {
     :help => tell(client, guide.help)
     :rules => tell(client, guide.rules)
-    :quit => shared_state.change(Shared, (state, tx) => state.dismiss(edit tx, client, "Goodbye."))
+    :quit => dismiss(client, "Goodbye.")
     :join(room_name, name) => {
       shared_state.change(Shared, (state, tx) => state.join(edit tx, client, room_name, name))
       connection.idle_timeout = forever  // A player may only listen. Keepalive drops a dead one.
+    }
+    :rejoin(room_name, key) => {
+      shared_state.change(Shared, (state, tx) => state.rejoin(edit tx, client, room_name, key))
+      connection.idle_timeout = forever
     }
     :in_room(request) => {
       shared_state.change(Shared, (state, tx) => state.run(edit tx, client, request))
@@ -73,6 +82,10 @@ fn read_line(edit connection: listener.Connection, client: ClientId) -> List<u8>
 // Replies go through the outbox too, so that they stay in order with the room's news.
 fn tell(client: ClientId, text: Str) {
   shared_state.change(Shared, (state, tx) => state.tell(edit tx, client, text))
+}
+
+fn dismiss(client: ClientId, text: Str) {
+  shared_state.change(Shared, (state, tx) => state.dismiss(edit tx, client, text))
 }
 
 // The listener calls this whenever a connection ends, unless handle_connection returned normally.
