@@ -1,5 +1,6 @@
 // Draws the circle unrolled, with a column for each spot and a row for each apprentice.
 import ./board { Board, Night }
+import ./chalk { Hand }
 import ./circle
 
 const columns_per_group = 5
@@ -13,6 +14,22 @@ pub fn promises(board: Board, night: Night) -> Text {
   }
 
   rows.push(row(board, "promised", "", spot => "{night.promised_layers(spot)}"))
+  (rows + spirit_rows(board, night)).join("\n")
+}
+
+// Shows what was really drawn, with an x wherever a promise was broken.
+pub fn drawings(board: Board, night: Night, hands: [Hand]) -> Text {
+  var rows = ruler(board)
+  for seat, name in board.names {
+    promise = night.promises[seat] else continue
+    marks = row(board, name, "{promise}", spot => {
+      if hands[seat].drawn.has(spot) { "#" } else if promise.covers(spot) { "x" } else { "." }
+    })
+
+    rows.push("{marks}  held {hands[seat].chalk}")
+  }
+
+  rows.push(row(board, "drawn", "", spot => "{chalk.layers(hands, spot)}"))
   (rows + spirit_rows(board, night)).join("\n")
 }
 

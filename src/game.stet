@@ -1,5 +1,5 @@
 // The rules of one game. Its secrets are private to this module, so the code that writes to players
-// can learn them only from `secrets_of`.
+// can learn them only from `secrets_of` and `truth`.
 import ./board { Board, Examination, Night, Phase }
 import ./chalk { Hand }
 import ./circle { Arc }
@@ -11,12 +11,20 @@ pub const max_players = 8
 
 pub type Move = promise(Arc) | ready | draw(List<Arc>) | draw_all | examine(Int) | trust(List<Int>)
 
-pub type Game { pub readonly board: Board, traitor: Int, hands: List<Hand> }
+pub type Game {
+  pub readonly board: Board,
+  traitor: Int,
+  hands: List<Hand>,
+  past_hands: List<List<Hand>> = [],
+}
   claim 5 <= @hands.size <= 8 and @board.names.size == @hands.size
   claim 0 <= @traitor < @hands.size
 
 // What one apprentice knows that the others don't.
 pub data Secrets { is_traitor: Bool, hand: Hand }
+
+// What comes out when the game is over. `hands` has a list for each night.
+pub data Truth { traitor: Int, hands: List<List<Hand>> }
 
 pub fn Game.new(names: [Text]) -> Game fails Refusal {
   claim succeeds == (5 <= names.size <= 8)
@@ -32,6 +40,13 @@ pub fn Game.new(names: [Text]) -> Game fails Refusal {
 
 pub fn Game.secrets_of(self, seat: Int) -> Secrets {
   Secrets { is_traitor: seat == @traitor, hand: @hands[seat] }
+}
+
+pub fn Game.truth(self) -> Truth? {
+  claim (result is not none) == (@board.phase == :over)
+
+  if @board.phase != :over { return none }
+  Truth { traitor: @traitor, hands: @past_hands + [@hands] }
 }
 
 pub fn Game.play(edit self, seat: Int, move: Move) fails Refusal {
@@ -132,6 +147,7 @@ fn Game.examine(edit self) {
 fn Game.begin_night(edit self) {
   sitting_out = draw_lots(tally.least_trusted(@board.tonight.ballots))
   @board.past.push(replace(edit @board.tonight, Night.new(@hands.size, sitting_out)))
+  @past_hands.push(@hands)
   for edit hand in @hands { hand.begin_night() }
   @begin_phase(:promising)
 }

@@ -156,6 +156,7 @@ test "a game goes on without those who leave, and then the room is open again" w
     night: List<Text> = ["draw none", "examine 1", "trust all"]
     heard = (night + ["ready"] + night + ["ready", "draw none"]).map(line => send("ann", line))
     expect heard[heard.size - 1].contains("over (held 0, breached 3)")
+    expect heard.find_where(text => text.contains("The traitor was")) == heard.size - 1
     expect send("bob", "join attic bob").contains("Here: ann, bob. Waiting for 3 more.")
   })
 }

@@ -1,8 +1,10 @@
-// Puts a game into words. It's given only the public board, and the secrets of the one who'll read.
+// Puts a game into words. It's given only the public board, and the secrets of the one who'll read,
+// until the game is over and the truth comes out.
 import ./board { Board, Night, nights_to_win }
+import ./chalk
 import ./chart
 import ./circle
-import ./game { Move, Secrets }
+import ./game { Move, Secrets, Truth }
 import ./tally { Ballot }
 
 pub fn role(secrets: Secrets) -> Text {
@@ -43,6 +45,10 @@ pub fn news(board: Board) -> List<Text> {
 // Shows where things stand, and what the seat should do next.
 pub fn scene(board: Board, seat: Int, secrets: Secrets) -> List<Text> {
   score = "held {board.holds()}, breached {board.breaches()}"
+  if board.phase == :over {
+    return ["", "== Game over ({score}) ==", prompt(board, seat, secrets)]
+  }
+
   [
     "",
     "== Night {board.past.size + 1}: {board.phase.name} ({score}) ==",
@@ -72,6 +78,28 @@ pub fn history(board: Board) -> List<Text> {
   }
 
   lines
+}
+
+// Traces each breach back to the promises that were broken, and names the traitor.
+pub fn revelation(board: Board, truth: Truth) -> List<Text> {
+  var lines: List<Text> = ["", "At dawn the chalk tells all. An x is a broken promise."]
+  for index, night in board.nights() {
+    hands = truth.hands[index]
+    lines += ["", "-- Night {index + 1} --", chart.drawings(board, night, hands)]
+    gaps = chalk.gaps(board.circle_size(), hands)
+    for seat, name in board.names {
+      broken = gaps.filter(spot => night.has_promised(seat, spot))
+      if broken.is_empty() { continue }
+      spare = hands[seat].unused()
+      excuse = if spare == 0 { "having run out of chalk" } else { "with {spare} chalk to spare" }
+      lines.push("{name} left {spot_list(board, broken)} bare, {excuse}.")
+    }
+
+    unclaimed = gaps.filter(spot => night.promised_layers(spot) == 0)
+    if not unclaimed.is_empty() { lines.push("Nobody promised {spot_list(board, unclaimed)}.") }
+  }
+
+  lines + ["", "The traitor was {board.names[truth.traitor]}."]
 }
 
 fn prompt(board: Board, seat: Int, secrets: Secrets) -> Text {

@@ -39,3 +39,36 @@ test "an examination is told without a name" {
 test "a voter trusts themselves" {
   expect move_made(example(), 0, :trust([1, 3])) == "ann trusts everyone but cy, ed."
 }
+
+fn hand_of(held: Size, spots: [Int]) -> Hand {
+  var hand = Hand()
+  hand.receive(held)
+  if not hand.draw(spots) { panic("too little chalk") }
+  hand
+}
+
+test "the end traces each gap to its promise, and doesn't blame thrift under an overlap" {
+  hands = [
+    hand_of(6, [24, 25, 1, 2, 3]),
+    hand_of(4, [4, 5, 6, 7]),
+    hand_of(6, [9, 10, 13]),
+    hand_of(5, [14, 15, 16, 17, 18]),
+    hand_of(4, [19, 20, 21, 22]),
+  ]
+  expect revelation(example(), Truth { traitor: 2, hands: [copy hands[..]] })
+      .join("\n")
+      .lines()[6..]
+    == [
+      "  ann       24-4  ###x. ..... ..... ..... ...##  held 6",
+      "  bob        4-8  ...## ##x.. ..... ..... .....  held 4",
+      "  cy        9-13  ..... ...## xx#.. ..... .....  held 6",
+      "  di       14-18  ..... ..... ...## ###.. .....  held 5",
+      "  ed       19-22  ..... ..... ..... ...## ##...  held 4",
+      "  drawn           11111 11011 00111 11111 11011",
+      "bob left 8 bare, having run out of chalk.",
+      "cy left 11-12 bare, with 3 chalk to spare.",
+      "Nobody promised 23.",
+      "",
+      "The traitor was cy.",
+    ]
+}

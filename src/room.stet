@@ -166,6 +166,10 @@ fn Room.advance(edit self) {
 
 fn Room.announce_phase(edit self, current: Game) {
   for line in narration.news(current.board) { @tell_everyone(line) }
+  if current.truth() is some(truth) {
+    @tell_everyone(narration.revelation(current.board, truth).join("\n"))
+  }
+
   for seat in 0..@members.size {
     @tell(seat, narration.scene(current.board, seat, current.secrets_of(seat)).join("\n"))
   }
