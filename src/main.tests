@@ -1,6 +1,6 @@
 // These tests run the real main on a simulated network and clock.
 import tasks
-import server/scenarios { checkpoint, close, send_sigterm, wait, write_bytes }
+import server/scenarios { checkpoint, close, send_sigterm, wait, write_bytes, write_bytes_until }
 import ./guide
 import ./refusal { Refusal }
 
@@ -238,5 +238,33 @@ test "a room closes when its last player goes" with scenarios {
     wait(1s)
     expect send("phone", line).ends_with(refused(:wrong_key))
     expect send("flo", "join attic flo").contains("Here: flo.")
+  })
+}
+
+test "a flood of lines is slowed, and none is lost" with scenarios {
+  with_server(() => {
+    for name in ["ann", "bob"] { _ = send(name, "join attic {name}") }
+    _ = receive("ann")
+    began = checkpoint().at
+    flood = write_bytes_until("ann", "say x\n".repeat(150), 30s, reply => {
+      reply.bytes().size == "<ann> x\n".size * 150
+    })
+
+    expect flood.bytes() == "<ann> x\n".repeat(150).bytes
+    expect 10_000 <= checkpoint().at - began < 11_000
+  })
+}
+
+test "a player who stops reading holds nobody up, and is dropped" with scenarios {
+  with_server(() => {
+    for name in ["ann", "bob"] { _ = send(name, "join attic {name}") }
+    speech = "x".repeat(500)
+    for _ in 0..300 {
+      expect send("ann", "say {speech}").contains("<ann> {speech}\n")
+    }
+
+    backlog = write_bytes_until("bob", "", 5s, reply => reply.is_closed())
+    expect backlog.bytes().ends_with("! You fell too far behind.\n")
+    expect receive("ann") == "bob leaves.\n"
   })
 }

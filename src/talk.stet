@@ -1,5 +1,6 @@
 // Handles one connection: it sends what's in the client's outbox, and runs each line that it reads.
 import net
+import rate_limit { Bucket, BucketLimit }
 import shared_state
 import tasks
 import server/listener
@@ -10,6 +11,9 @@ import ./refusal { Refusal }
 import ./room { ClientId }
 
 const max_line_size = 512
+
+// Faster lines are slowed down, so that a flood can't fill the other players' outboxes.
+const line_pace = BucketLimit { n: 10, per: 1s, burst: 50 }
 
 pub const options: listener.Options = listener.Options {
   idle_timeout: 10m,
@@ -30,13 +34,14 @@ fn disconnect(client: ClientId) {
 pub fn handle_connection(edit connection: listener.Connection) {
   session = Session { client: shared_state.change(Shared, (state, _) => state.connect()) }
   tell(session.client, guide.welcome)
+  var allowance = Bucket.full(line_pace, Clock.monotonic())
   loop {
     outbox = shared_state.change(Shared, (state, _) => state.take_outbox(session.client))
     connection.send(outbox.text)
     if outbox.is_last { return }
 
     connection.mark_idle()
-    run_next_line(edit connection, session.client) catch Refusal(reason) {
+    run_next_line(edit connection, edit allowance, session.client) catch Refusal(reason) {
       reply = "! {reason.message}"
       if reason == :wrong_key {
         dismiss(session.client, reply)
@@ -47,8 +52,13 @@ pub fn handle_connection(edit connection: listener.Connection) {
   }
 }
 
-fn run_next_line(edit connection: listener.Connection, client: ClientId) {
+fn run_next_line(edit connection: listener.Connection, edit allowance: Bucket, client: ClientId) {
   line = read_line(edit connection, client) else return
+  while allowance.try_take(line_pace, Clock.monotonic()) is :wait(delay) {
+    connection.flush()
+    if tasks.sleep(delay) is not :woke { return }
+  }
+
   match command.parse(line) else return {
     :help => tell(client, guide.help)
     :rules => tell(client, guide.rules)
