@@ -39,8 +39,6 @@ pub fn Hand.receive(edit self, ration: Size) {
 }
 
 pub fn layers(hands: [Hand], spot: Int) -> Int {
-  claim result == hands.count(hand => hand.drawn.has(spot))
-
   // Chalk that somebody drew is never reported as a gap, nor a gap as chalk.
   claim (result == 0) == every hand in hands { not hand.drawn.has(spot) }
 

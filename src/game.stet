@@ -52,6 +52,23 @@ pub fn Game.truth(self) -> Truth? {
 pub fn Game.play(edit self, seat: Int, move: Move) fails Refusal {
   claim if fails { identical(self, old self) }
 
+  // No move makes chalk, or touches another apprentice's.
+  claim every other in 0..@hands.size {
+    @hands[other].chalk == (old @hands)[other].chalk
+      and (other == seat or @hands[other].drawn == (old @hands)[other].drawn)
+  }
+
+  // What goes on the circle is just what was asked for, and it was promised.
+  claim if succeeds and move is :draw(arcs) {
+    every spot in 1..=@board.circle_size() {
+      @hands[seat].drawn.has(spot) == arcs.any(arc => arc.covers(spot))
+    }
+  }
+
+  claim if succeeds and move is :draw(_) | :draw_all {
+    every spot in @hands[seat].drawn { @board.tonight.has_promised(seat, spot) }
+  }
+
   if @board.phase != phase_of(move) { fail Refusal.wrong_phase }
   if not @board.takes_part(seat) { fail Refusal.sitting_out }
   match move {
@@ -91,6 +108,10 @@ fn Game.draw(edit self, seat: Int, arcs: [Arc]) {
 
 // Ends this phase and begins the next, whether or not everyone has moved.
 pub fn Game.advance(edit self) {
+  claim @traitor == old @traitor
+  claim if old @board.phase == :drawing { @has_true_outcome() }
+  claim if old @board.phase == :examining { @has_true_examination() and @hands == old @hands }
+
   match @board.phase {
     :promising => @deal_chalk()
     :drawing => {
@@ -101,6 +122,27 @@ pub fn Game.advance(edit self) {
     :voting => @begin_night()
     :over => {}
   }
+}
+
+// The spirit enters exactly when a spot is bare, and the stretch that's announced has such a spot.
+spec fn Game.has_true_outcome(self) -> Bool {
+  size = 5 * @hands.size
+  outcome = @board.tonight.outcome else return false
+  match outcome {
+    :held => every spot in 1..=size {
+      any hand in @hands { hand.drawn.has(spot) }
+    }
+    :breached(stretch) => {
+      any spot in 1..=size { stretch.covers(spot) and chalk.is_gap(size, @hands, spot) }
+    }
+  }
+}
+
+// An examination counts the apprentices who drew on a spot of the circle.
+spec fn Game.has_true_examination(self) -> Bool {
+  found = @board.tonight.examination else return false
+  1 <= found.spot <= 5 * @hands.size
+    and found.layers == @hands.count(hand => hand.drawn.has(found.spot))
 }
 
 fn Game.begin_phase(edit self, phase: Phase) {
