@@ -1,0 +1,66 @@
+// Plays many full rooms at once against the built server, over real sockets, with the longest names
+// and lines. PROGRAM has the server's path, and PORT has a free port.
+import exec
+import net
+import settings
+import tasks
+import unix
+import server/listener { Connection }
+
+const room_count = 50
+const players_per_room = 8
+const max_line_size = 512
+
+fn main() {
+  program = Env.get("PROGRAM") else panic("PROGRAM isn't set")
+  port = settings.port("PORT") else panic("PORT isn't set")
+  command = exec.any_program(program, ["--listen", "127.0.0.1:{port}"])
+  :started(server) = exec.start(command, exec.Start { output: :pipe, error: :inherit })
+    else panic("the server didn't start")
+  if Exec.stream(server, :output)?.next() is none { panic("the server didn't start") }
+
+  endings = tasks.map_index(room_count * players_per_room, player => {
+    socket = net.connect("127.0.0.1", port)
+    var connection = listener.wrap_outgoing(socket.id(), 30s)
+    play(edit connection, player / players_per_room, player % players_per_room)
+  })
+
+  // Nobody draws, so each room's traitor is its only winner.
+  if not endings.chunks(players_per_room).all(room => room.count(has_won => has_won) == 1) {
+    panic("a room didn't have exactly one winner")
+  }
+
+  // On Windows, :term is a kill.
+  stopped = exec.stop(server, :term, 10s)
+  if stopped is not :exited(0) and Process.system() is not :windows {
+    panic("the server didn't stop cleanly")
+  }
+}
+
+// Returns whether this player won.
+fn play(edit connection: Connection, room: Int, seat: Int) -> Bool {
+  speech = "x".repeat(max_line_size - "say ".size)
+  connection.send("join room{room.zero_pad(8)} apprentice{seat.zero_pad(2)}\nsay {speech}\n")
+  var has_heard_speech = false
+  loop {
+    line = connection.read_line(2 * max_line_size).utf8_lossy()
+    if line.starts_with("!") { panic("a line was refused") }
+    if line.ends_with(speech) { has_heard_speech = true }
+    if line.ends_with("You win!") or line.ends_with("You lose.") {
+      if not has_heard_speech { panic("the longest line was lost") }
+      return line.ends_with("You win!")
+    }
+
+    if reply_to(line, seat) is some(reply) { connection.send("{reply}\n") }
+  }
+}
+
+fn reply_to(line: Str, seat: Int) -> Text? {
+  is_room_full = line.contains(" joins. ") and line.count(",") == players_per_room - 1
+  if is_room_full and seat == 0 { return "start" }
+  if line.starts_with("Your arc is") { return "ready" }
+  if line.starts_with("You hold") { return "draw none" }
+  if line.starts_with("Type `examine") { return "examine 40" }
+  if line.starts_with("Type `trust") { return "history\ntrust all" }
+  none
+}
