@@ -15,3 +15,19 @@ The spec is a short brief, so these were decided here.
 5. Until the game is over, nobody is told another player's role, chalk or drawing.
 6. A game has five to eight apprentices, and exactly one is the traitor.
 7. Nobody can hold up a game by going silent or leaving, and nobody can act or speak as someone else.
+
+## Other rules
+- A ration is an even share of the circle among those who draw, rounded up, with from one piece less to two more. Whoever sits out gets none, and keeps what they had.
+- Each night's offered arcs split the circle evenly, in a random order. A changed promise makes everyone type `ready` again, and doesn't extend the phase.
+- Nobody may talk while the circle is drawn. Going over your own line makes one layer, and takes one piece.
+- With several gaps, the announced stretch is placed at random around one that's chosen at random.
+- The examination and the vote follow every night but the deciding one, even if the circle held.
+- Picks and votes are public as they're made. A voter always trusts themselves. "Most voters" is more than half of those who voted.
+- A move can be changed until its phase ends. Ties are settled by lot, and so is the spot if nobody picks one.
+- A phase ends when every connected player has moved, or its time is up. Those who haven't moved are warned 20 seconds before.
+- Whoever doesn't move keeps their promise, draws as much of it as they can (the least overlapped spots first), and doesn't vote. That goes for the traitor too.
+- Nobody can join a game that has begun. A player who disconnects keeps their seat until it ends, and takes it back with `rejoin` and the key that they were told at its start. That closes their old connection, and a wrong key closes the new one.
+- After a game, the room can start another. A room closes when its last player disconnects, even during a game.
+- A name is 1 to 12 letters or digits, begins with a letter, and ignores case. A player can't be called all, but, none, spot, promised, drawn or spirit.
+- A line is at most 512 bytes of UTF-8, with no control characters. A refusal begins with `!`, and speech with `<name>`.
+- After a burst of 50 lines, a client's lines are taken at ten a second. A client is dropped if it falls 64 KB behind in reading, or is silent for ten minutes before it joins a room.
