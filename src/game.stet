@@ -66,7 +66,8 @@ pub fn Game.play(edit self, seat: Int, move: Move) fails Refusal {
   }
 
   claim if succeeds and move is :draw(_) | :draw_all {
-    every spot in @hands[seat].drawn { @board.tonight.has_promised(seat, spot) }
+    @board.tonight.promises[seat] is some(promised)
+      and every spot in @hands[seat].drawn { promised.covers(spot) }
   }
 
   if @board.phase != phase_of(move) { fail Refusal.wrong_phase }
