@@ -12,7 +12,7 @@ The spec is a short brief, so these were decided here.
 2. When the spirit enters, the stretch that's announced really has a gap in it.
 3. An examination gives the true number of layers, and names nobody.
 4. Nobody draws more chalk than they hold.
-5. Until the game is over, nobody is told another player's role, chalk or drawing.
+5. Until the game is over, nobody is told another player's role, chalk or drawing, even by a refusal. Nor are they told that a drawing was changed or refused.
 6. A game has five to eight apprentices, and exactly one is the traitor.
 7. Nobody can hold up a game by going silent or leaving, and nobody can act or speak as someone else.
 

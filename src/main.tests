@@ -134,6 +134,19 @@ test "a night goes from promises to a vote" with scenarios {
   })
 }
 
+test "only the one who draws hears of a changed or refused drawing" with scenarios {
+  with_server(() => {
+    _ = start_game()
+    _ = all_send("promise 25-2")
+    _ = all_send("ready")
+    expect send("ann", "draw 9") == refused(:not_promised)
+    expect send("ann", "draw all").ends_with("ann has finished drawing.\n")
+    expect send("ann", "draw 1").starts_with("In secret, you draw 1,")
+    expect send("ann", "draw 9") == refused(:not_promised)
+    for name in five[1..] { expect receive(name) == "ann has finished drawing.\n" }
+  })
+}
+
 test "when everyone moves at once, each phase ends once" with scenarios {
   with_server(() => {
     _ = start_game()
@@ -214,6 +227,26 @@ test "only a player's key takes back their seat" with scenarios {
     expect send("phone", rejoin_line(heard[1])).ends_with("bob is back.\n{before}")
     expect receive("ann") == "bob leaves.\nbob is back.\n"
     expect send("ann", rejoin_line(heard[1])) == refused(:in_a_room)
+  })
+}
+
+test "each player has a key of their own, which nobody else is told" with scenarios {
+  with_server(() => {
+    heard = start_game()
+    keys = heard.map(text => Text(rejoin_line(text).trim_prefix("rejoin attic ")))
+    close("bob")
+    _ = send("phone", rejoin_line(heard[1]))
+    later = send("ann", "look") + send("ann", "history")
+    for key in keys {
+      expect key.size == 32
+      expect heard.count(text => text.contains(key)) == 1 and not later.contains(key)
+    }
+
+    // A key is good only whole, and only in its own room.
+    _ = send("zed", "join cellar zed")
+    expect send("thief", "rejoin cellar {keys[0]}").ends_with(refused(:wrong_key))
+    expect send("burglar", "rejoin attic {keys[0][..31]}").ends_with(refused(:wrong_key))
+    expect receive("ann") == ""
   })
 }
 

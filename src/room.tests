@@ -29,25 +29,38 @@ type Step =
   | promise(Seat, Spot, Spot)
   | ready(Seat)
   | draw(Seat, Spot, Spot)
+  | draw_none(Seat)
   | draw_all(Seat)
   | examine(Seat, Spot)
   | doubt(Seat, Seat)
+  | say(Seat)
   | look(Seat)
   | history(Seat)
+  | start(Seat)
   | time_out
 
-fn Room.take_step(edit self, step: Step) {
-  match step {
-    :promise(seat, first, last) => @run(ClientId(seat), :play(:promise(Arc { first, last })))
-    :ready(seat) => @run(ClientId(seat), :play(:ready))
-    :draw(seat, first, last) => @run(ClientId(seat), :play(:draw([Arc { first, last }])))
-    :draw_all(seat) => @run(ClientId(seat), :play(:draw_all))
-    :examine(seat, spot) => @run(ClientId(seat), :play(:examine(spot)))
-    :doubt(seat, other) => @run(ClientId(seat), :trust_all_but([names[other]]))
-    :look(seat) => @run(ClientId(seat), :look)
-    :history(seat) => @run(ClientId(seat), :history)
-    :time_out => @ring_alarm_if_due(Clock.monotonic() + @phase_time)
+// Returns who sends what, or none if it's the clock's step.
+fn Step.request(self) -> (Seat, RoomCommand)? {
+  match self {
+    :promise(seat, first, last) => (seat, :play(:promise(Arc { first, last })))
+    :ready(seat) => (seat, :play(:ready))
+    :draw(seat, first, last) => (seat, :play(:draw([Arc { first, last }])))
+    :draw_none(seat) => (seat, :play(:draw([])))
+    :draw_all(seat) => (seat, :play(:draw_all))
+    :examine(seat, spot) => (seat, :play(:examine(spot)))
+    :doubt(seat, other) => (seat, :trust_all_but([names[other]]))
+    :say(seat) => (seat, :say("Who, me?"))
+    :look(seat) => (seat, :look)
+    :history(seat) => (seat, :history)
+    :start(seat) => (seat, :start)
+    :time_out => none
   }
+}
+
+// A refusal is told to the sender, as the server does, since it could give a secret away too.
+fn Room.take_step(edit self, step: Step) {
+  (seat, request) = step.request() else return @ring_alarm_if_due(Clock.monotonic() + @phase_time)
+  @run(ClientId(seat), request) catch reason { @tell(seat, "! {reason.message}") }
 }
 
 // Returns what each seat is told, up to the step that ends the game.
@@ -58,7 +71,7 @@ fn transcripts(seed: u8, loaded: [(Int, Int)], steps: [Step]) -> List<Text> {
     for seat, name in names { attic.join(ClientId(seat), name) }
     attic.run(ClientId(0), :start)
     for step in steps + [:look(0)] {
-      attic.take_step(step) catch _ {}
+      attic.take_step(step)
       if attic.game is none { break }
       for letter in attic.take_letters() { told[Int(letter.to)].add("{letter.text}\n") }
     }
@@ -112,4 +125,58 @@ test "nobody else can tell how much chalk a player holds" (seed: u8) {
   rich = transcripts(seed, [(bobs_first_ration_roll, 3)], overlapping + afterward)
   expect poor[1].contains("You hold 4 chalk") and rich[1].contains("You hold 7 chalk")
   for seat in [0, 2, 3, 4] { expect poor[seat] == rich[seat] }
+}
+
+// Every kind of request, at every spot on and just off the circle, whether it's allowed or not.
+fn prying(seat: Seat) -> List<Step> {
+  var steps: List<Step> = [:say(seat), :start(seat), :ready(seat), :draw_none(seat)]
+  for spot in 0..=26 {
+    steps += [:promise(seat, 1, spot), :draw(seat, spot, spot), :draw(seat, 1, spot)]
+    steps += [:draw(seat, spot, 25), :examine(seat, spot)]
+  }
+
+  for other in 0..5 { steps.push(:doubt(seat, other)) }
+  steps + [:draw_all(seat), :examine(seat, 2), :look(seat), :history(seat)]
+}
+
+// The seat pries in each phase, from this night's drawing to the next night's.
+fn prying_all_night(seat: Seat) -> List<Step> {
+  List.filled(4, prying(seat) + [:time_out]).flat_map(phase => phase) + prying(seat)
+}
+
+test "while the circle is drawn, no reply or refusal depends on another's drawing" {
+  spy = each(0, 2, 3)
+  drawing = each(Step.draw_all(1), :draw(1, 1, 1), :draw(1, 2, 3))
+  bare = transcripts(0, [], overlapping + [:draw_none(1)] + prying(spy))
+  drawn = transcripts(0, [], overlapping + [drawing] + prying(spy))
+  expect bare[1] != drawn[1]
+  expect bare[spy].contains(Refusal.not_promised.message) and not bare[spy].contains("SPIRIT")
+  for seat in [0, 2, 3, 4] { expect bare[seat] == drawn[seat] }
+}
+
+test "prying all night doesn't show who drew under an overlap" {
+  spying = prying_all_night(each(0, 3))
+  by_bob = transcripts(0, [], overlapping + [:draw(1, 1, 3), :draw(2, 1, 1)] + spying)
+  by_cy = transcripts(0, [], overlapping + [:draw(1, 1, 1), :draw(2, 1, 3)] + spying)
+  expect by_bob[0].contains("Spot 2 has 1 layer") and by_bob[0].contains("Night 2: drawing")
+  for seat in [0, 3, 4] { expect by_bob[seat] == by_cy[seat] }
+}
+
+test "prying all night doesn't show another's role or chalk" {
+  steps = overlapping + prying_all_night(each(0, 3))
+  one = transcripts(0, [(traitor_roll, 1), (bobs_first_ration_roll, 0)], steps)
+  other = transcripts(0, [(traitor_roll, 2), (bobs_first_ration_roll, 3)], steps)
+  expect one[1].contains("TRAITOR") and one[1].contains("You hold 4 chalk")
+  expect other[2].contains("TRAITOR") and other[1].contains("You hold 7 chalk")
+  expect one[0].contains("Night 2: drawing")
+  for seat in [0, 3, 4] { expect one[seat] == other[seat] }
+}
+
+test "nobody else can tell that a drawing was changed or refused" (seed: u8) {
+  wavering: List<Step> = [:draw(1, 9, 9), :draw_none(1), :draw_all(1), :draw(1, 9, 9)]
+  sure = transcripts(seed, [], overlapping + [:draw(1, 1, 2)] + afterward)
+  unsure = transcripts(seed, [], overlapping + wavering + [:draw(1, 1, 2)] + afterward)
+  expect sure[1].count("In secret") == 1 and unsure[1].count("In secret") == 3
+  expect sure[0].count("bob has finished drawing.") == 1
+  for seat in [0, 2, 3, 4] { expect sure[seat] == unsure[seat] }
 }
