@@ -1,0 +1,261 @@
+// Plays whole games in a room by typing lines, and checks what every player is told against a
+// referee's own record. The referee knows only the rules, and what was typed and told. It shares no
+// code with the game, so that one slip can't change both.
+import clock { FakeRandom }
+import ./command { Name }
+import ./room { ClientId, Room }
+
+const everyone: List<Name> = ["ann", "bob", "cy", "di", "ed", "flo", "gus", "hal"]
+const phase_time = 10s
+
+// One apprentice's part in one night. `arc` is as it's typed, and is empty if they sit out.
+data Part { arc: Text = "", promised: List<Int> = [], held: Int, drawn: List<Int> = [] }
+
+data Record { parts: List<Part>, stretch: Text? = none }
+
+type Referee { attic: Room, names: List<Name>, nights: List<Record> = [], sitting_out: Int? = none }
+
+fn Referee.new(player_count: Size) -> Referee {
+  var attic = Room("attic", phase_time)
+  names = copy everyone[..player_count]
+  for seat, name in names { attic.join(ClientId(seat), name) }
+  Referee { attic, names }
+}
+
+fn Referee.send(edit self, seat: Int, line: Str) {
+  some(:in_room(request)) = command.parse(line) else panic("it isn't for a room")
+  @attic.run(ClientId(seat), request)
+}
+
+// Returns what each player has been told since the last call.
+fn Referee.listen(edit self) -> List<Text> {
+  var heard = List.filled(@names.size, Text(""))
+  for letter in @attic.take_letters() { heard[Int(letter.to)].add("{letter.text}\n") }
+  heard
+}
+
+// Time runs out if anyone was silent. Otherwise the last move has already ended the phase.
+fn Referee.end_phase(edit self, is_anyone_silent: Bool) -> List<Text> {
+  if is_anyone_silent { @attic.ring_alarm_if_due(Clock.monotonic() + phase_time) }
+  @listen()
+}
+
+fn Referee.size(self) -> Int { 5 * @names.size }
+
+fn Referee.spots(self) -> List<Int> { List.filled_by(@size(), index => index + 1) }
+
+// Walks clockwise along an arc such as "24-4", or stays on a spot such as "7".
+fn Referee.walk(self, arc: Str) -> List<Int> {
+  (first, last) = arc.cut('-')
+  var spots: List<Int> = [number(first)]
+  while spots[spots.size - 1] != number(last else first) {
+    expect spots.size < @size()
+    spots.push(spots[spots.size - 1] % @size() + 1)
+  }
+
+  spots
+}
+
+fn Referee.breaches(self) -> Int { @nights.count(night => night.stretch is not none) }
+
+fn Referee.is_over(self) -> Bool { @breaches() == 3 or @nights.size - @breaches() == 3 }
+
+fn Record.layers(self, spot: Int) -> Int { @parts.count(part => part.drawn.has(spot)) }
+
+fn Record.promised_layers(self, spot: Int) -> Int { @parts.count(part => part.promised.has(spot)) }
+
+fn number(text: Str) -> Int { text.to_int() else panic("that isn't a number") }
+
+fn between(text: Str, opening: Str, closing: Str) -> Text {
+  text.cut_text(opening).1?.cut_text(closing).0 else panic("the words are missing")
+}
+
+fn one_in(n: Int) -> Bool { Random.below(n) == 0 }
+
+// Everyone has saved just what they didn't draw. Many lengthen their arcs, and a few move them.
+fn Referee.promise(edit self, heard: [Text], edit night: Record) -> List<Text> {
+  var is_anyone_silent = false
+  for seat in 0..@names.size {
+    saved = if @nights.last() is some(last) {
+      last.parts[seat].held - last.parts[seat].drawn.size
+    } else {
+      0
+    }
+
+    night.parts.push(Part { held: saved })
+    expect heard[seat].contains("You sit out tonight") == (@sitting_out == seat)
+    if @sitting_out == seat { continue }
+
+    expect heard[seat].contains("You have {saved} chalk saved")
+    var arc = between(heard[seat], "Your arc is ", ".")
+    if one_in(2) {
+      offered = @walk(arc)
+      first = if one_in(12) { 1 + Random.below(@size()) } else { offered[0] }
+      last = (first + offered.size - 1 + Random.below(2)) % @size() + 1
+      arc = "{first}-{last}"
+      @send(seat, "promise {arc}")
+    }
+
+    night.parts[seat] = Part { arc, promised: @walk(arc), held: saved }
+  }
+
+  for seat in 0..@names.size {
+    if @sitting_out == seat { continue }
+    if one_in(20) { is_anyone_silent = true } else { @send(seat, "ready") }
+  }
+
+  @end_phase(is_anyone_silent)
+}
+
+// Each is dealt about an even share. Most draw all that they can, and some skip spots or are
+// silent.
+fn Referee.draw(edit self, heard: [Text], edit night: Record) -> List<Text> {
+  share = @size().ceil_div(night.parts.count(part => part.arc != ""))
+  var is_anyone_silent = false
+  for seat in 0..@names.size {
+    if @sitting_out == seat { continue }
+    part = copy night.parts[seat]
+    held = number(between(heard[seat], "You hold ", " "))
+    expect share - 1 <= held - part.held <= share + 2
+    expect heard[seat].contains("You promised {part.arc}, which takes {part.promised.size}.")
+
+    by_need = part.promised.sorted_by(spot => (night.promised_layers(spot), spot))
+    var drawn = copy by_need.first_items(held)
+    if held < by_need.size {
+      expect @send(seat, "draw all") fails _
+      expect @send(seat, "draw {spaced(by_need[..held + 1])}") fails _
+    }
+
+    if one_in(8) {
+      is_anyone_silent = true
+    } else if held >= by_need.size and not one_in(12) {
+      @send(seat, "draw all")
+    } else {
+      drawn.retain(_ => not one_in(4))
+      @send(seat, "draw {spaced(drawn)}")
+    }
+
+    night.parts[seat] = Part { ..part, held, drawn }
+  }
+
+  @end_phase(is_anyone_silent)
+}
+
+fn spaced(spots: [Int]) -> Text {
+  if spots.is_empty() { "none" } else { spots.map(spot => "{spot}").join(" ") }
+}
+
+// The spirit gets in just when a spot is bare, and all are told the same ten spots around one.
+fn Referee.meet_spirit(self, heard: [Text], edit night: Record) {
+  is_open = @spots().any(spot => night.layers(spot) == 0)
+  expect heard.all(text => text.contains("THE CIRCLE HOLDS") != is_open)
+  expect heard.all(text => text.contains("THE SPIRIT GETS IN") == is_open)
+  if not is_open { return }
+
+  stretch = between(heard[0], "somewhere in ", ".")
+  expect heard.all(text => text.contains("THE SPIRIT GETS IN, somewhere in {stretch}.\n"))
+  expect @walk(stretch).size == 10
+  expect @walk(stretch).any(spot => night.layers(spot) == 0)
+  night.stretch = stretch
+}
+
+fn Referee.examine(edit self, night: Record) {
+  var picks = List<Int>()
+  for seat in 0..@names.size {
+    if one_in(8) { continue }
+    pick = 1 + Random.below(@size())
+    picks.push(pick)
+    @send(seat, "examine {pick}")
+  }
+
+  heard = @end_phase(picks.size < @names.size)
+  spot = number(between(heard[0], "\nSpot ", " "))
+  expect @spots().has(spot)
+  expect picks.all(other => picks.count(pick => pick == other) <= picks.count(pick => pick == spot))
+  expect heard.all(text => text.contains("\n{night.findings(spot)}\n"))
+}
+
+fn Record.findings(self, spot: Int) -> Text {
+  layers = if @layers(spot) == 1 { "1 layer" } else { "{@layers(spot)} layers" }
+  "Spot {spot} has {layers} of chalk, of {@promised_layers(spot)} promised."
+}
+
+fn Referee.vote(edit self) -> List<Text> {
+  var doubts = List.filled(@names.size, 0), turnout = 0
+  odds = 2 + Random.below(4)
+  for seat in 0..@names.size {
+    if one_in(8) { continue }
+    var trusted = List<Name>()
+    for other, name in @names {
+      if not one_in(odds) { trusted.push(name) } else if other != seat { doubts[other] += 1 }
+    }
+
+    turnout += 1
+    @send(seat, "trust {if trusted.is_empty() { "none" } else { trusted.join(", ") }}")
+  }
+
+  heard = @end_phase(turnout < @names.size)
+  most = doubts.max() else panic("a game has players")
+  @sitting_out = heard.find_where(text => text.contains("You sit out tonight"))
+  expect (@sitting_out is not none) == (2 * most > turnout)
+  if @sitting_out is some(seat) {
+    expect doubts[seat] == most
+    lots = if doubts.count(count => count == most) > 1 { ", loses the drawing of lots" } else { "" }
+    verdict = "\n{@names[seat]} is doubted by {most} of {turnout}{lots}, and sits out tonight.\n"
+    expect heard.all(text => text.contains(verdict))
+  } else {
+    expect heard.all(text => text.contains("so everyone draws tonight."))
+  }
+
+  heard
+}
+
+// Only the winning side is told that it won.
+fn Referee.end_game(self, heard: [Text], traitor: Int) {
+  score = "held {@nights.size - @breaches()}, breached {@breaches()}"
+  for seat, text in heard {
+    expect text.contains("== Game over ({score}) ==")
+    expect text.contains("You win!") == ((seat == traitor) == (@breaches() == 3))
+    expect text.contains("You lose.") != text.contains("You win!")
+  }
+}
+
+fn Referee.play_game(edit self) {
+  @nights = []
+  @sitting_out = none
+  @send(0, "start")
+  var heard = @listen()
+  traitor = heard.find_where(text => text.contains("You are the TRAITOR")) else panic("no traitor")
+  for seat, text in heard { expect text.contains("You are LOYAL") == (seat != traitor) }
+
+  loop {
+    var night = Record { parts: [] }
+    heard = @promise(heard, edit night)
+    heard = @draw(heard, edit night)
+    @meet_spirit(heard, edit night)
+    @nights.push(night)
+    if @is_over() { return @end_game(heard, traitor) }
+    @examine(night)
+    heard = @vote()
+  }
+}
+
+test "all that players are told agrees with the referee's record" (seed: u16) {
+  with Random = FakeRandom { seed } {
+    var referee = Referee(5 + seed % 4)
+    for _ in 0..2 { referee.play_game() }
+  }
+}
+
+test "the referee sees either side win, in short games and long ones" {
+  var scores = Set<(Int, Int)>()
+  with Random = FakeRandom.new() {
+    for game in 0..200 {
+      var referee = Referee(5 + game % 4)
+      referee.play_game()
+      scores.add((referee.nights.size - referee.breaches(), referee.breaches()))
+    }
+  }
+
+  expect scores == Set.of([(3, 0), (3, 1), (3, 2), (2, 3), (1, 3), (0, 3)])
+}
