@@ -15,6 +15,7 @@ The spec is a short brief, so these were decided here.
 5. Until the game is over, nobody is told another player's role, chalk or drawing, even by a refusal. Nor are they told that a drawing was changed or refused.
 6. A game has five to eight apprentices, and exactly one is the traitor.
 7. Nobody can hold up a game by going silent or leaving, and nobody can act or speak as someone else.
+8. When the game is over, each night is shown as it was really drawn, with the chalk that each held. Each gap is traced to just those who promised that spot, or to nobody if nobody did.
 
 ## Other rules
 - A ration is an even share of the circle among those who draw, rounded up, with from one piece less to two more. Whoever sits out gets none, and keeps what they had.

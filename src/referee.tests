@@ -11,7 +11,8 @@ const phase_time = 10s
 // One apprentice's part in one night. `arc` is as it's typed, and is empty if they sit out.
 data Part { arc: Text = "", promised: List<Int> = [], held: Int, drawn: List<Int> = [] }
 
-data Record { parts: List<Part>, stretch: Text? = none }
+// `minutes` has the lines that `history` should give for the night, below its chart.
+data Record { parts: List<Part> = [], stretch: Text? = none, minutes: List<Text> = [] }
 
 type Referee { attic: Room, names: List<Name>, nights: List<Record> = [], sitting_out: Int? = none }
 
@@ -150,6 +151,7 @@ fn Referee.meet_spirit(self, heard: [Text], edit night: Record) {
   is_open = @spots().any(spot => night.layers(spot) == 0)
   expect heard.all(text => text.contains("THE CIRCLE HOLDS") != is_open)
   expect heard.all(text => text.contains("THE SPIRIT GETS IN") == is_open)
+  night.minutes.push(heard[0].lines().first_where(line => line.contains(" THE ")) else "")
   if not is_open { return }
 
   stretch = between(heard[0], "somewhere in ", ".")
@@ -159,7 +161,7 @@ fn Referee.meet_spirit(self, heard: [Text], edit night: Record) {
   night.stretch = stretch
 }
 
-fn Referee.examine(edit self, night: Record) {
+fn Referee.examine(edit self, edit night: Record) {
   var picks = List<Int>()
   for seat in 0..@names.size {
     if one_in(8) { continue }
@@ -173,6 +175,7 @@ fn Referee.examine(edit self, night: Record) {
   expect @spots().has(spot)
   expect picks.all(other => picks.count(pick => pick == other) <= picks.count(pick => pick == spot))
   expect heard.all(text => text.contains("\n{night.findings(spot)}\n"))
+  night.minutes.push(night.findings(spot))
 }
 
 fn Record.findings(self, spot: Int) -> Text {
@@ -180,7 +183,7 @@ fn Record.findings(self, spot: Int) -> Text {
   "Spot {spot} has {layers} of chalk, of {@promised_layers(spot)} promised."
 }
 
-fn Referee.vote(edit self) -> List<Text> {
+fn Referee.vote(edit self, edit night: Record) -> List<Text> {
   var doubts = List.filled(@names.size, 0), turnout = 0
   odds = 2 + Random.below(4)
   for seat in 0..@names.size {
@@ -191,6 +194,9 @@ fn Referee.vote(edit self) -> List<Text> {
     }
 
     turnout += 1
+    doubted = @names.filter(name => name != @names[seat] and not trusted.has(name))
+    but = if doubted.is_empty() { "" } else { " but {doubted.join(", ")}" }
+    night.minutes.push("{@names[seat]} trusts everyone{but}.")
     @send(seat, "trust {if trusted.is_empty() { "none" } else { trusted.join(", ") }}")
   }
 
@@ -210,10 +216,92 @@ fn Referee.vote(edit self) -> List<Text> {
   heard
 }
 
-// Only the winning side is told that it won.
+fn Referee.row(self, label: Str, arc: Str, mark: fn(Int) -> Text) -> Text {
+  groups = @spots().map(spot => mark(spot)).chunks(5).map(group => group.join(""))
+  "  {label.pad_end(8)} {arc.pad_start(5)}  {groups.join(" ")}".trim_end()
+}
+
+fn Referee.spirit_rows(self, night: Record) -> List<Text> {
+  stretch = night.stretch else return []
+  inside = @walk(stretch)
+  [@row("spirit", stretch, spot => if inside.has(spot) { "~" } else { " " })]
+}
+
+// Returns each night's lines, from below its heading and its ruler to the next blank line.
+fn sections(text: Str) -> List<List<Text>> {
+  parts = text.split_text("\n-- Night ").list()
+  parts[1..].map(part => part.cut_text("\n\n").0.lines()[3..].map(line => Text(line)))
+}
+
+// `history` gives each earlier night just as it happened, and then tonight.
+fn Referee.check_history(edit self) {
+  seat = Random.below(@names.size)
+  @send(seat, "history")
+  told = sections(@listen()[seat])
+  expect told.size == @nights.size + 1
+  for index, night in @nights {
+    var rows = List<Text>()
+    for other, part in night.parts {
+      if part.arc == "" { continue }
+      rows.push(@row(@names[other], part.arc, spot => if part.promised.has(spot) {
+        "#"
+      } else {
+        "."
+      }))
+    }
+
+    rows.push(@row("promised", "", spot => "{night.promised_layers(spot)}"))
+    expect told[index] == rows + @spirit_rows(night) + night.minutes
+  }
+}
+
+// The reveal shows what each really held and drew on that night, and then whom each gap is down to.
+fn Referee.check_reveal(self, night: Record, lines: [Text]) {
+  gaps = @spots().filter(spot => night.layers(spot) == 0)
+  var rows = List<Text>(), blame = List<Text>()
+  for seat, part in night.parts {
+    if part.arc == "" { continue }
+    marks = @row(@names[seat], part.arc, spot => {
+      if part.drawn.has(spot) { "#" } else if part.promised.has(spot) { "x" } else { "." }
+    })
+
+    rows.push("{marks}  held {part.held}")
+    broken = gaps.filter(spot => part.promised.has(spot))
+    spare = part.held - part.drawn.size
+    excuse = if spare == 0 { "having run out of chalk" } else { "with {spare} chalk to spare" }
+    if not broken.is_empty() {
+      blame.push("{@names[seat]} left {spaced(broken)} bare, {excuse}.")
+    }
+  }
+
+  rows.push(@row("drawn", "", spot => "{night.layers(spot)}"))
+  unpromised = gaps.filter(spot => night.promised_layers(spot) == 0)
+  if not unpromised.is_empty() { blame.push("Nobody promised {spaced(unpromised)}.") }
+  expect lines.map(line => @with_arcs_spelled_out(line)) == rows + @spirit_rows(night) + blame
+}
+
+// Turns "cy left 24-1 bare" into "cy left 1 24 25 bare", and likewise for "Nobody promised".
+fn Referee.with_arcs_spelled_out(self, line: Str) -> Text {
+  if line.starts_with(" ") { return line }
+  (opening, closing) = if line.starts_with("Nobody") {
+    (" promised ", ".")
+  } else {
+    (" left ", " bare")
+  }
+
+  arcs = between(line, opening, closing)
+  spots = arcs.words().list().flat_map(arc => @walk(arc)).sorted()
+  line.replace("{opening}{arcs}{closing}", "{opening}{spaced(spots)}{closing}")
+}
+
+// Everyone is shown each night and the traitor, and only the winning side is told that it won.
 fn Referee.end_game(self, heard: [Text], traitor: Int) {
   score = "held {@nights.size - @breaches()}, breached {@breaches()}"
   for seat, text in heard {
+    revealed = sections(text)
+    expect revealed.size == @nights.size
+    for index, night in @nights { @check_reveal(night, revealed[index]) }
+    expect text.contains("\nThe traitor was {@names[traitor]}.\n")
     expect text.contains("== Game over ({score}) ==")
     expect text.contains("You win!") == ((seat == traitor) == (@breaches() == 3))
     expect text.contains("You lose.") != text.contains("You win!")
@@ -229,14 +317,16 @@ fn Referee.play_game(edit self) {
   for seat, text in heard { expect text.contains("You are LOYAL") == (seat != traitor) }
 
   loop {
-    var night = Record { parts: [] }
+    var night = Record {}
     heard = @promise(heard, edit night)
     heard = @draw(heard, edit night)
     @meet_spirit(heard, edit night)
     @nights.push(night)
     if @is_over() { return @end_game(heard, traitor) }
-    @examine(night)
-    heard = @vote()
+    @examine(edit night)
+    heard = @vote(edit night)
+    @nights[@nights.size - 1] = night
+    @check_history()
   }
 }
 
@@ -250,7 +340,9 @@ test "all that players are told agrees with the referee's record" (seed: u16) {
 test "the referee sees either side win, in short games and long ones" {
   var scores = Set<(Int, Int)>()
   with Random = FakeRandom.new() {
-    for game in 0..200 {
+    // A clean sweep for the loyal is rare, since the first night's rations so often fall short.
+    for game in 0..2000 {
+      if game >= 200 and scores.size == 6 { break }
       var referee = Referee(5 + game % 4)
       referee.play_game()
       scores.add((referee.nights.size - referee.breaches(), referee.breaches()))
