@@ -12,7 +12,21 @@ pub Arc is Shown {
 }
 
 pub fn Arc.covers(self, spot: Int) -> Bool {
+  claim result == @passes(spot)
+
   if @first <= @last { @first <= spot <= @last } else { spot >= @first or spot <= @last }
+}
+
+// This is `covers` for claims. An arc that wraps leaves out just the spots between its ends.
+pub spec fn Arc.passes(self, spot: Int) -> Bool {
+  if @last < @first { not (@last < spot < @first) } else { @first <= spot <= @last }
+}
+
+pub spec fn Arc.is_on(self, size: Int) -> Bool { 1 <= @first <= size and 1 <= @last <= size }
+
+// Goes once round the circle, and lists the spots that any of the arcs passes.
+pub spec fn walk(size: Int, arcs: [Arc]) -> [Int] {
+  range_list(1, size + 1).filter(spot => arcs.any(arc => arc.passes(spot)))
 }
 
 // Counts the clockwise steps from one spot to another.
@@ -27,6 +41,7 @@ pub proof fn an_arc_is_a_clockwise_walk(size: Int, arc: Arc, spot: Int) {
 
 // Lists the spots that any of the arcs covers, in order and once each.
 pub fn spots_of(size: Size, arcs: [Arc]) -> List<Int> {
+  claim result == walk(size, arcs)
   claim every spot: Int {
     result.has(spot) == (1 <= spot <= size and arcs.any(arc => arc.covers(spot)))
   }
@@ -35,6 +50,7 @@ pub fn spots_of(size: Size, arcs: [Arc]) -> List<Int> {
 }
 
 pub fn all_spots(size: Size) -> List<Int> {
+  claim result == range_list(1, size + 1)
   claim every spot: Int { result.has(spot) == (1 <= spot <= size) }
 
   List.filled_by(size, index => index + 1)

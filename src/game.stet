@@ -1,5 +1,7 @@
 // The rules of one game. Its secrets are private to this module, so the code that writes to players
 // can learn them only from `secrets_of` and `truth`.
+part rules
+
 import ./board { Board, Examination, Night, Phase }
 import ./chalk { Hand }
 import ./circle { Arc }
@@ -19,6 +21,7 @@ pub type Game {
 }
   claim 5 <= @hands.size <= 8 and @board.names.size == @hands.size
   claim 0 <= @traitor < @hands.size
+  claim @board.is_done.size == @hands.size and has_seats(@board.tonight, @hands.size)
 
 // What one apprentice knows that the others don't.
 pub data Secrets { is_traitor: Bool, hand: Hand }
@@ -50,7 +53,17 @@ pub fn Game.truth(self) -> Truth? {
 }
 
 pub fn Game.play(edit self, seat: Int, move: Move) fails Refusal {
+  require 0 <= seat < @hands.size
+
+  // Whether a move is refused, and why, depends on no secret but the mover's own chalk.
+  spec refusal = refusal_for(old @board, seat, (old @hands)[seat].chalk, move)
+  claim succeeds == (refusal is none)
+  claim if fails Refusal(reason) { refusal == reason }
   claim if fails { identical(self, old self) }
+
+  // A move is recorded as the mover's, and the board doesn't show what was drawn.
+  claim if succeeds { shows_move(old @board, @board, seat, move) }
+  claim @traitor == old @traitor and @past_hands == old @past_hands
 
   // No move makes chalk, or touches another apprentice's.
   claim every other in 0..@hands.size {
@@ -58,11 +71,23 @@ pub fn Game.play(edit self, seat: Int, move: Move) fails Refusal {
       and (other == seat or @hands[other].drawn == (old @hands)[other].drawn)
   }
 
+  claim if move is not :draw(_) | :draw_all { @hands == old @hands }
+
   // What goes on the circle is just what was asked for, and it was promised.
   claim if succeeds and move is :draw(arcs) {
     every spot in 1..=@board.circle_size() {
       @hands[seat].drawn.has(spot) == arcs.any(arc => arc.covers(spot))
     }
+  }
+
+  // Each spot takes one piece, however often the arcs go over it.
+  claim if succeeds and move is :draw(arcs) {
+    @hands[seat].drawn == circle.walk(5 * @hands.size, arcs)
+  }
+
+  claim if succeeds and move is :draw_all {
+    @board.tonight.promises[seat] is some(promised)
+      and @hands[seat].drawn == circle.walk(5 * @hands.size, [promised])
   }
 
   claim if succeeds and move is :draw(_) | :draw_all {
@@ -123,27 +148,6 @@ pub fn Game.advance(edit self) {
     :voting => @begin_night()
     :over => {}
   }
-}
-
-// The spirit enters exactly when a spot is bare, and the stretch that's announced has such a spot.
-spec fn Game.has_true_outcome(self) -> Bool {
-  size = 5 * @hands.size
-  outcome = @board.tonight.outcome else return false
-  match outcome {
-    :held => every spot in 1..=size {
-      any hand in @hands { hand.drawn.has(spot) }
-    }
-    :breached(stretch) => {
-      any spot in 1..=size { stretch.covers(spot) and chalk.is_gap(size, @hands, spot) }
-    }
-  }
-}
-
-// An examination counts the apprentices who drew on a spot of the circle.
-spec fn Game.has_true_examination(self) -> Bool {
-  found = @board.tonight.examination else return false
-  1 <= found.spot <= 5 * @hands.size
-    and found.layers == @hands.count(hand => hand.drawn.has(found.spot))
 }
 
 fn Game.begin_phase(edit self, phase: Phase) {

@@ -1,0 +1,82 @@
+// The terms in which Game's claims state the rules. They're written apart from the code that they
+// judge, so that one slip can't change both.
+part of game
+
+spec fn has_seats(night: Night, count: Int) -> Bool {
+  night.promises.size == count and night.picks.size == count and night.ballots.size == count
+}
+
+// Returns why a move is refused, or none if it's allowed. `held` is the mover's own chalk.
+spec fn refusal_for(board: Board, seat: Int, held: Int, move: Move) -> Refusal? {
+  size = 5 * board.names.size
+  promise = board.tonight.promises.get(seat) else none
+  match (board.phase, move) {
+    (:promising, :ready) => if promise is none { :sitting_out } else { none }
+    (:promising, :promise(arc)) => {
+      if promise is none { return :sitting_out }
+      if arc.is_on(size) { none } else { :no_such_spot }
+    }
+    (:drawing, :draw(arcs)) => {
+      promised = promise else return :sitting_out
+      refusal_to_draw(size, promised, held, arcs)
+    }
+    (:drawing, :draw_all) => {
+      promised = promise else return :sitting_out
+      refusal_to_draw(size, promised, held, [promised])
+    }
+    (:examining, :examine(spot)) => if 1 <= spot <= size { none } else { :no_such_spot }
+    (:voting, :trust(_)) => none
+    else => :wrong_phase
+  }
+}
+
+spec fn refusal_to_draw(size: Int, promised: Arc, held: Int, arcs: [Arc]) -> Refusal? {
+  if any arc in arcs { not arc.is_on(size) } { return :no_such_spot }
+  spots = circle.walk(size, arcs)
+  if any spot in spots { not promised.passes(spot) } { return :not_promised }
+  if spots.size > held { :not_enough_chalk } else { none }
+}
+
+// The board records an accepted move as the mover's, and is the same after every drawing.
+spec fn shows_move(before: Board, after: Board, seat: Int, move: Move) -> Bool {
+  require 0 <= seat < before.is_done.size and has_seats(before.tonight, before.is_done.size)
+
+  var expected = before
+  expected.is_done[seat] = true
+  match move {
+    :promise(arc) => {
+      expected.tonight.promises[seat] = arc
+      expected.is_done = before.is_done.map(_ => false)
+    }
+    :examine(spot) => expected.tonight.picks[seat] = spot
+    :trust(seats) => {
+      some(some(ballot)) = after.tonight.ballots.get(seat) else return false
+      if ballot.trusted != seats + [seat] { return false }
+      expected.tonight.ballots[seat] = ballot
+    }
+    :ready | :draw(_) | :draw_all => {}
+  }
+
+  after == expected
+}
+
+// The spirit enters exactly when a spot is bare, and the stretch that's announced has such a spot.
+spec fn Game.has_true_outcome(self) -> Bool {
+  size = 5 * @hands.size
+  outcome = @board.tonight.outcome else return false
+  match outcome {
+    :held => every spot in 1..=size {
+      any hand in @hands { hand.drawn.has(spot) }
+    }
+    :breached(stretch) => {
+      any spot in 1..=size { stretch.covers(spot) and chalk.is_gap(size, @hands, spot) }
+    }
+  }
+}
+
+// An examination counts the apprentices who drew on a spot of the circle.
+spec fn Game.has_true_examination(self) -> Bool {
+  found = @board.tonight.examination else return false
+  1 <= found.spot <= 5 * @hands.size
+    and found.layers == @hands.count(hand => hand.drawn.has(found.spot))
+}
