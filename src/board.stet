@@ -102,6 +102,14 @@ pub fn Board.promised_spots(self, seat: Int) -> List<Int> {
 
 // The seat's promised spots, beginning with those that the fewest others promised.
 pub fn Board.spots_by_need(self, seat: Int) -> List<Int> {
+  claim if @tonight.promises.get(seat) is some(some(promise)) {
+    is_permutation(result, circle.walk(5 * @names.size, [promise]))
+  }
+
+  claim every i in 0..result.size {
+    every j in 0..i { result[i] != result[j] }
+  }
+
   @promised_spots(seat).sorted_by(spot => @tonight.promised_layers(spot))
 }
 

@@ -138,6 +138,18 @@ pub fn Game.advance(edit self) {
   claim if old @board.phase == :drawing { @has_true_outcome() }
   claim if old @board.phase == :examining { @has_true_examination() and @hands == old @hands }
 
+  // The phases come in order, and what's on the board stays there.
+  claim follows(old @board, @board)
+
+  // Chalk comes only from the night's ration, and goes only into what's drawn.
+  claim every seat in 0..@hands.size {
+    hand_follows(old @board, seat, (old @hands)[seat], @hands[seat])
+  }
+
+  // A night's hands are saved as they were drawn.
+  claim @past_hands
+    == if old @board.phase == :voting { old @past_hands + [old @hands] } else { old @past_hands }
+
   match @board.phase {
     :promising => @deal_chalk()
     :drawing => {
@@ -169,7 +181,17 @@ fn Game.deal_chalk(edit self) {
 // Whoever hasn't drawn keeps as much of their promise as they can, so that a dropped connection
 // doesn't wreck the circle.
 fn Game.draw_for_latecomers(edit self) {
+  require @board.phase == :drawing
+  claim @board == old @board and @traitor == old @traitor and @past_hands == old @past_hands
+  claim every seat in 0..@hands.size {
+    hand_follows(@board, seat, (old @hands)[seat], @hands[seat])
+  }
+
   for seat in 0..@hands.size {
+    invariant @hands.size == (old @hands).size
+    invariant every later in seat..@hands.size { @hands[later] == (old @hands)[later] }
+    invariant every done in 0..seat { hand_follows(@board, done, (old @hands)[done], @hands[done]) }
+
     if not @board.awaits(seat) { continue }
     spots = @board.spots_by_need(seat)
     if not @hands[seat].draw(spots.first_items(@hands[seat].chalk)) {

@@ -60,6 +60,44 @@ spec fn shows_move(before: Board, after: Board, seat: Int, move: Move) -> Bool {
   after == expected
 }
 
+// How the board may change as a phase ends.
+spec fn follows(before: Board, after: Board) -> Bool {
+  (was, now) = (before.tonight, after.tonight)
+  if before.phase == :over { return after == before }
+  if after.names != before.names or after.is_done.has(true) { return false }
+  if before.phase != :voting and after.past != before.past { return false }
+  match before.phase {
+    :promising => after.phase == :drawing and now == was
+    :drawing => after.phase is :examining | :over and now == Night { ..was, outcome: now.outcome }
+    :examining => after.phase == :voting and now == Night { ..was, examination: now.examination }
+    :voting | :over => after.phase == :promising and after.past == before.past + [was]
+  }
+}
+
+// How one apprentice's hand may change as the board's phase ends.
+spec fn hand_follows(board: Board, seat: Int, before: Hand, after: Hand) -> Bool {
+  size = 5 * board.names.size
+  promise = board.tonight.promises.get(seat) else none
+  match board.phase {
+    :promising => {
+      if promise is none { return after == before }
+      share = size.ceil_div(max(board.tonight.promises.count(other => other is not none), 1))
+      after.drawn == before.drawn and share - 1 <= after.chalk - before.chalk <= share + 2
+    }
+    :drawing => {
+      // A drawing that was made stands. A latecomer draws as much of their promise as they can.
+      promised = promise else return after == before
+      if board.is_done.get(seat) == true { return after == before }
+      spots = circle.walk(size, [promised])
+      after.chalk == before.chalk
+        and after.drawn.size == min(before.chalk, spots.size)
+        and every i, spot in after.drawn { spots.has(spot) and not after.drawn[..i].has(spot) }
+    }
+    :voting => after.chalk == before.chalk - before.drawn.size and after.drawn.size == 0
+    :examining | :over => after == before
+  }
+}
+
 // The spirit enters exactly when a spot is bare, and the stretch that's announced has such a spot.
 spec fn Game.has_true_outcome(self) -> Bool {
   size = 5 * @hands.size
