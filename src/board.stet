@@ -58,6 +58,11 @@ pub fn Night.new(player_count: Size, sitting_out: Int?) -> Night {
   }
 }
 
+pub fn Board.begin_phase(edit self, phase: Phase) {
+  @phase = phase
+  @is_done = List.filled(@names.size, false)
+}
+
 pub fn Board.circle_size(self) -> Size { @names.size * spots_per_player }
 
 pub fn Board.has_spot(self, spot: Int) -> Bool { 1 <= spot <= @circle_size() }

@@ -23,6 +23,21 @@ pub type Game {
   claim 0 <= @traitor < @hands.size
   claim @board.is_done.size == @hands.size and has_seats(@board.tonight, @hands.size)
 
+  // What the board says of each night is true of the hands that are kept for it.
+  claim is_true_record(@board.tonight, @hands)
+  claim @past_hands.size == @board.past.size
+  claim every night in @board.past { night.outcome is not none and night.examination is not none }
+  claim every index, night in @board.past {
+    @past_hands[index].size == @hands.size and is_true_record(night, @past_hands[index])
+  }
+
+  // Nothing is drawn before the promises are fixed, or announced before the drawings are.
+  claim if @board.phase == :promising {
+    every hand in @hands { hand.drawn.size == 0 }
+  }
+  claim (@board.tonight.outcome is none) == (@board.phase is :promising | :drawing)
+  claim (@board.tonight.examination is not none) == (@board.phase == :voting)
+
 // What one apprentice knows that the others don't.
 pub data Secrets { is_traitor: Bool, hand: Hand }
 
@@ -47,6 +62,15 @@ pub fn Game.secrets_of(self, seat: Int) -> Secrets {
 
 pub fn Game.truth(self) -> Truth? {
   claim (result is not none) == (@board.phase == :over)
+  claim if result is some(truth) {
+    truth.traitor == @traitor and truth.hands == @past_hands + [@hands]
+  }
+
+  // Each night is revealed with the hands that made it turn out as it did.
+  claim if result is some(truth) {
+    truth.hands.size == @board.nights().size
+      and every index, night in @board.nights() { is_true_record(night, truth.hands[index]) }
+  }
 
   if @board.phase != :over { return none }
   Truth { traitor: @traitor, hands: @past_hands + [@hands] }
@@ -120,12 +144,16 @@ table phase_of(move: Move) -> Phase {
 }
 
 fn Game.promise(edit self, seat: Int, arc: Arc) {
+  require @board.phase == :promising
+
   if not @board.has_arc(arc) { fail Refusal.no_such_spot }
   @board.tonight.promises[seat] = arc
   @board.is_done = List.filled(@hands.size, false)  // What they agreed to has changed.
 }
 
 fn Game.draw(edit self, seat: Int, arcs: [Arc]) {
+  require @board.phase == :drawing
+
   if not arcs.all(arc => @board.has_arc(arc)) { fail Refusal.no_such_spot }
   spots = circle.spots_of(@board.circle_size(), arcs)
   if not spots.all(spot => @board.tonight.has_promised(seat, spot)) { fail Refusal.not_promised }
@@ -135,8 +163,10 @@ fn Game.draw(edit self, seat: Int, arcs: [Arc]) {
 // Ends this phase and begins the next, whether or not everyone has moved.
 pub fn Game.advance(edit self) {
   claim @traitor == old @traitor
-  claim if old @board.phase == :drawing { @has_true_outcome() }
-  claim if old @board.phase == :examining { @has_true_examination() and @hands == old @hands }
+  claim if old @board.phase == :drawing { has_true_outcome(@board.tonight, @hands) }
+  claim if old @board.phase == :examining {
+    has_true_examination(@board.tonight, @hands) and @hands == old @hands
+  }
 
   // The phases come in order, and what's on the board stays there.
   claim follows(old @board, @board)
@@ -162,12 +192,9 @@ pub fn Game.advance(edit self) {
   }
 }
 
-fn Game.begin_phase(edit self, phase: Phase) {
-  @board.phase = phase
-  @board.is_done = List.filled(@hands.size, false)
-}
-
 fn Game.deal_chalk(edit self) {
+  require @board.phase == :promising
+
   (least, most) = @board.ration_range()
   for seat in 0..@hands.size {
     if not @board.tonight.is_sitting_out(seat) {
@@ -175,7 +202,7 @@ fn Game.deal_chalk(edit self) {
     }
   }
 
-  @begin_phase(:drawing)
+  @board.begin_phase(:drawing)
 }
 
 // Whoever hasn't drawn keeps as much of their promise as they can, so that a dropped connection
@@ -201,24 +228,30 @@ fn Game.draw_for_latecomers(edit self) {
 }
 
 fn Game.let_spirit_arrive(edit self) {
+  require @board.phase == :drawing
+
   entry = chalk.find_entry(@board.circle_size(), @hands)
   @board.tonight.outcome = if entry is some(stretch) { :breached(stretch) } else { :held }
-  @begin_phase(if @board.winner() is none { :examining } else { :over })
+  @board.begin_phase(if @board.winner() is none { :examining } else { :over })
 }
 
 fn Game.examine(edit self) {
+  require @board.phase == :examining
+
   spot = draw_lots(tally.favorite_spots(@board.circle_size(), @board.tonight.picks))
     else panic("a circle has spots")
   @board.tonight.examination = Examination { spot, layers: chalk.layers(@hands, spot) }
-  @begin_phase(:voting)
+  @board.begin_phase(:voting)
 }
 
 fn Game.begin_night(edit self) {
+  require @board.phase == :voting
+
   sitting_out = draw_lots(tally.least_trusted(@board.tonight.ballots))
   @board.past.push(replace(edit @board.tonight, Night.new(@hands.size, sitting_out)))
   @past_hands.push(@hands)
   for edit hand in @hands { hand.begin_night() }
-  @begin_phase(:promising)
+  @board.begin_phase(:promising)
 }
 
 fn draw_lots(tied: [Int]) -> Int? {

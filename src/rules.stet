@@ -98,23 +98,39 @@ spec fn hand_follows(board: Board, seat: Int, before: Hand, after: Hand) -> Bool
   }
 }
 
-// The spirit enters exactly when a spot is bare, and the stretch that's announced has such a spot.
-spec fn Game.has_true_outcome(self) -> Bool {
-  size = 5 * @hands.size
-  outcome = @board.tonight.outcome else return false
+// All that the night's record says so far is true of these hands, which kept inside its promises.
+spec fn is_true_record(night: Night, hands: [Hand]) -> Bool {
+  has_seats(night, hands.size)
+    and (every seat, hand in hands { is_inside(5 * hands.size, night.promises[seat], hand) })
+    and (night.outcome is none or has_true_outcome(night, hands))
+    and (night.examination is none or has_true_examination(night, hands))
+}
+
+spec fn is_inside(size: Int, promise: Arc?, hand: Hand) -> Bool {
+  every spot in hand.drawn {
+    1 <= spot <= size and promise is some(arc) and arc.passes(spot)
+  }
+}
+
+// The spirit enters exactly when a spot is bare, and the ten spots that are announced include one.
+spec fn has_true_outcome(night: Night, hands: [Hand]) -> Bool {
+  size = 5 * hands.size
+  outcome = night.outcome else return false
   match outcome {
     :held => every spot in 1..=size {
-      any hand in @hands { hand.drawn.has(spot) }
+      any hand in hands { hand.drawn.has(spot) }
     }
     :breached(stretch) => {
-      any spot in 1..=size { stretch.covers(spot) and chalk.is_gap(size, @hands, spot) }
+      stretch.is_on(size)
+        and circle.steps(size, stretch.first, stretch.last) == 9
+        and any spot in 1..=size { stretch.passes(spot) and chalk.is_gap(size, hands, spot) }
     }
   }
 }
 
 // An examination counts the apprentices who drew on a spot of the circle.
-spec fn Game.has_true_examination(self) -> Bool {
-  found = @board.tonight.examination else return false
-  1 <= found.spot <= 5 * @hands.size
-    and found.layers == @hands.count(hand => hand.drawn.has(found.spot))
+spec fn has_true_examination(night: Night, hands: [Hand]) -> Bool {
+  found = night.examination else return false
+  1 <= found.spot <= 5 * hands.size
+    and found.layers == hands.count(hand => hand.drawn.has(found.spot))
 }
