@@ -39,14 +39,29 @@ pub fn Board.new(names: [Text]) -> Board {
 
 // Promises begin as an even split of the circle, in an order that changes each night.
 pub fn Night.new(player_count: Size, sitting_out: Int?) -> Night {
+  claim result.promises.size == player_count
+  claim result.picks.size == player_count and every pick in result.picks { pick is none }
+  claim result.ballots.size == player_count and every ballot in result.ballots { ballot is none }
+  claim result.outcome is none and result.examination is none
+  claim every seat, promise in result.promises { (promise is none) == (sitting_out == seat) }
+
   var order = List<Int>()
   for seat in 0..player_count {
+    invariant every other: Int {
+      order.has(other) == (0 <= other < seat and sitting_out != other)
+    }
+
     if sitting_out != seat { order.insert(Random.below(order.size + 1), seat) }
   }
 
   size = player_count * spots_per_player
   var promises: List<Arc?> = List.filled(player_count, none)
   for place, seat in order {
+    invariant promises.size == player_count
+    invariant every other, promise in promises {
+      (promise is not none) == order[..place].has(other)
+    }
+
     first = place * size / order.size + 1
     promises[seat] = Arc { first, last: (place + 1) * size / order.size }
   }
@@ -77,7 +92,19 @@ pub fn Board.breaches(self) -> Int {
   @nights().count(night => night.outcome is some(:breached(_)))
 }
 
+pub spec fn nights_held(nights: [Night]) -> Int {
+  nights.count(night => night.outcome is some(:held))
+}
+
+pub spec fn nights_breached(nights: [Night]) -> Int {
+  nights.count(night => night.outcome is some(:breached(_)))
+}
+
 pub fn Board.winner(self) -> Side? {
+  spec all_nights = @past + [@tonight]
+  claim (result == :loyal) == (nights_held(all_nights) >= 3)
+  claim (result == :traitor) == (nights_held(all_nights) < 3 and nights_breached(all_nights) >= 3)
+
   if @holds() >= nights_to_win { return :loyal }
   if @breaches() >= nights_to_win { return :traitor }
   none

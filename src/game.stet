@@ -2,7 +2,7 @@
 // can learn them only from `secrets_of` and `truth`.
 part rules
 
-import ./board { Board, Examination, Night, Phase }
+import ./board { Board, Examination, Night, Phase, nights_breached, nights_held }
 import ./chalk { Hand }
 import ./circle { Arc }
 import ./refusal { Refusal }
@@ -37,6 +37,13 @@ pub type Game {
   }
   claim (@board.tonight.outcome is none) == (@board.phase is :promising | :drawing)
   claim (@board.tonight.examination is not none) == (@board.phase == :voting)
+
+  // The game ends on the night that either side wins its third, so by the fifth at the latest.
+  claim nights_held(@board.past) < 3 and nights_breached(@board.past) < 3
+  claim @board.past.size == nights_held(@board.past) + nights_breached(@board.past)
+  claim (@board.phase == :over)
+    == (nights_held(@board.past + [@board.tonight]) == 3
+      or nights_breached(@board.past + [@board.tonight]) == 3)
 
 // What one apprentice knows that the others don't.
 pub data Secrets { is_traitor: Bool, hand: Hand }
@@ -168,6 +175,14 @@ pub fn Game.advance(edit self) {
     has_true_examination(@board.tonight, @hands) and @hands == old @hands
   }
 
+  // The spot that's examined is one that was picked most.
+  claim if old @board.phase == :examining {
+    @board.tonight.examination is some(found)
+      and tally.is_favorite(5 * @hands.size, @board.tonight.picks, found.spot)
+  }
+
+  claim if old @board.phase == :voting { obeys_vote(@board.tonight, (old @board).tonight.ballots) }
+
   // The phases come in order, and what's on the board stays there.
   claim follows(old @board, @board)
 
@@ -187,7 +202,7 @@ pub fn Game.advance(edit self) {
       @let_spirit_arrive()
     }
     :examining => @examine()
-    :voting => @begin_night()
+    :voting => @begin_night(draw_lots(tally.least_trusted(@board.tonight.ballots)))
     :over => {}
   }
 }
@@ -244,14 +259,16 @@ fn Game.examine(edit self) {
   @board.begin_phase(:voting)
 }
 
-fn Game.begin_night(edit self) {
+fn Game.begin_night(edit self, sitting_out: Int?) {
   require @board.phase == :voting
 
-  sitting_out = draw_lots(tally.least_trusted(@board.tonight.ballots))
   @board.past.push(replace(edit @board.tonight, Night.new(@hands.size, sitting_out)))
   @past_hands.push(@hands)
   for edit hand in @hands { hand.begin_night() }
+  prove @hands.size == (old @hands).size and @board.names.size == @hands.size
+  prove has_seats(@board.tonight, @hands.size)
   @board.begin_phase(:promising)
+  prove @board.is_done.size == @hands.size
 }
 
 fn draw_lots(tied: [Int]) -> Int? {

@@ -74,6 +74,18 @@ spec fn follows(before: Board, after: Board) -> Bool {
   }
 }
 
+// One of the least trusted sits out, if most voters doubt anyone. All the others take part.
+spec fn obeys_vote(night: Night, ballots: [Ballot?]) -> Bool {
+  if every seat in 0..ballots.size { not tally.is_least_trusted(ballots, seat) } {
+    return every promise in night.promises { promise is not none }
+  }
+
+  any seat in 0..ballots.size {
+    tally.is_least_trusted(ballots, seat)
+      and every other, promise in night.promises { (promise is none) == (other == seat) }
+  }
+}
+
 // How one apprentice's hand may change as the board's phase ends.
 spec fn hand_follows(board: Board, seat: Int, before: Hand, after: Hand) -> Bool {
   size = 5 * board.names.size

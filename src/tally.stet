@@ -1,12 +1,22 @@
 // Counts the group's votes. Whoever hasn't voted has none.
 import ./circle
 
+pub spec fn is_favorite(size: Int, picks: [Int?], spot: Int) -> Bool {
+  opaque
+  1 <= spot <= size and every other in 1..=size {
+    picks.count(pick => pick is some(picked) and picked == other)
+      <= picks.count(pick => pick is some(picked) and picked == spot)
+  }
+}
+
 // Returns the spots that were picked most, which is all of them if nobody picked.
 pub fn favorite_spots(size: Size, picks: [Int?]) -> List<Int> {
   claim every spot in result { 1 <= spot <= size }
   claim every spot in result {
     every other in 1..=size { votes_for(picks, other) <= votes_for(picks, spot) }
   }
+
+  claim every spot: Int { result.has(spot) == is_favorite(size, picks, spot) }
 
   spots = circle.all_spots(size)
   favorite = spots.max_by(spot => votes_for(picks, spot)) else return []
@@ -24,11 +34,27 @@ pub fn doubters(ballots: [Ballot?], seat: Int) -> Int {
 
 pub fn turnout(ballots: [Ballot?]) -> Int { ballots.count(ballot => ballot is not none) }
 
+// More than half of those who voted doubt the seat, and nobody is doubted by more.
+pub spec fn is_least_trusted(ballots: [Ballot?], seat: Int) -> Bool {
+  opaque
+  0 <= seat < ballots.size
+    and 2 * votes_against(ballots, seat) > ballots.count(ballot => ballot is not none)
+    and every other in 0..ballots.size {
+      votes_against(ballots, other) <= votes_against(ballots, seat)
+    }
+}
+
+spec fn votes_against(ballots: [Ballot?], seat: Int) -> Int {
+  ballots.count(ballot => ballot is some(cast) and not cast.trusted.has(seat))
+}
+
 // Returns the seats that the most voters doubt, if that's more than half of those who voted.
 pub fn least_trusted(ballots: [Ballot?]) -> List<Int> {
   claim every seat in result {
     0 <= seat < ballots.size and 2 * doubters(ballots, seat) > turnout(ballots)
   }
+
+  claim every seat: Int { result.has(seat) == is_least_trusted(ballots, seat) }
 
   seats = List.filled_by(ballots.size, seat => seat)
   most = seats.map(seat => doubters(ballots, seat)).max() else return []
