@@ -34,11 +34,30 @@ pub fn own_drawing(board: Board, secrets: Secrets) -> Text {
 
 // Tells how the last phase ended, just after the board has moved on from it.
 pub fn news(board: Board) -> List<Text> {
+  claim if board.phase is :examining | :over {
+    result.size == 1 and tells_outcome(result[0], board.tonight)
+  }
+
+  claim if board.phase == :voting and board.tonight.examination is some(found) {
+    result.size == 1
+      and result[0].starts_with("Spot {found.spot} has {found.layers.with_commas()} layer")
+  }
+
   match board.phase {
     :promising => if board.past.is_empty() { [] } else { [verdict(board)] }
     :drawing => ["The promises are made."]
     :examining | :over => [outcome(board.tonight)]
     :voting => findings(board.tonight)
+  }
+}
+
+// A stretch is read clockwise, so its ends have to come in order.
+spec fn tells_outcome(line: Str, night: Night) -> Bool {
+  outcome = night.outcome else return false
+  match outcome {
+    :held => line.ends_with("THE CIRCLE HOLDS.")
+    :breached(stretch) => stretch.first == stretch.last
+      or line.ends_with("THE SPIRIT GETS IN, somewhere in {stretch.first}-{stretch.last}.")
   }
 }
 
