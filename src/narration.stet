@@ -1,7 +1,7 @@
 // Puts a game into words. It's given only the public board, and the secrets of the one who'll read,
 // until the game is over and the truth comes out.
 import ./board { Board, Night, nights_to_win }
-import ./chalk
+import ./chalk { Hand }
 import ./chart
 import ./circle
 import ./game { Move, Secrets, Truth }
@@ -105,20 +105,50 @@ pub fn revelation(board: Board, truth: Truth) -> List<Text> {
   for index, night in board.nights() {
     hands = truth.hands[index]
     lines += ["", "-- Night {index + 1} --", chart.drawings(board, night, hands)]
-    gaps = chalk.gaps(board.circle_size(), hands)
+    blame = trace_gaps(board.circle_size(), night, hands)
     for seat, name in board.names {
-      broken = gaps.filter(spot => night.has_promised(seat, spot))
+      broken = blame.by_seat[seat]
       if broken.is_empty() { continue }
       spare = hands[seat].unused()
       excuse = if spare == 0 { "having run out of chalk" } else { "with {spare} chalk to spare" }
       lines.push("{name} left {spot_list(board, broken)} bare, {excuse}.")
     }
 
-    unclaimed = gaps.filter(spot => night.promised_layers(spot) == 0)
-    if not unclaimed.is_empty() { lines.push("Nobody promised {spot_list(board, unclaimed)}.") }
+    if not blame.unpromised.is_empty() {
+      lines.push("Nobody promised {spot_list(board, blame.unpromised)}.")
+    }
   }
 
   lines + ["", "The traitor was {board.names[truth.traitor]}."]
+}
+
+// A night's bare spots, by who promised them.
+data Blame { by_seat: List<List<Int>>, unpromised: List<Int> }
+
+fn trace_gaps(size: Size, night: Night, hands: [Hand]) -> Blame {
+  claim result.by_seat.size == night.promises.size
+  claim every seat, promise in night.promises {
+    every spot: Int {
+      result.by_seat[seat].has(spot)
+        == (chalk.is_gap(size, hands, spot) and promise is some(arc) and arc.passes(spot))
+    }
+  }
+
+  // No gap goes unexplained, and a broken promise is never put down to nobody.
+  claim every spot: Int {
+    result.unpromised.has(spot)
+      == (chalk.is_gap(size, hands, spot)
+        and not any promise in night.promises { promise is some(arc) and arc.passes(spot) })
+  }
+
+  gaps = chalk.gaps(size, hands)
+  Blame {
+    by_seat: List.filled_by(
+      night.promises.size,
+      seat => gaps.filter(spot => night.has_promised(seat, spot)),
+    ),
+    unpromised: gaps.filter(spot => night.promised_layers(spot) == 0),
+  }
 }
 
 fn prompt(board: Board, seat: Int, secrets: Secrets) -> Text {

@@ -1,5 +1,4 @@
 import ./board { Examination }
-import ./chalk { Hand }
 import ./circle { Arc }
 
 fn arc(first: Int, last: Int) -> Arc { Arc { first, last } }
