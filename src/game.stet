@@ -53,6 +53,13 @@ pub data Truth { traitor: Int, hands: List<List<Hand>> }
 
 pub fn Game.new(names: [Text]) -> Game fails Refusal {
   claim succeeds == (5 <= names.size <= 8)
+  claim if succeeds {
+    result.board.names == names and result.board.phase == :promising
+  }
+
+  claim if succeeds {
+    result.board.past.size == 0 and every hand in result.hands { hand.chalk == 0 }
+  }
 
   if names.size < min_players { fail Refusal.too_few }
   if names.size > max_players { fail Refusal.room_full }

@@ -30,6 +30,20 @@ pub type Room {
   alarm: Alarm? = none,
   letters: List<Letter> = [],
 }
+  // Silence can't hold up a game, since its clock is always running.
+  claim (@game is none) == (@alarm is none)
+
+  // Nobody shares a name or a connection, and nobody's seat moves during a game.
+  claim @members.size <= 8
+  claim @members.all_distinct(member => member.name)
+  claim every i, one in @members {
+    every j, other in @members { i == j or one.client is none or one.client != other.client }
+  }
+
+  claim if @game is some(current) {
+    current.board.names.size == @members.size
+      and every seat, member in @members { current.board.names[seat] == member.name }
+  }
 
 pub fn Room.new(name: Name, phase_time: Duration) -> Room { Room { name, phase_time } }
 
@@ -38,6 +52,8 @@ pub fn Room.is_deserted(self) -> Bool { @members.all(member => member.client is 
 pub fn Room.take_letters(edit self) -> List<Letter> { replace(edit @letters, []) }
 
 pub fn Room.join(edit self, client: ClientId, name: Name) fails Refusal {
+  require not @members.any(member => member.client == client)
+
   if @game is not none { fail Refusal.game_going_on }
   if @members.size >= max_players { fail Refusal.room_full }
   if @members.any(member => member.name == name) { fail Refusal.name_taken }
@@ -47,6 +63,16 @@ pub fn Room.join(edit self, client: ClientId, name: Name) fails Refusal {
 
 // Returns the connection that had the seat, since the server may not have noticed that it's dead.
 pub fn Room.rejoin(edit self, client: ClientId, key: Str) -> ClientId? fails Refusal {
+  require not @members.any(member => member.client == client)
+
+  // A seat changes hands only for its own key.
+  claim succeeds == any member in old @members { member.key == key }
+  claim @members.size == (old @members).size
+  claim every seat, member in @members {
+    member == (old @members)[seat]
+      or (member.key == key and member == Member { ..(old @members)[seat], client })
+  }
+
   seat = @members.find_where(member => sha256.constant_time_eq(member.key, key))
     else fail Refusal.wrong_key
   replaced = replace(edit @members[seat].client, client)
@@ -100,14 +126,15 @@ pub fn Room.ring_alarm_if_due(edit self, now: MonotonicTime) {
   }
 }
 
-fn Room.set_alarm(edit self) {
-  end = Clock.monotonic() + @phase_time
-  @alarm = if @phase_time > warning_time { :warning(end - warning_time) } else { :deadline(end) }
+fn first_alarm(phase_time: Duration) -> Alarm {
+  end = Clock.monotonic() + phase_time
+  if phase_time > warning_time { :warning(end - warning_time) } else { :deadline(end) }
 }
 
 fn Room.start(edit self) {
   if @game is not none { fail Refusal.game_going_on }
   started = Game(@members.map(member => Text(member.name)))
+  prove every seat, member in @members { started.board.names[seat] == member.name }
   for seat in 0..@members.size {
     @tell(seat, "If you're cut off, connect again and type `rejoin {@name} {@members[seat].key}`.")
     @tell(seat, narration.role(started.secrets_of(seat)))
@@ -116,7 +143,7 @@ fn Room.start(edit self) {
   @tell_everyone("Each phase ends when everyone has moved, or after {@phase_time}.")
   @announce_phase(started)
   @game = started
-  @set_alarm()
+  @alarm = first_alarm(@phase_time)
 }
 
 fn Room.play(edit self, seat: Int, move: Move) {
@@ -151,20 +178,23 @@ fn Room.awaited_seats(self) -> List<Int> {
 }
 
 fn Room.advance(edit self) {
-  var current = @game.take() else panic("only a game has phases")
+  var current = copy (@game else panic("only a game has phases"))
   current.advance()
   @announce_phase(current)
   if current.board.phase == :over {
+    @game = none
     @alarm = none
     @free_empty_seats()
     @tell_everyone(@describe_lobby())
   } else {
     @game = current
-    @set_alarm()
+    @alarm = first_alarm(@phase_time)
   }
 }
 
 fn Room.announce_phase(edit self, current: Game) {
+  claim identical(self, Room { ..old self, letters: @letters })
+
   for line in narration.news(current.board) { @tell_everyone(line) }
   if current.truth() is some(truth) {
     @tell_everyone(narration.revelation(current.board, truth).join("\n"))
@@ -175,7 +205,11 @@ fn Room.announce_phase(edit self, current: Game) {
   }
 }
 
-fn Room.free_empty_seats(edit self) { @members.retain(member => member.client is not none) }
+fn Room.free_empty_seats(edit self) {
+  require @game is none
+
+  @members.retain(member => member.client is not none)
+}
 
 fn Room.describe(self, seat: Int) -> Text {
   current = @game else return @describe_lobby()
@@ -200,9 +234,13 @@ fn Room.seat_of(self, client: ClientId) -> Int {
 }
 
 fn Room.tell(edit self, seat: Int, text: Str) {
+  claim identical(self, Room { ..old self, letters: @letters })
+
   if @members[seat].client is some(to) { @letters.push(Letter { to, text }) }
 }
 
 fn Room.tell_everyone(edit self, text: Str) {
+  claim identical(self, Room { ..old self, letters: @letters })
+
   for seat in 0..@members.size { @tell(seat, text) }
 }
