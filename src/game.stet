@@ -100,7 +100,7 @@ pub fn Game.play(edit self, seat: Int, move: Move) fails Refusal {
   claim if fails { identical(self, old self) }
 
   // A move is recorded as the mover's, and the board doesn't show what was drawn.
-  claim if succeeds { shows_move(old @board, @board, seat, move) }
+  claim if succeeds { @board == board_after(old @board, seat, move) }
   claim @traitor == old @traitor and @past_hands == old @past_hands
 
   // No move makes chalk, or touches another apprentice's.
@@ -118,14 +118,9 @@ pub fn Game.play(edit self, seat: Int, move: Move) fails Refusal {
     }
   }
 
-  // Each spot takes one piece, however often the arcs go over it.
-  claim if succeeds and move is :draw(arcs) {
-    @hands[seat].drawn == circle.walk(5 * @hands.size, arcs)
-  }
-
-  claim if succeeds and move is :draw_all {
-    @board.tonight.promises[seat] is some(promised)
-      and @hands[seat].drawn == circle.walk(5 * @hands.size, [promised])
+  // `draw all` draws the whole promise. A spot takes one piece, however many arcs go over it.
+  claim if succeeds {
+    @hands[seat].drawn == drawn_after(old @board, seat, (old @hands)[seat].drawn, move)
   }
 
   claim if succeeds and move is :draw(_) | :draw_all {

@@ -17,6 +17,8 @@ pub fn role(secrets: Secrets) -> Text {
 
 // Tells the room about a move that was just made. It never says what was drawn.
 pub fn move_made(board: Board, seat: Int, move: Move) -> Text {
+  claim if move is :draw(_) | :draw_all { result == "{board.names[seat]} has finished drawing." }
+
   name = board.names[seat]
   match move {
     :promise(arc) => "{name} promises {arc}. {unpromised(board)} Everyone has to be `ready` again."

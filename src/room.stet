@@ -1,4 +1,6 @@
 // A room of players: who is in it, the game that they're playing, and who is told what.
+part secrecy
+
 import codec
 import sha256
 import ./command { Name, RoomCommand }
@@ -89,6 +91,19 @@ pub fn Room.leave(edit self, client: ClientId) {
 }
 
 pub fn Room.run(edit self, client: ClientId, request: RoomCommand) fails Refusal {
+  @answer(client, request)
+  @advance_while_nobody_is_awaited()
+}
+
+// Does all that a request does within its phase. secrecy.stet proves that this leaks nothing, so
+// put any new command here.
+fn Room.answer(edit self, client: ClientId, request: RoomCommand) fails Refusal {
+  claim if fails { identical(self, old self) }
+  claim @members == old @members
+
+  // No request buys time.
+  claim if old @game is not none { @alarm == old @alarm }
+
   seat = @seat_of(client)
   match request {
     :say(text) => {
@@ -147,6 +162,29 @@ fn Room.start(edit self) {
 }
 
 fn Room.play(edit self, seat: Int, move: Move) {
+  require 0 <= seat < @members.size
+  claim if fails { identical(self, old self) }
+  claim identical(self, Room { ..old self, game: @game, letters: @letters })
+  claim succeeds == ((old self).refusal_for(seat, move) is none)
+  claim if fails Refusal(reason) { (old self).refusal_for(seat, move) == reason }
+  claim if succeeds {
+    old @game is some(before) and @game is some(after) and is_played(before, after, seat, move)
+  }
+
+  // Only the one who drew is told what they drew. The room hears of their first drawing alone.
+  claim if succeeds and old @game is some(before) and @game is some(after) {
+    is_drawing = before.board.phase == :drawing
+    is_public = not is_drawing or not before.board.is_done[seat]
+    drawing = narration.own_drawing(after.board, after.secrets_of(seat))
+    news = narration.move_made(after.board, seat, move)
+    every client: ClientId {
+      @told(client)
+        == (old self).told(client)
+          + line_if(is_drawing and @members[seat].client == client, drawing)
+          + line_if(is_public and has_client(@members, client), news)
+    }
+  }
+
   var played = copy @current_game()
   was_awaited = played.board.awaits(seat)
   played.play(seat, move)
@@ -162,7 +200,6 @@ fn Room.play(edit self, seat: Int, move: Move) {
   }
 
   @game = played
-  @advance_while_nobody_is_awaited()
 }
 
 fn Room.advance_while_nobody_is_awaited(edit self) {
@@ -235,12 +272,25 @@ fn Room.seat_of(self, client: ClientId) -> Int {
 
 fn Room.tell(edit self, seat: Int, text: Str) {
   claim identical(self, Room { ..old self, letters: @letters })
+  claim every client: ClientId {
+    @told(client) == (old self).told(client) + line_if(@members[seat].client == client, text)
+  }
 
   if @members[seat].client is some(to) { @letters.push(Letter { to, text }) }
 }
 
 fn Room.tell_everyone(edit self, text: Str) {
   claim identical(self, Room { ..old self, letters: @letters })
+  claim every client: ClientId {
+    @told(client) == (old self).told(client) + line_if(has_client(@members, client), text)
+  }
 
-  for seat in 0..@members.size { @tell(seat, text) }
+  for seat in 0..@members.size {
+    invariant identical(self, Room { ..old self, letters: @letters })
+    invariant every client: ClientId {
+      @told(client) == (old self).told(client) + line_if(has_client(@members[..seat], client), text)
+    }
+
+    @tell(seat, text)
+  }
 }

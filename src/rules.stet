@@ -7,7 +7,7 @@ spec fn has_seats(night: Night, count: Int) -> Bool {
 }
 
 // Returns why a move is refused, or none if it's allowed. `held` is the mover's own chalk.
-spec fn refusal_for(board: Board, seat: Int, held: Int, move: Move) -> Refusal? {
+pub spec fn refusal_for(board: Board, seat: Int, held: Int, move: Move) -> Refusal? {
   size = 5 * board.names.size
   promise = board.tonight.promises.get(seat) else none
   match (board.phase, move) {
@@ -37,27 +37,38 @@ spec fn refusal_to_draw(size: Int, promised: Arc, held: Int, arcs: [Arc]) -> Ref
   if spots.size > held { :not_enough_chalk } else { none }
 }
 
-// The board records an accepted move as the mover's, and is the same after every drawing.
-spec fn shows_move(before: Board, after: Board, seat: Int, move: Move) -> Bool {
-  require 0 <= seat < before.is_done.size and has_seats(before.tonight, before.is_done.size)
+// Returns the board after an accepted move, which is the same for every drawing.
+pub spec fn board_after(board: Board, seat: Int, move: Move) -> Board {
+  require 0 <= seat < board.is_done.size and has_seats(board.tonight, board.is_done.size)
 
-  var expected = before
-  expected.is_done[seat] = true
+  var after = board
+  after.is_done[seat] = true
   match move {
     :promise(arc) => {
-      expected.tonight.promises[seat] = arc
-      expected.is_done = before.is_done.map(_ => false)
+      after.tonight.promises[seat] = arc
+      after.is_done = board.is_done.map(_ => false)
     }
-    :examine(spot) => expected.tonight.picks[seat] = spot
-    :trust(seats) => {
-      some(some(ballot)) = after.tonight.ballots.get(seat) else return false
-      if ballot.trusted != seats + [seat] { return false }
-      expected.tonight.ballots[seat] = ballot
+    :examine(spot) => after.tonight.picks[seat] = spot
+
+    // No list can be longer than this, so a move with one would have panicked.
+    :trust(seats) if seats.size < 1 << 48 => after.tonight.ballots[seat] = Ballot {
+      trusted: seats + [seat],
     }
-    :ready | :draw(_) | :draw_all => {}
+    :trust(_) | :ready | :draw(_) | :draw_all => {}
   }
 
-  after == expected
+  after
+}
+
+// Returns what's on the circle from the mover, after an accepted move.
+pub spec fn drawn_after(board: Board, seat: Int, drawn: [Int], move: Move) -> [Int] {
+  size = 5 * board.names.size
+  if move is :draw(arcs) { return circle.walk(size, arcs) }
+  if move is :draw_all and board.tonight.promises.get(seat) is some(some(promised)) {
+    return circle.walk(size, [promised])
+  }
+
+  drawn
 }
 
 // How the board may change as a phase ends.
@@ -145,4 +156,13 @@ spec fn has_true_examination(night: Night, hands: [Hand]) -> Bool {
   found = night.examination else return false
   1 <= found.spot <= 5 * hands.size
     and found.layers == hands.count(hand => hand.drawn.has(found.spot))
+}
+
+// These let other modules' claims name a secret, which their code still can't read.
+pub spec fn Game.is_traitor(self, seat: Int) -> Bool { seat == @traitor }
+
+pub spec fn Game.hand_of(self, seat: Int) -> Hand {
+  require 0 <= seat < @board.names.size
+
+  @hands[seat]
 }

@@ -1,0 +1,130 @@
+// Proves that no request gives a secret away. Nothing calls this code. It makes requests in two
+// rooms that look alike to one viewer, and claims that they still do.
+part of room
+
+// Both rooms have a game, and agree on all that the viewer may know. The others' roles, chalk,
+// drawings, keys and letters may differ in any way.
+spec fn look_alike(one: Room, other: Room, viewer: ClientId) -> Bool {
+  one_game = one.game else return false
+  other_game = other.game else return false
+  one.told(viewer) == other.told(viewer)
+    and one_game.board == other_game.board
+    and one.alarm == other.alarm
+    and one.members.size == other.members.size
+    and every seat, member in one.members {
+      member.client == other.members[seat].client
+        and (member.client != viewer or has_same_secrets(one_game, other_game, seat))
+    }
+}
+
+spec fn has_same_secrets(one: Game, other: Game, seat: Int) -> Bool {
+  require 0 <= seat < one.board.names.size and seat < other.board.names.size
+
+  one.is_traitor(seat) == other.is_traitor(seat) and one.hand_of(seat) == other.hand_of(seat)
+}
+
+spec fn is_a_drawing(request: RoomCommand) -> Bool { request is :play(:draw(_) | :draw_all) }
+
+// Whatever the viewer sends, and whatever another sends apart from a drawing, neither a refusal nor
+// what the viewer is told depends on anyone else's secrets.
+pub fn a_request_shows_nothing(
+  edit one: Room,
+  edit other: Room,
+  viewer: ClientId,
+  sender: ClientId,
+  request: RoomCommand,
+) -> ProofOnly<Bool> fails nothing {
+  proved require look_alike(one, other, viewer)
+  proved require sender == viewer or not is_a_drawing(request)
+  claim result
+
+  prove one.seat_of(sender) == other.seat_of(sender)
+  refusal = one.refusal_of(sender, request)
+  other_refusal = other.refusal_of(sender, request)
+  prove refusal == other_refusal by { cases request }
+  prove one.game is some(a) and other.game is some(b) and a.board == b.board by { cases request }
+  prove one.told(viewer) == other.told(viewer) by { cases request }
+  proof_only(refusal == other_refusal and look_alike(one, other, viewer))
+}
+
+// Any two drawings that are accepted look the same to everyone else.
+pub fn a_drawing_shows_nothing(
+  edit one: Room,
+  edit other: Room,
+  viewer: ClientId,
+  sender: ClientId,
+  drawing: RoomCommand,
+  other_drawing: RoomCommand,
+) -> ProofOnly<Bool> fails nothing {
+  proved require look_alike(one, other, viewer)
+  proved require sender != viewer and is_a_drawing(drawing) and is_a_drawing(other_drawing)
+  claim result
+
+  prove one.seat_of(sender) == other.seat_of(sender)
+  if one.refusal_of(sender, drawing) is not none { return proof_only(true) }
+  if other.refusal_of(sender, other_drawing) is not none { return proof_only(true) }
+  prove one.game is some(a) and other.game is some(b) and a.board == b.board
+  prove one.told(viewer) == other.told(viewer)
+  proof_only(look_alike(one, other, viewer))
+}
+
+// A drawing that's refused, or that replaces an earlier one, looks like no request at all.
+pub fn second_thoughts_show_nothing(
+  edit room: Room,
+  viewer: ClientId,
+  sender: ClientId,
+  drawing: RoomCommand,
+) -> ProofOnly<Bool> fails nothing {
+  proved require sender != viewer and is_a_drawing(drawing)
+  claim result
+
+  before = copy room
+  current = before.game else return proof_only(true)
+  has_drawn = current.board.is_done[before.seat_of(sender)]
+  if room.refusal_of(sender, drawing) is none and not has_drawn { return proof_only(true) }
+  prove room.game is some(after) and after.board == current.board
+  prove room.told(viewer) == before.told(viewer)
+  proof_only(look_alike(before, room, viewer))
+}
+
+fn Room.refusal_of(edit self, sender: ClientId, request: RoomCommand) -> Refusal? {
+  @answer(sender, request) catch reason { return reason }
+  none
+}
+
+// The rest are terms for the claims in room.stet.
+
+// Returns the lines that are on their way to a client.
+spec fn Room.told(self, client: ClientId) -> [Text] {
+  @letters.filter(letter => letter.to == client).map(letter => letter.text)
+}
+
+spec fn line_if(is_told: Bool, line: Text) -> [Text] {
+  if is_told { [line] } else { [] }
+}
+
+spec fn has_client(members: [Member], client: ClientId) -> Bool {
+  members.any(member => member.client == client)
+}
+
+spec fn Room.refusal_for(self, seat: Int, move: Move) -> Refusal? {
+  require 0 <= seat < @members.size
+
+  current = @game else return :no_game
+  game.refusal_for(current.board, seat, current.hand_of(seat).chalk, move)
+}
+
+// All that an accepted move does to a game.
+spec fn is_played(before: Game, after: Game, seat: Int, move: Move) -> Bool {
+  require 0 <= seat < before.board.names.size
+
+  drawn = game.drawn_after(before.board, seat, before.hand_of(seat).drawn, move)
+  after.board == game.board_after(before.board, seat, move)
+    and after.board.names.size == before.board.names.size
+    and every other in 0..before.board.names.size {
+      (was, now) = (before.hand_of(other), after.hand_of(other))
+      after.is_traitor(other) == before.is_traitor(other)
+        and now.chalk == was.chalk
+        and now.drawn == if other == seat { drawn } else { was.drawn }
+    }
+}
