@@ -71,6 +71,9 @@ pub fn Game.new(names: [Text]) -> Game fails Refusal {
 }
 
 pub fn Game.secrets_of(self, seat: Int) -> Secrets {
+  require 0 <= seat < @hands.size
+  claim result.is_traitor == @is_traitor(seat) and result.hand == @hand_of(seat)
+
   Secrets { is_traitor: seat == @traitor, hand: @hands[seat] }
 }
 

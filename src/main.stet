@@ -4,8 +4,13 @@ import cli
 import net
 import tasks
 import server/listener
+import ./game { Game }
 import ./hall { Shared }
+import ./room { Room }
 import ./talk
+
+// Only these read a player's secrets, so that a new path can't go around the checks on them.
+claim never uses Game.secrets_of except [Room.start, Room.play, Room.describe, Room.announce_phase]
 
 type PhaseTime = Duration where it > 0s
 

@@ -4,7 +4,8 @@ part secrecy
 import codec
 import sha256
 import ./command { Name, RoomCommand }
-import ./game { Game, Move, max_players, min_players }
+import ./board { Board }
+import ./game { Game, Move, Secrets, max_players, min_players }
 import ./narration
 import ./refusal { Refusal }
 
@@ -232,14 +233,52 @@ fn Room.advance(edit self) {
 fn Room.announce_phase(edit self, current: Game) {
   claim identical(self, Room { ..old self, letters: @letters })
 
-  for line in narration.news(current.board) { @tell_everyone(line) }
+  // Until the game is over, each is told the board's news, and no secrets but their own.
+  claim if current.board.phase != :over {
+    every seat, member in @members {
+      if member.client is some(client) {
+        @told(client)
+          == (old self).told(client)
+            + narration.news(current.board)
+            + [scene_for(current.board, seat, current.secrets_of(seat))]
+      }
+    }
+  }
+
+  news = narration.news(current.board)
+  for count, line in news {
+    invariant identical(self, Room { ..old self, letters: @letters })
+    invariant every client: ClientId {
+      if has_client(@members, client) { @told(client) == (old self).told(client) + news[..count] }
+    }
+
+    @tell_everyone(line)
+  }
+
   if current.truth() is some(truth) {
     @tell_everyone(narration.revelation(current.board, truth).join("\n"))
   }
 
+  spec before = self
   for seat in 0..@members.size {
-    @tell(seat, narration.scene(current.board, seat, current.secrets_of(seat)).join("\n"))
+    invariant identical(self, Room { ..old self, letters: @letters })
+    invariant every other, member in @members {
+      if member.client is some(client) {
+        if other < seat {
+          @told(client)
+            == before.told(client) + [scene_for(current.board, other, current.secrets_of(other))]
+        } else {
+          @told(client) == before.told(client)
+        }
+      }
+    }
+
+    @tell(seat, scene_for(current.board, seat, current.secrets_of(seat)))
   }
+}
+
+fn scene_for(board: Board, seat: Int, secrets: Secrets) -> Text {
+  narration.scene(board, seat, secrets).join("\n")
 }
 
 fn Room.free_empty_seats(edit self) {
