@@ -36,4 +36,11 @@ test "one bare spot lets the spirit in, and may be anywhere in the stretch" {
   expect starts.size == 10
 }
 
+test "the spirit may enter by any of several gaps" {
+  hands = [hand_with(circle.all_spots(40).filter(spot => spot != 5 and spot != 25))]
+  stretches = List.filled_by(100, _ => find_entry(40, hands) else panic("the circle held"))
+  expect stretches.any(stretch => stretch.covers(5))
+    and stretches.any(stretch => stretch.covers(25))
+}
+
 test "the spirit enters a circle that nobody drew" { expect find_entry(25, []) is not none }

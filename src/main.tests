@@ -264,6 +264,30 @@ test "when several rejoin one seat at once, one connection keeps it" with scenar
   })
 }
 
+test "a player who has rejoined may stay silent, like any other" with scenarios {
+  with_server(() => {
+    _ = send("phone", rejoin_line(start_game()[1]))
+    wait(11m)
+    _ = receive("phone")
+    expect send("phone", "history").contains("-- Night 1 --")
+  })
+}
+
+test "after a time limit, a phase that waits only for those who left is skipped" with scenarios {
+  with_server(() => {
+    _ = start_game()
+    for line in ["ready", "draw none", "examine 1"] { _ = all_send(line) }
+    for name in five[1..] {
+      _ = send(name, "trust all but ann")
+      close(name)
+    }
+
+    // Ann doesn't vote, and then sits out, so there's nobody to promise or draw.
+    wait(3m + 1s)
+    expect receive("ann").contains("Night 2: examining")
+  })
+}
+
 test "a room closes when its last player goes" with scenarios {
   with_server(() => {
     line = rejoin_line(start_game()[0])

@@ -14,7 +14,14 @@ data Part { arc: Text = "", promised: List<Int> = [], held: Int, drawn: List<Int
 // `minutes` has the lines that `history` should give for the night, below its chart.
 data Record { parts: List<Part> = [], stretch: Text? = none, minutes: List<Text> = [] }
 
-type Referee { attic: Room, names: List<Name>, nights: List<Record> = [], sitting_out: Int? = none }
+type Referee {
+  attic: Room,
+  names: List<Name>,
+  nights: List<Record> = [],
+  sitting_out: Int? = none,
+  is_careful: Bool = false,
+  traitor: Int = 0,
+}
 
 fn Referee.new(player_count: Size) -> Referee {
   var attic = Room("attic", phase_time)
@@ -57,6 +64,14 @@ fn Referee.walk(self, arc: Str) -> List<Int> {
   spots
 }
 
+fn Referee.spots_in(self, arcs: Str) -> List<Int> {
+  if arcs == "none" { [] } else { arcs.words().list().flat_map(arc => @walk(arc)).sorted() }
+}
+
+fn Referee.share(self) -> Int {
+  @size().ceil_div(@names.size - Int(@sitting_out is not none))
+}
+
 fn Referee.breaches(self) -> Int { @nights.count(night => night.stretch is not none) }
 
 fn Referee.is_over(self) -> Bool { @breaches() == 3 or @nights.size - @breaches() == 3 }
@@ -73,6 +88,9 @@ fn between(text: Str, opening: Str, closing: Str) -> Text {
 
 fn one_in(n: Int) -> Bool { Random.below(n) == 0 }
 
+// In some games everyone plays carefully, or the circle would seldom hold.
+fn Referee.strays(self, odds: Int) -> Bool { not @is_careful and one_in(odds) }
+
 // Everyone has saved just what they didn't draw. Many lengthen their arcs, and a few move them.
 fn Referee.promise(edit self, heard: [Text], edit night: Record) -> List<Text> {
   var is_anyone_silent = false
@@ -88,8 +106,9 @@ fn Referee.promise(edit self, heard: [Text], edit night: Record) -> List<Text> {
     if @sitting_out == seat { continue }
 
     expect heard[seat].contains("You have {saved} chalk saved")
+    expect heard[seat].contains("will be dealt {@share() - 1} to {@share() + 2}.")
     var arc = between(heard[seat], "Your arc is ", ".")
-    if one_in(2) {
+    if @strays(2) {
       offered = @walk(arc)
       first = if one_in(12) { 1 + Random.below(@size()) } else { offered[0] }
       last = (first + offered.size - 1 + Random.below(2)) % @size() + 1
@@ -111,13 +130,13 @@ fn Referee.promise(edit self, heard: [Text], edit night: Record) -> List<Text> {
 // Each is dealt about an even share. Most draw all that they can, and some skip spots or are
 // silent.
 fn Referee.draw(edit self, heard: [Text], edit night: Record) -> List<Text> {
-  share = @size().ceil_div(night.parts.count(part => part.arc != ""))
-  var is_anyone_silent = false
+  for seat in 0..@names.size { expect @send(seat, "say psst") fails :silence }
+  var silent = List<Int>()
   for seat in 0..@names.size {
     if @sitting_out == seat { continue }
     part = copy night.parts[seat]
     held = number(between(heard[seat], "You hold ", " "))
-    expect share - 1 <= held - part.held <= share + 2
+    expect @share() - 1 <= held - part.held <= @share() + 2
     expect heard[seat].contains("You promised {part.arc}, which takes {part.promised.size}.")
 
     by_need = part.promised.sorted_by(spot => (night.promised_layers(spot), spot))
@@ -128,18 +147,26 @@ fn Referee.draw(edit self, heard: [Text], edit night: Record) -> List<Text> {
     }
 
     if one_in(8) {
-      is_anyone_silent = true
-    } else if held >= by_need.size and not one_in(12) {
+      silent.push(seat)
+    } else if held >= by_need.size and not @strays(12) {
       @send(seat, "draw all")
     } else {
-      drawn.retain(_ => not one_in(4))
+      drawn.retain(_ => not @strays(4))
       @send(seat, "draw {spaced(drawn)}")
     }
 
     night.parts[seat] = Part { ..part, held, drawn }
   }
 
-  @end_phase(is_anyone_silent)
+  told = @end_phase(not silent.is_empty())
+  for seat, part in night.parts {
+    has_drawn = @sitting_out != seat and not silent.has(seat)
+    expect told[seat].count("In secret") == Int(has_drawn)
+    expect told.all(text => text.count("{@names[seat]} has finished drawing.") == Int(has_drawn))
+    if has_drawn { @check_own_drawing(told[seat], part) }
+  }
+
+  told
 }
 
 fn spaced(spots: [Int]) -> Text {
@@ -162,15 +189,17 @@ fn Referee.meet_spirit(self, heard: [Text], edit night: Record) {
 }
 
 fn Referee.examine(edit self, edit night: Record) {
-  var picks = List<Int>()
+  var picks = List<Int>(), announced = ""
   for seat in 0..@names.size {
     if one_in(8) { continue }
     pick = 1 + Random.below(@size())
     picks.push(pick)
+    announced.add("{@names[seat]} wants to examine spot {pick}.\n")
     @send(seat, "examine {pick}")
   }
 
   heard = @end_phase(picks.size < @names.size)
+  expect heard.all(text => text.starts_with(announced))
   spot = number(between(heard[0], "\nSpot ", " "))
   expect @spots().has(spot)
   expect picks.all(other => picks.count(pick => pick == other) <= picks.count(pick => pick == spot))
@@ -190,7 +219,7 @@ fn Referee.vote(edit self, edit night: Record) -> List<Text> {
     if one_in(8) { continue }
     var trusted = List<Name>()
     for other, name in @names {
-      if not one_in(odds) { trusted.push(name) } else if other != seat { doubts[other] += 1 }
+      if not @strays(odds) { trusted.push(name) } else if other != seat { doubts[other] += 1 }
     }
 
     turnout += 1
@@ -231,6 +260,26 @@ fn Referee.spirit_rows(self, night: Record) -> List<Text> {
 fn sections(text: Str) -> List<List<Text>> {
   parts = text.split_text("\n-- Night ").list()
   parts[1..].map(part => part.cut_text("\n\n").0.lines()[3..].map(line => Text(line)))
+}
+
+// `look` gives each player their own role and drawing.
+fn Referee.check_look(edit self, night: Record) {
+  for seat, part in night.parts {
+    @send(seat, "look")
+    heard = @listen()
+    expect heard.count(text => text != "") == 1
+    expect heard[seat].contains(if seat == @traitor { "the TRAITOR" } else { "are LOYAL" })
+    if part.drawn.is_empty() {
+      expect not heard[seat].contains("In secret")
+    } else {
+      @check_own_drawing(heard[seat], part)
+    }
+  }
+}
+
+fn Referee.check_own_drawing(self, heard: Str, part: Part) {
+  expect @spots_in(between(heard, "In secret, you draw ", ",")) == part.drawn.sorted()
+  expect heard.contains(", and keep {part.held - part.drawn.size} chalk.\n")
 }
 
 // `history` gives each earlier night just as it happened, and then tonight.
@@ -290,20 +339,19 @@ fn Referee.with_arcs_spelled_out(self, line: Str) -> Text {
   }
 
   arcs = between(line, opening, closing)
-  spots = arcs.words().list().flat_map(arc => @walk(arc)).sorted()
-  line.replace("{opening}{arcs}{closing}", "{opening}{spaced(spots)}{closing}")
+  line.replace("{opening}{arcs}{closing}", "{opening}{spaced(@spots_in(arcs))}{closing}")
 }
 
 // Everyone is shown each night and the traitor, and only the winning side is told that it won.
-fn Referee.end_game(self, heard: [Text], traitor: Int) {
+fn Referee.end_game(self, heard: [Text]) {
   score = "held {@nights.size - @breaches()}, breached {@breaches()}"
   for seat, text in heard {
     revealed = sections(text)
     expect revealed.size == @nights.size
     for index, night in @nights { @check_reveal(night, revealed[index]) }
-    expect text.contains("\nThe traitor was {@names[traitor]}.\n")
+    expect text.contains("\nThe traitor was {@names[@traitor]}.\n")
     expect text.contains("== Game over ({score}) ==")
-    expect text.contains("You win!") == ((seat == traitor) == (@breaches() == 3))
+    expect text.contains("You win!") == ((seat == @traitor) == (@breaches() == 3))
     expect text.contains("You lose.") != text.contains("You win!")
   }
 }
@@ -311,10 +359,11 @@ fn Referee.end_game(self, heard: [Text], traitor: Int) {
 fn Referee.play_game(edit self) {
   @nights = []
   @sitting_out = none
+  @is_careful = one_in(3)
   @send(0, "start")
   var heard = @listen()
-  traitor = heard.find_where(text => text.contains("You are the TRAITOR")) else panic("no traitor")
-  for seat, text in heard { expect text.contains("You are LOYAL") == (seat != traitor) }
+  @traitor = heard.find_where(text => text.contains("You are the TRAITOR")) else panic("no traitor")
+  for seat, text in heard { expect text.contains("You are LOYAL") == (seat != @traitor) }
 
   loop {
     var night = Record {}
@@ -322,7 +371,8 @@ fn Referee.play_game(edit self) {
     heard = @draw(heard, edit night)
     @meet_spirit(heard, edit night)
     @nights.push(night)
-    if @is_over() { return @end_game(heard, traitor) }
+    if @is_over() { return @end_game(heard) }
+    @check_look(night)
     @examine(edit night)
     heard = @vote(edit night)
     @nights[@nights.size - 1] = night
