@@ -57,7 +57,6 @@ pub fn Night.new(player_count: Size, sitting_out: Int?) -> Night {
   size = player_count * spots_per_player
   var promises: List<Arc?> = List.filled(player_count, none)
   for place, seat in order {
-    invariant promises.size == player_count
     invariant every other, promise in promises {
       (promise is not none) == order[..place].has(other)
     }

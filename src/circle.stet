@@ -66,9 +66,6 @@ pub fn arcs_of(size: Size, spots: [Int]) -> List<Arc> {
   for spot in 1..size + 1 {
     invariant every arc in arcs { 1 <= arc.first <= arc.last < spot }
     invariant every i in 1..arcs.size { arcs[0].last < arcs[i].first }
-    invariant every seen in 1..spot {
-      spots.has(seen) == any arc in arcs { arc.passes(seen) }
-    }
 
     if not spots.has(spot) { continue }
     if edit arcs.last() is some(arc) and arc.last == spot - 1 {

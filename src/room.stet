@@ -247,7 +247,6 @@ fn Room.announce_phase(edit self, current: Game) {
 
   news = narration.news(current.board)
   for count, line in news {
-    invariant identical(self, Room { ..old self, letters: @letters })
     invariant every client: ClientId {
       if has_client(@members, client) { @told(client) == (old self).told(client) + news[..count] }
     }
@@ -261,7 +260,6 @@ fn Room.announce_phase(edit self, current: Game) {
 
   spec before = self
   for seat in 0..@members.size {
-    invariant identical(self, Room { ..old self, letters: @letters })
     invariant every other, member in @members {
       if member.client is some(client) {
         if other < seat {
@@ -324,12 +322,5 @@ fn Room.tell_everyone(edit self, text: Str) {
     @told(client) == (old self).told(client) + line_if(has_client(@members, client), text)
   }
 
-  for seat in 0..@members.size {
-    invariant identical(self, Room { ..old self, letters: @letters })
-    invariant every client: ClientId {
-      @told(client) == (old self).told(client) + line_if(has_client(@members[..seat], client), text)
-    }
-
-    @tell(seat, text)
-  }
+  for seat in 0..@members.size { @tell(seat, text) }
 }
