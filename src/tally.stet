@@ -58,6 +58,14 @@ pub fn least_trusted(ballots: [Ballot?]) -> List<Int> {
 
   seats = List.filled_by(ballots.size, seat => seat)
   most = seats.map(seat => doubters(ballots, seat)).max() else return []
+
+  // These steps keep the proof quick and steady.
+  proof {
+    prove every seat in 0..ballots.size { votes_against(ballots, seat) == doubters(ballots, seat) }
+    prove every seat in 0..ballots.size { votes_against(ballots, seat) <= most }
+    prove any seat in 0..ballots.size { votes_against(ballots, seat) == most }
+  }
+
   if 2 * most <= turnout(ballots) { return [] }
   seats.filter(seat => doubters(ballots, seat) == most)
 }
