@@ -3,8 +3,8 @@ part secrecy
 
 import codec
 import sha256
-import ./command { Name, RoomCommand }
 import ./board { Board }
+import ./command { Name, RoomCommand }
 import ./game { Game, Move, Secrets, max_players, min_players }
 import ./narration
 import ./refusal { Refusal }
@@ -104,6 +104,25 @@ fn Room.answer(edit self, client: ClientId, request: RoomCommand) fails Refusal 
 
   // No request buys time.
   claim if old @game is not none { @alarm == old @alarm }
+
+  // Nobody moves or speaks as someone else.
+  claim if succeeds and request is :play(move) {
+    old @game is some(before) and @game is some(after) and every seat, member in @members {
+      if member.client == client { is_played(before, after, seat, move) }
+    }
+  }
+
+  claim if succeeds and request is :say(text) {
+    every speaker in @members {
+      if speaker.client == client {
+        every hearer: ClientId {
+          @told(hearer)
+            == (old self).told(hearer)
+              + line_if(has_client(@members, hearer), "<{speaker.name}> {text}")
+        }
+      }
+    }
+  }
 
   seat = @seat_of(client)
   match request {
