@@ -36,19 +36,41 @@ The loyal win when the circle has held on three nights, and the traitor wins whe
 
 ## What's proved
 
-These are proved of the game's state, for every call that returns:
-- The spirit enters exactly when some spot has no chalk, and the stretch that's chosen has such a spot in it.
-- An arc covers the spots clockwise from its first to its last, including across the wrap. An accepted drawing of arcs puts chalk on just those spots, all inside the promise.
-- An examination gives the number of apprentices who drew on that spot.
-- Nobody has drawn more chalk than they hold. No move changes anyone's supply or another player's drawing, and a refused move changes nothing.
-- A game has five to eight apprentices, and one of them is the traitor.
+The proofs cover every call that returns. They don't rule out a panic, and they stop at the lines that a room hands over for delivery.
+
+**The circle**
+- The spirit enters exactly when some spot has no chalk, including at the wrap. The stretch is ten spots, and has such a spot in it. The news says which happened, and gives the stretch's ends in order.
+- An examination is of a spot that was picked most. It gives the number of apprentices who drew there, and the news gives that spot and that number.
+- The reveal is handed the real traitor, and each night's hands just as they were when the spirit came. It assigns each gap to just those who promised it, or else to nobody. Its charts and sentences are only tested.
+
+**Moves and chalk**
+- A move is accepted exactly when the rules allow it, and a refused one changes nothing.
+- A drawing puts chalk on just the spots that were asked for, which for `draw all` is the whole promise. Nobody draws outside their promise, or more than they hold.
+- No move changes anyone's supply, or another player's drawing. A drawing stands when its phase ends, and whoever made none draws as much of their promise as they can.
+- Chalk comes only from a ration in the stated range, and what isn't drawn is kept.
+
+**The game and the room**
+- A game has five to eight apprentices, and one of them is the traitor throughout.
+- If most voters doubt anyone, one of the least trusted sits out, and otherwise nobody does.
+- The phases come in order. A game is over exactly when a side has three nights, and that side is the winner.
+- What a player says, promises, draws or picks goes under their own name. That their vote does is only tested. `rejoin` takes a seat only with that seat's key.
+- A game always has an alarm set, and a request that doesn't end the phase can't move it. That the alarm rings is only tested.
+
+**Secrets,** until the game is over
+- What a player is told in answer to anyone's request in their room doesn't depend on another's role, chalk, drawing or key. Nor does whether or why their own request is refused. This stops where a request ends the phase.
+- The others can't tell one drawing from another, or that a drawing was changed or refused.
+- As a phase begins, the news and each player's scene are made from the public board and that player's own secrets alone.
 
 ## What's only tested
 
-- Reading commands, and putting the game into words and charts.
-- That nobody is told another's role, chalk or drawing before the end, so that an examination names nobody. The tests play a game twice with one secret changed, and compare all that the others are told.
-- That a legal move is accepted, the dealing and carrying over of chalk, the results of votes, and who wins.
-- Time limits, leaving, rejoining, floods, and players who act at the same time.
+- Reading commands, and the rest of the words and charts. A referee that shares no code with the game plays whole games, and checks what the players are told against its own record, including the history and the reveal.
+- The rest of secrecy: that the lots, rations and stretch give nothing more away, and what's told on starting, leaving and rejoining. The tests play a game twice with one secret changed, and compare all that the others are told, including refusals. Leaving and rejoining have only examples. Nothing checks how long a reply takes.
+- That the traitor, the gap and a tie are chosen at random, that the offered arcs split the circle evenly, and that a latecomer draws the least overlapped spots first.
+- Delivering each line to the right connection, time limits, leaving, floods, and players who act at the same time.
+
+## What's checked as it runs
+
+A connection can't take a second seat in a room. If that check or another guard fails, the change is dropped, and only that connection or that ring of the alarm ends.
 
 ## The source
 
@@ -56,6 +78,7 @@ These are proved of the game's state, for every call that returns:
 |-|-|
 | circle, chalk, tally | arcs, hands of chalk, and the counting of votes |
 | board, game | what everyone knows about a game, and its rules and secrets |
+| rules, secrecy | the rules as the claims state them, and the proofs that a request leaks nothing |
 | narration, chart, guide, refusal | what players are told |
 | command, talk | a line from a player, and one connection |
 | room, hall, main | a room and its clock, the state that connections share, and the options |
