@@ -39,6 +39,14 @@ pub fn a_request_shows_nothing(
   claim result
 
   prove one.seat_of(sender) == other.seat_of(sender)
+
+  // A vote names the same seats in both rooms. Saying so keeps the proof steady.
+  prove if request is :trust(names) | :trust_all_but(names)
+      and one.seats_named(names) returns seats
+      and other.seats_named(names) returns other_seats {
+    seats == other_seats
+  }
+
   refusal = one.refusal_of(sender, request)
   other_refusal = other.refusal_of(sender, request)
   prove refusal == other_refusal by { cases request }
