@@ -53,12 +53,12 @@ The proofs cover every call that returns. They don't rule out a panic, and they 
 - A game has five to eight apprentices, and one of them is the traitor throughout.
 - If most voters doubt anyone, one of the least trusted sits out, and otherwise nobody does.
 - The phases come in order. A game is over exactly when a side has three nights, and that side is the winner.
-- What a player says, promises, draws or picks goes under their own name. That their vote does is only tested. `rejoin` takes a seat only with that seat's key.
+- Speech carries the speaker's own name, and a promise, drawing or pick is recorded as the sender's. For a vote, that's only tested. `rejoin` takes a seat only with that seat's key.
 - A game always has an alarm set, and a request that doesn't end the phase can't move it. That the alarm rings is only tested.
 
 **Secrets,** until the game is over
-- What a player is told in answer to anyone's request in their room doesn't depend on another's role, chalk, drawing or key. Nor does whether or why their own request is refused. This stops where a request ends the phase.
-- The others can't tell one drawing from another, or that a drawing was changed or refused.
+- The reply or refusal that a player gets doesn't depend on another's role, chalk, drawing or key. Nor does what they're told of another's speech or public move.
+- When someone draws, the others learn only that they have finished. They can't tell one drawing from another, or that one was changed or refused. These proofs stop where a request ends the phase.
 - As a phase begins, the news and each player's scene are made from the public board and that player's own secrets alone.
 
 ## What's only tested
