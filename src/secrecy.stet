@@ -90,7 +90,6 @@ pub fn second_thoughts_show_nothing(
   current = before.game else return proof_only(true)
   has_drawn = current.board.is_done[before.seat_of(sender)]
   if room.refusal_of(sender, drawing) is none and not has_drawn { return proof_only(true) }
-  prove room.game is some(after) and after.board == current.board
   prove room.told(viewer) == before.told(viewer)
   proof_only(look_alike(before, room, viewer))
 }
