@@ -325,3 +325,30 @@ test "a player who stops reading holds nobody up, and is dropped" with scenarios
     expect receive("ann") == "bob leaves.\n"
   })
 }
+
+test "a player can't knock the others off by rejoining for a fresh burst" with scenarios {
+  with_server(() => {
+    line = rejoin_line(start_game()[4])
+    burst = "say {"x".repeat(500)}\n".repeat(49)
+
+    // Ann doesn't read for these few seconds.
+    for device in 0..8 { _ = write_bytes("device{device}", "{line}\n{burst}", 200ms) }
+    backlog = write_bytes_until("ann", "", 1s, reply => reply.is_closed())
+    expect not backlog.is_closed()
+    expect backlog.bytes().contains("ed is back.\n<ed> x")
+  })
+}
+
+test "overlong lines are slowed like any others" with scenarios {
+  with_server(() => {
+    _ = receive("ann")
+    replies = refused(:line_too_long).repeat(70)
+    began = checkpoint().at
+    flood = write_bytes_until("ann", "{"x".repeat(513)}\n".repeat(70), 30s, reply => {
+      reply.bytes().size == replies.size
+    })
+
+    expect flood.bytes() == replies.bytes
+    expect 2000 <= checkpoint().at - began < 3000
+  })
+}
