@@ -352,3 +352,46 @@ test "overlong lines are slowed like any others" with scenarios {
     expect 2000 <= checkpoint().at - began < 3000
   })
 }
+
+type Arrival = stay | join | rejoin
+type Noise = talk | promise | ready
+type Departure = stay | quit | hang_up
+
+// The last of eight players does all that they can to be heard, in a lobby or a game.
+test "however a player connects, the room hears from them at no more than the pace" (
+  is_in_game: Bool,
+  visits: [(Arrival, Noise, Departure); 6],
+) with scenarios {
+  with_server(() => {
+    for name in five + ["flo", "gus"] { _ = send(name, "join attic {name}") }
+    began = checkpoint().at
+    var device = "hal", heard_count = 0
+    _ = send(device, "join attic hal")
+    rejoin = if is_in_game { rejoin_line(send(device, "start")) } else { "rejoin attic x" }
+    _ = receive("ann")
+
+    for index, visit in visits {
+      (arrival, noise, departure) = visit
+      if arrival != :stay { device = "device{index}" }
+      var lines: Text = match arrival {
+        :stay => ""
+        :join => "join attic hal\n"
+        :rejoin => "{rejoin}\n"
+      }
+
+      // In a lobby, nothing but talk is heard.
+      lines += match if is_in_game { noise } else { Noise.talk } {
+        :talk => "say x\n".repeat(40)
+        :promise => "promise 1-2\npromise 1-3\n".repeat(20)
+        :ready => "ready\n".repeat(40)
+      }
+
+      if departure == :quit { lines += "quit\n" }
+      reply = write_bytes(device, lines, 10ms)
+      if departure == :hang_up and not reply.is_closed() { close(device) }
+
+      heard_count += receive("ann").lines().count(line => line != "hal leaves.")
+      expect heard_count <= 50 + (checkpoint().at - began) / 100
+    }
+  })
+}
