@@ -31,4 +31,5 @@ The spec is a short brief, so these were decided here.
 - After a game, the room can start another. A room closes when its last player disconnects, even during a game.
 - A name is 1 to 12 letters or digits, begins with a letter, and ignores case. A player can't be called all, but, none, spot, promised, drawn or spirit.
 - A line is at most 512 bytes of UTF-8, with no control characters. A refusal begins with `!`, and speech with `<name>`.
-- After a burst of 50 lines, a client's lines are taken at ten a second. A client is dropped if it falls 64 KB behind in reading, or is silent for ten minutes before it joins a room.
+- After a burst of 50 lines, a client's lines are taken at ten a second. Each of a room's eight seats has the same pace, which counts `join` and `rejoin`, so a new connection brings no new burst.
+- A client is dropped if it falls 64 KB behind in reading, or is silent for ten minutes before it joins a room.

@@ -80,5 +80,5 @@ A connection can't take a second seat in a room. If that check or another guard 
 | board, game | what everyone knows about a game, and its rules and secrets |
 | rules, secrecy | the rules as the claims state them, and the proofs that a request leaks nothing |
 | narration, chart, guide, refusal | what players are told |
-| command, talk | a line from a player, and one connection |
+| command, pace, talk | a line from a player, how fast lines are taken, and one connection |
 | room, hall, main | a room and its clock, the state that connections share, and the options |

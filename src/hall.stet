@@ -55,7 +55,7 @@ pub fn Hall.join(edit self, edit tx: Tx, client: ClientId, room_name: Name, name
   if @room_names.has(client) { fail Refusal.in_a_room }
   @rooms.get_or_insert(room_name, Room(room_name, @phase_time)).join(client, name)
   @room_names.put(client, room_name)
-  @settle(edit tx, room_name)
+  @settle_line(edit tx, room_name, client)
 }
 
 pub fn Hall.rejoin(edit self, edit tx: Tx, client: ClientId, room_name: Name, key: Str) {
@@ -67,13 +67,13 @@ pub fn Hall.rejoin(edit self, edit tx: Tx, client: ClientId, room_name: Name, ke
   }
 
   @room_names.put(client, room_name)
-  @settle(edit tx, room_name)
+  @settle_line(edit tx, room_name, client)
 }
 
 pub fn Hall.run(edit self, edit tx: Tx, client: ClientId, request: RoomCommand) {
   room_name = @room_names.get(client) else fail Refusal.not_in_a_room
   @rooms.at_to_edit(room_name).run(client, request)
-  @settle(edit tx, room_name)
+  @settle_line(edit tx, room_name, client)
 }
 
 // Runs until the server stops. A panic in one room doesn't stop the others' clocks.
@@ -97,6 +97,13 @@ pub fn ring_alarms() {
 fn Hall.ring_alarm(edit self, edit tx: Tx, room_name: Name, now: MonotonicTime) {
   edit due = @rooms.get_to_edit(room_name) else return  // It may have just closed.
   due.ring_alarm_if_due(now)
+  @settle(edit tx, room_name)
+}
+
+// Follows each line that a room accepts. If the line came too soon, this fails, which drops the
+// whole change.
+fn Hall.settle_line(edit self, edit tx: Tx, room_name: Name, client: ClientId) {
+  @rooms.at_to_edit(room_name).spend_allowance(client)
   @settle(edit tx, room_name)
 }
 

@@ -395,3 +395,14 @@ test "however a player connects, the room hears from them at no more than the pa
     }
   })
 }
+
+test "rejoining too soon is delayed and not refused, and slows nobody else" with scenarios {
+  with_server(() => {
+    line = "{rejoin_line(start_game()[4])}\n"
+    _ = write_bytes("ed", "say x\n".repeat(50), 1ms)
+    _ = simulate(only: [], () => tasks.map_index(5, i => write_bytes("device{i}", line, 1ms)))
+    wait(1s)
+    expect receive("bob").count("ed is back.") == 5
+    expect send("ann", "say y\n".repeat(40)).count("<ann> y") == 40
+  })
+}

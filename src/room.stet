@@ -7,6 +7,7 @@ import ./board { Board }
 import ./command { Name, RoomCommand }
 import ./game { Game, Move, Secrets, max_players, min_players }
 import ./narration
+import ./pace { Allowance, TooSoon }
 import ./refusal { Refusal }
 
 const warning_time = 20s
@@ -24,10 +25,12 @@ data Member { name: Name, key: Text, client: ClientId? }
 
 type Alarm = warning(at: MonotonicTime) | deadline(at: MonotonicTime)
 
-// During a game, a member's position is their seat in it.
+// During a game, a member's position is their seat in it. `allowances` has one for each position,
+// which outlasts whoever is there, so that a new connection doesn't bring a new burst.
 pub type Room {
   name: Name,
   phase_time: Duration,
+  allowances: List<Allowance>,
   members: List<Member> = [],
   game: Game? = none,
   alarm: Alarm? = none,
@@ -48,11 +51,18 @@ pub type Room {
       and every seat, member in @members { current.board.names[seat] == member.name }
   }
 
-pub fn Room.new(name: Name, phase_time: Duration) -> Room { Room { name, phase_time } }
+pub fn Room.new(name: Name, phase_time: Duration) -> Room {
+  Room { name, phase_time, allowances: List.filled(max_players, Allowance()) }
+}
 
 pub fn Room.is_deserted(self) -> Bool { @members.all(member => member.client is none) }
 
 pub fn Room.take_letters(edit self) -> List<Letter> { replace(edit @letters, []) }
+
+pub fn Room.spend_allowance(edit self, client: ClientId) fails TooSoon {
+  seat = @seat_of(client)
+  @allowances[seat].spend()
+}
 
 pub fn Room.join(edit self, client: ClientId, name: Name) fails Refusal {
   require not @members.any(member => member.client == client)

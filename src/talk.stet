@@ -1,19 +1,16 @@
 // Handles one connection: it sends what's in the client's outbox, and runs each line that it reads.
 import net
-import rate_limit { Bucket, BucketLimit }
 import shared_state
 import tasks
 import server/listener
-import ./command
+import ./command { Command }
 import ./guide
 import ./hall { Shared }
+import ./pace { Allowance, TooSoon }
 import ./refusal { Refusal }
 import ./room { ClientId }
 
 const max_line_size = 512
-
-// Faster lines are slowed down, so that a flood can't fill the other players' outboxes.
-const line_pace = BucketLimit { n: 10, per: 1s, burst: 50 }
 
 pub const options: listener.Options = listener.Options {
   idle_timeout: 10m,
@@ -34,7 +31,7 @@ fn disconnect(client: ClientId) {
 pub fn handle_connection(edit connection: listener.Connection) {
   session = Session { client: shared_state.change(Shared, (state, _) => state.connect()) }
   tell(session.client, guide.welcome)
-  var allowance = Bucket.full(line_pace, Clock.monotonic())
+  var allowance = Allowance()
   loop {
     outbox = shared_state.change(Shared, (state, _) => state.take_outbox(session.client))
     connection.send(outbox.text)
@@ -52,24 +49,46 @@ pub fn handle_connection(edit connection: listener.Connection) {
   }
 }
 
-fn run_next_line(edit connection: listener.Connection, edit allowance: Bucket, client: ClientId) {
+// Every line spends the connection's allowance. One that a room accepts spends its seat's too.
+fn run_next_line(
+  edit connection: listener.Connection,
+  edit allowance: Allowance,
+  client: ClientId,
+) {
   line = read_line(edit connection, client) else return
-  while allowance.try_take(line_pace, Clock.monotonic()) is :wait(delay) {
-    connection.flush()
-    if tasks.sleep(delay) is not :woke { return }
-  }
+  if not when_allowed(edit connection, () => allowance.spend()) { return }
 
-  match command.parse(line) else return {
+  :whole(bytes) = line else fail Refusal.line_too_long
+  parsed = command.parse(bytes) else return
+  if not when_allowed(edit connection, () => run_command(client, parsed)) { return }
+
+  // A player may only listen. Keepalive drops a dead one.
+  if parsed is :join(_, _) | :rejoin(_, _) { connection.idle_timeout = forever }
+}
+
+// Tries `act` until it isn't too soon. Returns false if the task is canceled first.
+fn when_allowed(edit connection: listener.Connection, act: fn() fails TooSoon | Refusal) -> Bool {
+  loop {
+    act() catch TooSoon { delay } {
+      connection.flush()
+      if tasks.sleep(delay) is not :woke { return false }
+      continue
+    }
+
+    return true
+  }
+}
+
+fn run_command(client: ClientId, parsed: Command) {
+  match parsed {
     :help => tell(client, guide.help)
     :rules => tell(client, guide.rules)
     :quit => dismiss(client, "Goodbye.")
     :join(room_name, name) => {
       shared_state.change(Shared, (state, tx) => state.join(edit tx, client, room_name, name))
-      connection.idle_timeout = forever  // A player may only listen. Keepalive drops a dead one.
     }
     :rejoin(room_name, key) => {
       shared_state.change(Shared, (state, tx) => state.rejoin(edit tx, client, room_name, key))
-      connection.idle_timeout = forever
     }
     :in_room(request) => {
       shared_state.change(Shared, (state, tx) => state.run(edit tx, client, request))
@@ -77,16 +96,20 @@ fn run_next_line(edit connection: listener.Connection, edit allowance: Bucket, c
   }
 }
 
+type Line = whole(List<u8>) | too_long
+
 // Returns none if there's output to send before a whole line has arrived.
-fn read_line(edit connection: listener.Connection, client: ClientId) -> List<u8>? {
-  connection.read_line_or(
+fn read_line(edit connection: listener.Connection, client: ClientId) -> Line? {
+  bytes = connection.read_line_or(
     max_line_size,
     hall.output_signal(client),
     () => shared_state.read(Shared, state => state.has_output(client)),
   ) catch :too_long {
     connection.skip_line()
-    fail Refusal.line_too_long
+    return :too_long
   }
+
+  :whole(try bytes)
 }
 
 // Replies go through the outbox too, so that they stay in order with the room's news.
