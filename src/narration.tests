@@ -71,3 +71,13 @@ test "the end traces each gap to its promise, and doesn't blame thrift under an 
       "The traitor was cy.",
     ]
 }
+
+test "when nobody sits out, the news doesn't claim a majority that there wasn't" {
+  wary = Ballot { trusted: [0, 1, 2, 3] }
+  trusting = Ballot { trusted: [0, 1, 2, 3, 4] }
+  var next = Board { ..example(), past: [example().tonight] }
+  expect news(next) == ["Nobody voted, so everyone draws tonight."]
+
+  next.past[0].ballots = [wary, wary, trusting, trusting, none]
+  expect news(next) == ["Nobody is doubted by over half of the voters, so everyone draws tonight."]
+}
