@@ -215,8 +215,9 @@ fn Record.findings(self, spot: Int) -> Text {
 fn Referee.vote(edit self, edit night: Record) -> List<Text> {
   var doubts = List.filled(@names.size, 0), turnout = 0
   odds = 2 + Random.below(4)
+  silence_odds = if one_in(6) { 1 + Random.below(2) } else { 8 }  // Some votes draw few or none.
   for seat in 0..@names.size {
-    if one_in(8) { continue }
+    if one_in(silence_odds) { continue }
     var trusted = List<Name>()
     for other, name in @names {
       if not @strays(odds) { trusted.push(name) } else if other != seat { doubts[other] += 1 }
@@ -233,15 +234,17 @@ fn Referee.vote(edit self, edit night: Record) -> List<Text> {
   most = doubts.max() else panic("a game has players")
   @sitting_out = heard.find_where(text => text.contains("You sit out tonight"))
   expect (@sitting_out is not none) == (2 * most > turnout)
-  if @sitting_out is some(seat) {
+  verdict: Text = if @sitting_out is some(seat) {
     expect doubts[seat] == most
     lots = if doubts.count(count => count == most) > 1 { ", loses the drawing of lots" } else { "" }
-    verdict = "\n{@names[seat]} is doubted by {most} of {turnout}{lots}, and sits out tonight.\n"
-    expect heard.all(text => text.contains(verdict))
+    "{@names[seat]} is doubted by {most} of {turnout}{lots}, and sits out tonight."
+  } else if turnout == 0 {
+    "Nobody voted, so everyone draws tonight."
   } else {
-    expect heard.all(text => text.contains("so everyone draws tonight."))
+    "Nobody is doubted by over half of the voters, so everyone draws tonight."
   }
 
+  expect heard.all(text => text.contains("\n{verdict}\n\n== Night "))
   heard
 }
 
