@@ -209,9 +209,10 @@ fn findings(night: Night) -> List<Text> {
 }
 
 fn verdict(board: Board) -> Text {
-  seat = board.tonight.promises.find_where(promise => promise is none)
-    else return "Most voters trust each of you, so everyone draws tonight."
   ballots = board.past[board.past.size - 1].ballots
+  if tally.turnout(ballots) == 0 { return "Nobody voted, so everyone draws tonight." }
+  seat = board.tonight.promises.find_where(promise => promise is none)
+    else return "Nobody is doubted by over half of the voters, so everyone draws tonight."
   count = "{tally.doubters(ballots, seat)} of {tally.turnout(ballots)}"
   by_lot = if tally.least_trusted(ballots).size > 1 { ", loses the drawing of lots" } else { "" }
   "{board.names[seat]} is doubted by {count}{by_lot}, and sits out tonight."
