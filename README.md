@@ -64,7 +64,7 @@ The proofs cover every call that returns. They don't rule out a panic, and they 
 ## What's only tested
 
 - Reading commands, and the rest of the words and charts. A referee that shares no code with the game plays whole games, and checks what the players are told against its own record, including the history and the reveal.
-- The rest of secrecy: that the lots, rations and stretch give nothing more away, and what's told on starting, leaving and rejoining. The tests play a game twice with one secret changed, and compare all that the others are told, including refusals. Leaving and rejoining have only examples. Nothing checks how long a reply takes.
+- The rest of secrecy: that the lots, rations and stretch give nothing more away, and what's told on starting, leaving and rejoining. The tests play a game twice with one secret changed, and compare all that the others are told, including refusals. Nothing checks how long a reply takes.
 - That the traitor, the gap and a tie are chosen at random, that the offered arcs split the circle evenly, and that a latecomer draws the least overlapped spots first.
 - Delivering each line to the right connection, time limits, leaving, floods, and players who act at the same time.
 

@@ -37,9 +37,10 @@ type Step =
   | look(Seat)
   | history(Seat)
   | start(Seat)
+  | leave(Seat)
   | time_out
 
-// Returns who sends what, or none if it's the clock's step.
+// Returns who sends what, or none if nothing is sent.
 fn Step.request(self) -> (Seat, RoomCommand)? {
   match self {
     :promise(seat, first, last) => (seat, :play(:promise(Arc { first, last })))
@@ -53,13 +54,22 @@ fn Step.request(self) -> (Seat, RoomCommand)? {
     :look(seat) => (seat, :look)
     :history(seat) => (seat, :history)
     :start(seat) => (seat, :start)
-    :time_out => none
+    :leave(_) | :time_out => none
   }
 }
 
-// A refusal is told to the sender, as the server does, since it could give a secret away too.
+fn Room.is_connected(self, seat: Int) -> Bool { @members[seat].client is not none }
+
+// A sender who has left rejoins first. A refusal is told to them, as the server does, since it
+// could give a secret away too.
 fn Room.take_step(edit self, step: Step) {
+  if step is :leave(seat) {
+    if @is_connected(seat) { @leave(ClientId(seat)) }
+    return
+  }
+
   (seat, request) = step.request() else return @ring_alarm_if_due(Clock.monotonic() + @phase_time)
+  if not @is_connected(seat) { _ = @rejoin(ClientId(seat), @members[seat].key) }
   @run(ClientId(seat), request) catch reason { @tell(seat, "! {reason.message}") }
 }
 
@@ -179,4 +189,22 @@ test "nobody else can tell that a drawing was changed or refused" (seed: u8) {
   expect sure[1].count("In secret") == 1 and unsure[1].count("In secret") == 3
   expect sure[0].count("bob has finished drawing.") == 1
   for seat in [0, 2, 3, 4] { expect sure[seat] == unsure[seat] }
+}
+
+test "leaving and rejoining don't show another's role, chalk or drawing" {
+  comings_and_goings: List<Step> = [:leave(1), :leave(0), :look(0), :look(1), :look(3), :time_out]
+  night = List.filled(4, comings_and_goings).flat_map(phase => phase)
+  one = transcripts(
+    0,
+    [(traitor_roll, 1), (bobs_first_ration_roll, 0)],
+    overlapping + [:draw(1, 1, 1), :draw(2, 1, 3)] + night,
+  )
+  other = transcripts(
+    0,
+    [(traitor_roll, 2), (bobs_first_ration_roll, 3)],
+    overlapping + [:draw(1, 1, 3), :draw(2, 1, 1)] + night,
+  )
+  expect one[0].count("ann is back.") == 4 and one[3].count("bob leaves.") == 4
+  expect one[1] != other[1]
+  for seat in [0, 3, 4] { expect one[seat] == other[seat] }
 }
