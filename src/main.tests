@@ -406,3 +406,13 @@ test "rejoining too soon is delayed and not refused, and slows nobody else" with
     expect send("ann", "say y\n".repeat(40)).count("<ann> y") == 40
   })
 }
+
+test "`look` doesn't say that the game is waiting for someone who has left" with scenarios {
+  with_server(() => {
+    heard = start_game()
+    close("bob")
+    _ = receive("ann")
+    expect send("ann", "look").ends_with("Waiting for ann, cy, di, ed.\n")
+    expect send("phone", rejoin_line(heard[1])).ends_with("Waiting for ann, bob, cy, di, ed.\n")
+  })
+}
