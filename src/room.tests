@@ -1,5 +1,8 @@
-// These tests play a game twice with one secret changed, and compare all that one player is told.
+// Most of these tests play a game twice with one secret changed, and compare all that one player is
+// told.
+import clock { FakeRandom }
 import random
+import ./board { Phase }
 import ./circle { Arc }
 
 const names: List<Name> = ["ann", "bob", "cy", "di", "ed"]
@@ -73,13 +76,18 @@ fn Room.take_step(edit self, step: Step) {
   @run(ClientId(seat), request) catch reason { @tell(seat, "! {reason.message}") }
 }
 
+fn started_room() -> Room {
+  var attic = Room("attic", 10s)
+  for seat, name in names { attic.join(ClientId(seat), name) }
+  attic.run(ClientId(0), :start)
+  attic
+}
+
 // Returns what each seat is told, up to the step that ends the game.
 fn transcripts(seed: u8, loaded: [(Int, Int)], steps: [Step]) -> List<Text> {
   var told = List.filled(names.size, Text(""))
   with Random = LoadedDice { loaded: Map.of_pairs(loaded), rng: random.new(seed) } {
-    var attic = Room("attic", 10s)
-    for seat, name in names { attic.join(ClientId(seat), name) }
-    attic.run(ClientId(0), :start)
+    var attic = started_room()
     for step in steps + [:look(0)] {
       attic.take_step(step)
       if attic.game is none { break }
@@ -207,4 +215,33 @@ test "leaving and rejoining don't show another's role, chalk or drawing" {
   expect one[0].count("ann is back.") == 4 and one[3].count("bob leaves.") == 4
   expect one[1] != other[1]
   for seat in [0, 3, 4] { expect one[seat] == other[seat] }
+}
+
+table plain_move(phase: Phase, seat: Seat) -> Step {
+  :promising       | _ => :ready(seat)
+  :drawing         | _ => :draw_none(seat)
+  :examining       | _ => :examine(seat, 1)
+  :voting or :over | _ => :doubt(seat, seat)
+}
+
+test "a phase ends just when the last of those whom `look` names has moved" (
+  steps: List<Step>,
+  viewer: Seat,
+) with Random = FakeRandom.new() {
+  var attic = started_room()
+  for step in steps + [:look(viewer)] {
+    attic.take_step(step)
+    if attic.game is none { return }
+  }
+
+  look = attic.take_letters().last()?.text.lines().last() else panic("there's no reply")
+  waiting = look.trim_prefix("Waiting for ").trim_suffix(".")
+  phase = attic.current_game().board.phase
+  for name in waiting.split_text(", ") {
+    seat = names.find_where(other => other == name) else panic("that isn't a player")
+    expect attic.is_connected(seat) and attic.game?.board.phase == phase
+    attic.take_step(plain_move(phase, seat))
+  }
+
+  expect attic.game?.board.phase != phase
 }
