@@ -120,6 +120,11 @@ pub fn Board.takes_part(self, seat: Int) -> Bool {
 // Whether this phase still needs a move from the seat.
 pub fn Board.awaits(self, seat: Int) -> Bool { @takes_part(seat) and not @is_done[seat] }
 
+// Nobody waits for a player who has disconnected.
+pub fn Board.awaited_seats(self, is_connected: [Bool]) -> List<Int> {
+  List.filled_by(@names.size, seat => seat).filter(seat => @awaits(seat) and is_connected[seat])
+}
+
 // A night's ration is an even share of the circle, give or take a little. It's usually enough, but
 // it falls short often enough to give the traitor an excuse.
 pub fn Board.ration_range(self) -> (Size, Size) {

@@ -79,11 +79,11 @@ pub fn scene(board: Board, seat: Int, secrets: Secrets) -> List<Text> {
 }
 
 // The answer to `look`.
-pub fn status(board: Board, seat: Int, secrets: Secrets) -> List<Text> {
+pub fn status(board: Board, seat: Int, secrets: Secrets, awaited: [Int]) -> List<Text> {
   var lines = scene(board, seat, secrets) + findings(board.tonight)
   lines.push(role(secrets))
   if not secrets.hand.drawn.is_empty() { lines.push(own_drawing(board, secrets)) }
-  lines + ["Waiting for {names_where(board, other => board.awaits(other))}."]
+  lines + ["Waiting for {names_where(board, other => awaited.has(other))}."]
 }
 
 // The answer to `history`.

@@ -236,13 +236,13 @@ fn Room.advance_while_nobody_is_awaited(edit self) {
   while @game is not none and not @is_deserted() and @awaited_seats().is_empty() { @advance() }
 }
 
-// Nobody waits for a player who has disconnected.
 fn Room.awaited_seats(self) -> List<Int> {
   current = @game else return []
-  List
-    .filled_by(@members.size, seat => seat)
-    .filter(seat => current.board.awaits(seat) and @members[seat].client is not none)
+  current.board.awaited_seats(@attendance())
 }
+
+// Whether each seat is connected.
+fn Room.attendance(self) -> List<Bool> { @members.map(member => member.client is not none) }
 
 fn Room.advance(edit self) {
   var current = copy (@game else panic("only a game has phases"))
@@ -316,7 +316,7 @@ fn Room.free_empty_seats(edit self) {
 
 fn Room.describe(self, seat: Int) -> Text {
   current = @game else return @describe_lobby()
-  narration.status(current.board, seat, current.secrets_of(seat)).join("\n")
+  narration.status(current.board, seat, current.secrets_of(seat), @awaited_seats()).join("\n")
 }
 
 fn Room.describe_lobby(self) -> Text {

@@ -39,6 +39,8 @@ pub fn a_request_shows_nothing(
   claim result
 
   prove one.seat_of(sender) == other.seat_of(sender)
+  prove one.attendance() == other.attendance()
+  prove one.awaited_seats() == other.awaited_seats()
 
   // A vote names the same seats in both rooms. Saying so keeps the proof steady.
   prove if request is :trust(names) | :trust_all_but(names)
