@@ -1,6 +1,13 @@
 # Notes
 
 ## Open questions about the spec
+These could hurt a game, and are for the owner to decide.
+- **Should the room hear who has finished drawing?** It does, and whoever stays silent draws honestly. So if the loyal agree to wait out the clock, a traitor who leaves a gap is the only one named. Hiding it, in `look` too, would stop that, but nobody would know who is slow.
+- **Should a promise changed at the last moment stand?** It does, though nobody has time to cover what it gives up. The phase could be extended once, or late changes refused.
+- **Should a game wait for players who are cut off?** It doesn't. If the others lose their network, the one who's left can play to the end in seconds, and if all do, the game is lost. A short grace would cover both, at the cost of waiting for those who quit.
+- **Should a room be private?** Anyone who knows its name can take its free seats or type `start`, and can't be put out.
+- **Should a key last for one game?** It lasts until its player leaves the room, so whoever was shown it in one game can take the seat in the next.
+
 The spec is a short brief, so these were decided here.
 - **What does the vote do?** Whoever most voters don't trust sits out the next night. They draw nothing, but still talk, examine and vote.
 - **Who wins?** The loyal apprentices, once the circle has held on three nights. The traitor, once the spirit has got in on three.
@@ -19,16 +26,16 @@ The spec is a short brief, so these were decided here.
 
 ## Other rules
 - A ration is an even share of the circle among those who draw, rounded up, with from one piece less to two more. Whoever sits out gets none, and keeps what they had.
-- Each night's offered arcs split the circle evenly, in a random order. A changed promise makes everyone type `ready` again, and doesn't extend the phase.
+- Each night's offered arcs split the circle evenly, in a random order. Any `promise`, even of the same arc, makes everyone type `ready` again, and doesn't extend the phase.
 - Nobody may talk while the circle is drawn. Going over your own line makes one layer, and takes one piece.
 - With several gaps, the announced stretch is placed at random around one that's chosen at random.
 - The examination and the vote follow every night but the deciding one, even if the circle held.
 - Picks and votes are public as they're made. A voter always trusts themselves. "Most voters" is more than half of those who voted.
 - A move can be changed until its phase ends. Ties are settled by lot, and so is the spot if nobody picks one.
-- A phase ends when every connected player has moved, or its time is up. Those who haven't moved are warned 20 seconds before.
+- A phase ends when every connected player has moved, or its time is up. Those who haven't moved are warned 20 seconds before, if the phase is longer than that.
 - Whoever doesn't move keeps their promise, draws as much of it as they can (the least overlapped spots first), and doesn't vote. That goes for the traitor too.
 - Nobody can join a game that has begun. A player who disconnects keeps their seat until it ends, and takes it back with `rejoin` and the key that they were told at its start. That closes their old connection, and a wrong key closes the new one.
-- After a game, the room can start another. A room closes when its last player disconnects, even during a game.
+- The reveal is told once, to those who are connected. After a game, the room can start another. A room closes when its last player disconnects, even during a game.
 - A name is 1 to 12 letters or digits, begins with a letter, and ignores case. A player can't be called all, but, none, spot, promised, drawn or spirit.
 - A line is at most 512 bytes of UTF-8, with no control characters. A refusal begins with `!`, and speech with `<name>`.
 - After a burst of 50 lines, a client's lines are taken at ten a second. Each of a room's eight seats has the same pace, which counts `join` and `rejoin`, so a new connection brings no new burst.

@@ -36,7 +36,7 @@ The loyal win when the circle has held on three nights, and the traitor wins whe
 
 ## What's proved
 
-The proofs cover every call that returns. They don't rule out a panic, and they stop at the lines that a room hands over for delivery.
+The proofs cover every call that returns. They don't rule out a panic, and they stop at the lines that a room hands over for delivery. That a room passes each move on to its game, and ends each phase at the right time, is only tested.
 
 **The circle**
 - The spirit enters exactly when some spot has no chalk, including at the wrap. The stretch is ten spots, and has such a spot in it. The news says which happened, and gives the stretch's ends in order.
@@ -58,8 +58,8 @@ The proofs cover every call that returns. They don't rule out a panic, and they 
 
 **Secrets,** until the game is over
 - The reply or refusal that a player gets doesn't depend on another's role, chalk, drawing or key. Nor does what they're told of another's speech or public move.
-- When someone draws, the others learn only that they have finished. They can't tell one drawing from another, or that one was changed or refused. These proofs stop where a request ends the phase.
-- As a phase begins, the news and each player's scene are made from the public board and that player's own secrets alone.
+- When someone draws, the others learn only that they have finished. They can't tell one drawing from another, or that one was changed or refused. Anyone who isn't said to have finished is known to have drawn all that they could.
+- Those proofs stop where a request ends the phase. As the next begins, the news and each player's scene are made from the public board and that player's own secrets alone.
 
 ## What's only tested
 
