@@ -1,18 +1,7 @@
 # Notes
 
 ## Open questions about the spec
-These could hurt a game, and are for the owner to decide.
-- **Should the room hear who has finished drawing?** It does, and whoever stays silent draws honestly. So if the loyal agree to wait out the clock, a traitor who leaves a gap is the only one named. Hiding it, in `look` too, would stop that, but nobody would know who is slow.
-- **Should a promise changed at the last moment stand?** It does, though nobody has time to cover what it gives up. The phase could be extended once, or late changes refused.
-- **Should a game wait for players who are cut off?** It doesn't. If the others lose their network, the one who's left can play to the end in seconds, and if all do, the game is lost. A short grace would cover both, at the cost of waiting for those who quit.
-- **Should a room be private?** Anyone who knows its name can take its free seats or type `start`, and can't be put out.
-- **Should a key last for one game?** It lasts until its player leaves the room, so whoever was shown it in one game can take the seat in the next.
-
-The spec is a short brief, so these were decided here.
-- **What does the vote do?** Whoever most voters don't trust sits out the next night. They draw nothing, but still talk, examine and vote.
-- **Who wins?** The loyal apprentices, once the circle has held on three nights. The traitor, once the spirit has got in on three.
-- **May an apprentice draw outside their promise?** No. That way, each layer missing from an examined spot is one broken promise.
-- **Why would a loyal apprentice leave a gap?** The night's chalk is dealt after the promises, so it may fall short, and unused chalk is kept for later nights.
+None.
 
 ## Rules that must always hold
 1. The spirit enters exactly when some spot has no chalk on it, including where the numbering wraps.
@@ -25,6 +14,10 @@ The spec is a short brief, so these were decided here.
 8. When the game is over, each night is shown as it was really drawn, with the chalk that each held. Each gap is traced to just those who promised that spot, or to nobody if nobody did.
 
 ## Other rules
+- The loyal apprentices win once the circle has held on three nights, and the traitor once the spirit has got in on three.
+- Whoever most voters don't trust sits out the next night. They draw nothing, but still talk, examine and vote.
+- Nobody may draw outside their promise, so each layer missing from an examined spot is one broken promise.
+- The night's chalk is dealt after the promises, so it may fall short, and unused chalk is kept for later nights.
 - A ration is an even share of the circle among those who draw, rounded up, with from one piece less to two more. Whoever sits out gets none, and keeps what they had.
 - Each night's offered arcs split the circle evenly, in a random order. Any `promise`, even of the same arc, makes everyone type `ready` again, and doesn't extend the phase.
 - Nobody may talk while the circle is drawn. Going over your own line makes one layer, and takes one piece.

@@ -9,6 +9,8 @@ A hidden-traitor game for five to eight players, served over TCP to any line-by-
 
 Each player connects, as with `nc 127.0.0.1 9000`, and types `join attic ann` with their own name. Once five to eight are in the room, anyone types `start`. The server prompts for each move, and `rules` and `help` explain the rest.
 
+Anyone who knows a room's name can take its free seats or start its game, and can't be put out. So choose a name that's hard to guess, of up to 12 letters and digits, and tell only your friends.
+
 To let other machines in, listen on `0.0.0.0:9000`. A phase lasts three minutes at most, which `--phase-time 90s` changes. Games are kept in memory, and connections aren't encrypted.
 
 ## A night
