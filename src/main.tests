@@ -416,3 +416,21 @@ test "`look` doesn't say that the game is waiting for someone who has left" with
     expect send("phone", rejoin_line(heard[1])).ends_with("Waiting for ann, bob, cy, di, ed.\n")
   })
 }
+
+test "nobody is told that another has drawn, in the news, in `look` or on rejoining"
+    with scenarios {
+  with_server(() => {
+    line = rejoin_line(start_game()[1])
+    _ = all_send("ready")
+    before = send("bob", "look")
+    expect send("ann", "draw none").starts_with("In secret, you draw none,")
+    expect receive("bob") == ""
+    expect send("bob", "look") == before
+    expect send("phone", line).ends_with("bob is back.\n{before}")
+
+    expect before.ends_with("You still have to draw.\n")
+    expect send("ann", "look").ends_with("You have drawn.\n")
+    for name in ["phone", "cy", "di"] { expect not send(name, "draw none").contains("SPIRIT") }
+    expect send("ed", "draw none").contains("THE SPIRIT GETS IN")
+  })
+}
