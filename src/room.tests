@@ -199,6 +199,31 @@ test "nobody else can tell that a drawing was changed or refused" (seed: u8) {
   for seat in [0, 2, 3, 4] { expect sure[seat] == unsure[seat] }
 }
 
+test "while the circle is drawn, a player is told the same whether or not the others have drawn" (
+  steps: List<Step>,
+  viewer: Seat,
+  holdout: Seat,
+) {
+  // The holdout keeps the phase from ending. Where another draws in one game, they only look in the
+  // second.
+  var drawing = List<Step>(), looking = List<Step>()
+  for step in steps + [:draw_none((viewer + 1) % 5), :look(viewer), :history(viewer)] {
+    if step == :time_out or step == :leave(holdout) { continue }
+    if step.request() is some((seat, :play(:draw(_) | :draw_all))) {
+      if seat == holdout { continue }
+      looking.push(if seat == viewer { step } else { :look(seat) })
+    } else {
+      looking.push(step)
+    }
+
+    drawing.push(step)
+  }
+
+  told = transcripts(0, [], overlapping + drawing)[viewer]
+  expect told == transcripts(0, [], overlapping + looking)[viewer]
+  expect told.contains("Night 1: drawing") and not told.contains("Night 1: examining")
+}
+
 test "leaving and rejoining don't show another's role, chalk or drawing" {
   comings_and_goings: List<Step> = [:leave(1), :leave(0), :look(0), :look(1), :look(3), :time_out]
   night = List.filled(4, comings_and_goings).flat_map(phase => phase)

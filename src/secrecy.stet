@@ -57,41 +57,18 @@ pub fn a_request_shows_nothing(
   proof_only(refusal == other_refusal and look_alike(one, other, viewer))
 }
 
-// Any two drawings that are accepted look the same to everyone else.
+// Another's drawing looks like no request at all, whether it's their first, a change or refused.
 pub fn a_drawing_shows_nothing(
-  edit one: Room,
-  edit other: Room,
-  viewer: ClientId,
-  sender: ClientId,
-  drawing: RoomCommand,
-  other_drawing: RoomCommand,
-) -> ProofOnly<Bool> fails nothing {
-  proved require look_alike(one, other, viewer)
-  proved require sender != viewer and is_a_drawing(drawing) and is_a_drawing(other_drawing)
-  claim result
-
-  prove one.seat_of(sender) == other.seat_of(sender)
-  if one.refusal_of(sender, drawing) is not none { return proof_only(true) }
-  if other.refusal_of(sender, other_drawing) is not none { return proof_only(true) }
-  prove one.game is some(a) and other.game is some(b) and a.board == b.board
-  prove one.told(viewer) == other.told(viewer)
-  proof_only(look_alike(one, other, viewer))
-}
-
-// A drawing that's refused, or that replaces an earlier one, looks like no request at all.
-pub fn second_thoughts_show_nothing(
   edit room: Room,
   viewer: ClientId,
   sender: ClientId,
   drawing: RoomCommand,
 ) -> ProofOnly<Bool> fails nothing {
-  proved require sender != viewer and is_a_drawing(drawing)
+  proved require room.game is not none and sender != viewer and is_a_drawing(drawing)
   claim result
 
   before = copy room
-  current = before.game else return proof_only(true)
-  has_drawn = current.board.is_done[before.seat_of(sender)]
-  if room.refusal_of(sender, drawing) is none and not has_drawn { return proof_only(true) }
+  _ = room.refusal_of(sender, drawing)
   prove room.told(viewer) == before.told(viewer)
   proof_only(look_alike(before, room, viewer))
 }
