@@ -8,7 +8,7 @@ None.
 2. When the spirit enters, the stretch that's announced really has a gap in it.
 3. An examination gives the true number of layers, and names nobody.
 4. Nobody draws more chalk than they hold.
-5. Until the game is over, nobody is told another player's role, chalk or drawing, even by a refusal. Nor are they told that a drawing was changed or refused.
+5. Until the game is over, nobody is told another player's role, chalk or drawing, even by a refusal. While the circle is drawn, nothing that a player is told depends on whether another has drawn, except that the phase ends.
 6. A game has five to eight apprentices, and exactly one is the traitor.
 7. Nobody can hold up a game by going silent or leaving, and nobody can act or speak as someone else.
 8. When the game is over, each night is shown as it was really drawn, with the chalk that each held. Each gap is traced to just those who promised that spot, or to nobody if nobody did.
@@ -21,6 +21,7 @@ None.
 - A ration is an even share of the circle among those who draw, rounded up, with from one piece less to two more. Whoever sits out gets none, and keeps what they had.
 - Each night's offered arcs split the circle evenly, in a random order. Any `promise`, even of the same arc, makes everyone type `ready` again, and doesn't extend the phase.
 - Nobody may talk while the circle is drawn. Going over your own line makes one layer, and takes one piece.
+- While the circle is drawn, `look` and `rejoin` say only whether you yourself still have to draw. The other phases say who has moved.
 - With several gaps, the announced stretch is placed at random around one that's chosen at random.
 - The examination and the vote follow every night but the deciding one, even if the circle held.
 - Picks and votes are public as they're made. A voter always trusts themselves. "Most voters" is more than half of those who voted.

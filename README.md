@@ -18,7 +18,7 @@ To let other machines in, listen on `0.0.0.0:9000`. A phase lasts three minutes 
 The circle has five spots for each player, and its last spot is next to spot 1.
 
 1. **Promise** an arc in public (`promise 24-4`), or keep the one you're offered. Then type `ready`.
-2. **Draw** any of it in secret (`draw all`, `draw 24-1 3`). A spot takes one piece of chalk. You learn your ration only now, and it may fall short, so overlaps are insurance. You keep what you don't use.
+2. **Draw** any of it in secret (`draw all`, `draw 24-1 3`). A spot takes one piece of chalk. You learn your ration only now, and it may fall short, so overlaps are insurance. You keep what you don't use. Nobody is told whether you've drawn.
 3. **The spirit** gets in if any spot is bare. You're told a stretch of ten spots that has a gap in it.
 4. **Examine** one spot together (`examine 4`), and learn how many layers it has.
 5. **Vote** on whom to trust (`trust all but bob`). The least trusted sits out the next night, if most voters doubt them.
@@ -35,6 +35,8 @@ The circle has five spots for each player, and its last spot is next to spot 1.
 ```
 
 The loyal win when the circle has held on three nights, and the traitor wins when it's been breached on three. Then every drawing is shown, and each gap is traced to its broken promise.
+
+Drawing still ends as soon as all who are waited for have drawn, and that can give something away. If it ends early, they all drew. If you know that everyone else has drawn, its ending tells you when the last one did, and its going on tells you that they haven't.
 
 ## What's proved
 
@@ -59,8 +61,8 @@ The proofs cover every call that returns. They don't rule out a panic, and they 
 - A game always has an alarm set, and a request that doesn't end the phase can't move it. That the alarm rings is only tested.
 
 **Secrets,** until the game is over
-- The reply or refusal that a player gets doesn't depend on another's role, chalk, drawing or key. Nor does what they're told of another's speech or public move.
-- When someone draws, the others learn only that they have finished. They can't tell one drawing from another, or that one was changed or refused. Anyone who isn't said to have finished is known to have drawn all that they could.
+- The reply or refusal that a player gets doesn't depend on another's role, chalk, drawing or key, or on whether another has drawn. Nor does what they're told of another's speech or public move.
+- When someone draws, changes a drawing or has one refused, the others are told nothing.
 - Those proofs stop where a request ends the phase. As the next begins, the news and each player's scene are made from the public board and that player's own secrets alone.
 
 ## What's only tested

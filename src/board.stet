@@ -24,7 +24,7 @@ pub data Night {
 pub data Board {
   names: List<Text>,
   phase: Phase = :promising,
-  is_done: List<Bool>,  // who has made their move in this phase
+  is_done: List<Bool>,  // who has made a public move in this phase, which a drawing isn't
   tonight: Night,
   past: List<Night> = [],
 }
@@ -117,7 +117,7 @@ pub fn Board.takes_part(self, seat: Int) -> Bool {
   }
 }
 
-// Whether this phase still needs a move from the seat.
+// Whether this phase still needs a move from the seat, for all that the room knows.
 pub fn Board.awaits(self, seat: Int) -> Bool { @takes_part(seat) and not @is_done[seat] }
 
 // Nobody waits for a player who has disconnected.

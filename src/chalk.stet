@@ -2,12 +2,16 @@
 import ./circle { Arc }
 
 // One apprentice's chalk for one night. Each spot in `drawn` uses one piece of `chalk`.
-pub type Hand { pub readonly chalk: Size = 0, pub readonly drawn: List<Int> = [] }
+pub type Hand {
+  pub readonly chalk: Size = 0,
+  pub readonly drawn: List<Int> = [],
+  pub readonly has_drawn: Bool = false,  // A drawing of no spots counts too.
+}
   // Nobody draws more chalk than they hold.
   claim @drawn.size <= @chalk
 
 pub fn Hand.new() -> Hand {
-  claim result.chalk == 0 and result.drawn.is_empty()
+  claim result.chalk == 0 and result.drawn.is_empty() and not result.has_drawn
 
   Hand {}
 }
@@ -17,9 +21,11 @@ pub fn Hand.draw(edit self, spots: [Int]) -> Bool {
   claim result == (spots.size <= @chalk)
   claim @chalk == old @chalk
   claim @drawn == if result { spots } else { old @drawn }
+  claim @has_drawn == (result or old @has_drawn)
 
   if spots.size > @chalk { return false }
   @drawn = copy spots
+  @has_drawn = true
   true
 }
 
@@ -27,13 +33,13 @@ pub fn Hand.unused(self) -> Size { @chalk - @drawn.size }
 
 // The old lines fade, and the chalk that went into them is gone.
 pub fn Hand.begin_night(edit self) {
-  claim @chalk == old @chalk - (old @drawn).size and @drawn.is_empty()
+  claim @chalk == old @chalk - (old @drawn).size and @drawn.is_empty() and not @has_drawn
 
   self = Hand { chalk: @unused() }
 }
 
 pub fn Hand.receive(edit self, ration: Size) {
-  claim @chalk == old @chalk + ration and @drawn == old @drawn
+  claim @chalk == old @chalk + ration and @drawn == old @drawn and @has_drawn == old @has_drawn
 
   @chalk += ration
 }

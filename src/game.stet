@@ -1,5 +1,5 @@
 // The rules of one game. Its secrets are private to this module, so the code that writes to players
-// can learn them only from `secrets_of` and `truth`.
+// can learn them only from `secrets_of`, `awaited_seats` and `truth`.
 part rules
 
 import ./board { Board, Examination, Night, Phase, nights_breached, nights_held }
@@ -33,10 +33,13 @@ pub type Game {
 
   // Nothing is drawn before the promises are fixed, or announced before the drawings are.
   claim if @board.phase == :promising {
-    every hand in @hands { hand.drawn.size == 0 }
+    every hand in @hands { hand.drawn.size == 0 and not hand.has_drawn }
   }
   claim (@board.tonight.outcome is none) == (@board.phase is :promising | :drawing)
   claim (@board.tonight.examination is not none) == (@board.phase == :voting)
+
+  // The board never shows who has drawn.
+  claim if @board.phase == :drawing { not @board.is_done.has(true) }
 
   // The game ends on the night that either side wins its third, so by the fifth at the latest.
   claim nights_held(@board.past) < 3 and nights_breached(@board.past) < 3
@@ -77,6 +80,15 @@ pub fn Game.secrets_of(self, seat: Int) -> Secrets {
   Secrets { is_traitor: seat == @traitor, hand: @hands[seat] }
 }
 
+// Lists those whose moves the phase still needs. While the circle is drawn, that's a secret.
+pub fn Game.awaited_seats(self, is_connected: [Bool]) -> List<Int> {
+  @board.awaited_seats(is_connected).filter(seat => @awaits(seat))
+}
+
+fn Game.awaits(self, seat: Int) -> Bool {
+  @board.awaits(seat) and not (@board.phase == :drawing and @hands[seat].has_drawn)
+}
+
 pub fn Game.truth(self) -> Truth? {
   claim (result is not none) == (@board.phase == :over)
   claim if result is some(truth) {
@@ -102,17 +114,18 @@ pub fn Game.play(edit self, seat: Int, move: Move) fails Refusal {
   claim if fails Refusal(reason) { refusal == reason }
   claim if fails { identical(self, old self) }
 
-  // A move is recorded as the mover's, and the board doesn't show what was drawn.
+  // A move is recorded as the mover's, and the board doesn't show a drawing at all.
   claim if succeeds { @board == board_after(old @board, seat, move) }
   claim @traitor == old @traitor and @past_hands == old @past_hands
 
   // No move makes chalk, or touches another apprentice's.
   claim every other in 0..@hands.size {
     @hands[other].chalk == (old @hands)[other].chalk
-      and (other == seat or @hands[other].drawn == (old @hands)[other].drawn)
+      and (other == seat or @hands[other] == (old @hands)[other])
   }
 
   claim if move is not :draw(_) | :draw_all { @hands == old @hands }
+  claim if succeeds and move is :draw(_) | :draw_all { @hands[seat].has_drawn }
 
   // What goes on the circle is just what was asked for, and it was promised.
   claim if succeeds and move is :draw(arcs) {
@@ -136,8 +149,8 @@ pub fn Game.play(edit self, seat: Int, move: Move) fails Refusal {
   match move {
     :promise(arc) => return @promise(seat, arc)
     :ready => {}
-    :draw(arcs) => @draw(seat, arcs)
-    :draw_all => @draw(seat, [@board.tonight.promises[seat] else fail Refusal.sitting_out])
+    :draw(arcs) => return @draw(seat, arcs)
+    :draw_all => return @draw(seat, [@board.tonight.promises[seat] else fail Refusal.sitting_out])
     :examine(spot) => {
       if not @board.has_spot(spot) { fail Refusal.no_such_spot }
       @board.tonight.picks[seat] = spot
@@ -239,7 +252,7 @@ fn Game.draw_for_latecomers(edit self) {
     invariant every later in seat..@hands.size { @hands[later] == (old @hands)[later] }
     invariant every done in 0..seat { hand_follows(@board, done, (old @hands)[done], @hands[done]) }
 
-    if not @board.awaits(seat) { continue }
+    if not @awaits(seat) { continue }
     spots = @board.spots_by_need(seat)
     if not @hands[seat].draw(spots.first_items(@hands[seat].chalk)) {
       panic("the spots were cut to fit the chalk")

@@ -57,7 +57,7 @@ test "a drawing has to fit the promise and the chalk" {
   expect game.play(0, :draw_all) fails :not_enough_chalk
   expect game.play(0, :draw([arc(4, 5)])) fails :not_promised
   expect game.play(0, :draw([arc(24, 26)])) fails :no_such_spot
-  expect game.board.awaits(0)
+  expect game.awaits(0)
 
   // Going over a spot twice makes one layer, and takes one piece.
   game.play(0, :draw([arc(24, 2), arc(1, 2), arc(4, 4)]))

@@ -12,6 +12,12 @@ import ./talk
 // Only these read a player's secrets, so that a new path can't go around the checks on them.
 claim never uses Game.secrets_of except [Room.start, Room.play, Room.describe, Room.announce_phase]
 
+// Who has yet to draw decides only when the phase ends, and who is told to hurry.
+claim never uses Game.awaited_seats except [
+  Room.advance_while_nobody_is_awaited,
+  Room.ring_alarm_if_due,
+]
+
 type PhaseTime = Duration where it > 0s
 
 data Options is cli.Cli {

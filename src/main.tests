@@ -120,8 +120,8 @@ test "a night goes from promises to a vote" with scenarios {
 
     expect send("ann", "say psst") == refused(:silence)
     expect send("ann", "draw all").contains("you draw 25-2,")
-    expect send("bob", "draw 1").starts_with("ann has finished drawing.\nIn secret, you draw 1,")
-    expect send("cy", "look").ends_with("Waiting for cy, di, ed.\n")
+    expect send("bob", "draw 1").starts_with("In secret, you draw 1,")
+    expect send("cy", "look").ends_with("You still have to draw.\n")
     for name in ["cy", "di", "ed"] { _ = send(name, "draw none") }
     expect receive("ann").contains("THE SPIRIT GETS IN")
 
@@ -140,10 +140,10 @@ test "only the one who draws hears of a changed or refused drawing" with scenari
     _ = all_send("promise 25-2")
     _ = all_send("ready")
     expect send("ann", "draw 9") == refused(:not_promised)
-    expect send("ann", "draw all").ends_with("ann has finished drawing.\n")
+    expect send("ann", "draw all").starts_with("In secret, you draw 25-2,")
     expect send("ann", "draw 1").starts_with("In secret, you draw 1,")
     expect send("ann", "draw 9") == refused(:not_promised)
-    for name in five[1..] { expect receive(name) == "ann has finished drawing.\n" }
+    for name in five[1..] { expect receive(name) == "" }
   })
 }
 

@@ -15,15 +15,15 @@ pub fn role(secrets: Secrets) -> Text {
   }
 }
 
-// Tells the room about a move that was just made. It never says what was drawn.
-pub fn move_made(board: Board, seat: Int, move: Move) -> Text {
-  claim if move is :draw(_) | :draw_all { result == "{board.names[seat]} has finished drawing." }
+// Tells the room about a move that was just made. There's nothing to tell of a drawing.
+pub fn move_made(board: Board, seat: Int, move: Move) -> Text? {
+  claim (result is none) == (move is :draw(_) | :draw_all)
 
   name = board.names[seat]
   match move {
     :promise(arc) => "{name} promises {arc}. {unpromised(board)} Everyone has to be `ready` again."
     :ready => "{name} is ready."
-    :draw(_) | :draw_all => "{name} has finished drawing."
+    :draw(_) | :draw_all => none
     :examine(spot) => "{name} wants to examine spot {spot}."
     :trust(seats) => "{name} {stance(board, Ballot { trusted: seats + [seat] })}."
   }
@@ -83,7 +83,16 @@ pub fn status(board: Board, seat: Int, secrets: Secrets, awaited: [Int]) -> List
   var lines = scene(board, seat, secrets) + findings(board.tonight)
   lines.push(role(secrets))
   if not secrets.hand.drawn.is_empty() { lines.push(own_drawing(board, secrets)) }
-  lines + ["Waiting for {names_where(board, other => awaited.has(other))}."]
+  lines + [progress(board, seat, secrets, awaited)]
+}
+
+fn progress(board: Board, seat: Int, secrets: Secrets, awaited: [Int]) -> Text {
+  if board.phase != :drawing {
+    return "Waiting for {names_where(board, other => awaited.has(other))}."
+  }
+
+  if not board.takes_part(seat) { return "You don't draw tonight." }
+  if secrets.hand.has_drawn { "You have drawn." } else { "You still have to draw." }
 }
 
 // The answer to `history`.

@@ -14,9 +14,15 @@ test "a promise warns of the spots that nobody has" {
     == "ed promises 19-22. NOBODY has 23! Everyone has to be `ready` again."
 }
 
-test "the room can't tell one drawing from another" {
-  expect move_made(example(), 0, each(:draw_all, :draw([]), :draw([arc(1, 2)])))
-    == "ann has finished drawing."
+test "the room is told nothing of a drawing" {
+  expect move_made(example(), 0, each(:draw_all, :draw([]), :draw([arc(1, 2)]))) is none
+}
+
+test "`look` doesn't ask for a drawing from someone who sits out" {
+  var drawing = Board { ..example(), phase: :drawing }
+  drawing.tonight.promises[0] = none
+  expect status(drawing, 0, Secrets { is_traitor: false, hand: Hand() }, [1, 2]).last()
+    == "You don't draw tonight."
 }
 
 test "an apprentice who is short is shown a drawing that skips the overlap" {

@@ -162,7 +162,10 @@ fn Referee.draw(edit self, heard: [Text], edit night: Record) -> List<Text> {
   for seat, part in night.parts {
     has_drawn = @sitting_out != seat and not silent.has(seat)
     expect told[seat].count("In secret") == Int(has_drawn)
-    expect told.all(text => text.count("{@names[seat]} has finished drawing.") == Int(has_drawn))
+
+    // Nothing else is heard until the phase ends.
+    ending = if silent.is_empty() { " THE " } else { "Time is up." }
+    expect told[seat].lines()[Int(has_drawn)].contains(ending)
     if has_drawn { @check_own_drawing(told[seat], part) }
   }
 

@@ -201,32 +201,27 @@ fn Room.play(edit self, seat: Int, move: Move) {
     old @game is some(before) and @game is some(after) and is_played(before, after, seat, move)
   }
 
-  // Only the one who drew is told what they drew. The room hears of their first drawing alone.
-  claim if succeeds and old @game is some(before) and @game is some(after) {
-    is_drawing = before.board.phase == :drawing
-    is_public = not is_drawing or not before.board.is_done[seat]
+  // The room hears of a public move. Only the one who drew hears of a drawing.
+  claim if succeeds and @game is some(after) {
     drawing = narration.own_drawing(after.board, after.secrets_of(seat))
     news = narration.move_made(after.board, seat, move)
     every client: ClientId {
       @told(client)
         == (old self).told(client)
-          + line_if(is_drawing and @members[seat].client == client, drawing)
-          + line_if(is_public and has_client(@members, client), news)
+          + if news is some(line) {
+            line_if(has_client(@members, client), line)
+          } else {
+            line_if(@members[seat].client == client, drawing)
+          }
     }
   }
 
   var played = copy @current_game()
-  was_awaited = played.board.awaits(seat)
   played.play(seat, move)
-
-  is_drawing = played.board.phase == :drawing
-  if is_drawing {
+  if narration.move_made(played.board, seat, move) is some(news) {
+    @tell_everyone(news)
+  } else {
     @tell(seat, narration.own_drawing(played.board, played.secrets_of(seat)))
-  }
-
-  // A change of mind about a drawing is as secret as the drawing.
-  if was_awaited or not is_drawing {
-    @tell_everyone(narration.move_made(played.board, seat, move))
   }
 
   @game = played
@@ -238,7 +233,7 @@ fn Room.advance_while_nobody_is_awaited(edit self) {
 
 fn Room.awaited_seats(self) -> List<Int> {
   current = @game else return []
-  current.board.awaited_seats(@attendance())
+  current.awaited_seats(@attendance())
 }
 
 // Whether each seat is connected.
@@ -316,7 +311,8 @@ fn Room.free_empty_seats(edit self) {
 
 fn Room.describe(self, seat: Int) -> Text {
   current = @game else return @describe_lobby()
-  narration.status(current.board, seat, current.secrets_of(seat), @awaited_seats()).join("\n")
+  awaited = current.board.awaited_seats(@attendance())
+  narration.status(current.board, seat, current.secrets_of(seat), awaited).join("\n")
 }
 
 fn Room.describe_lobby(self) -> Text {

@@ -195,7 +195,6 @@ test "nobody else can tell that a drawing was changed or refused" (seed: u8) {
   sure = transcripts(seed, [], overlapping + [:draw(1, 1, 2)] + afterward)
   unsure = transcripts(seed, [], overlapping + wavering + [:draw(1, 1, 2)] + afterward)
   expect sure[1].count("In secret") == 1 and unsure[1].count("In secret") == 3
-  expect sure[0].count("bob has finished drawing.") == 1
   for seat in [0, 2, 3, 4] { expect sure[seat] == unsure[seat] }
 }
 
@@ -249,6 +248,25 @@ table plain_move(phase: Phase, seat: Seat) -> Step {
   :voting or :over | _ => :doubt(seat, seat)
 }
 
+fn Room.last_line_of_look(edit self, seat: Seat) -> Text {
+  @take_step(:look(seat))
+  @take_letters().last()?.text.lines().last() else panic("there's no reply")
+}
+
+// While the circle is drawn, each has to look for themselves.
+fn Room.awaited_by_look(edit self, viewer: Seat) -> List<Int> {
+  if @game?.board.phase == :drawing {
+    return [0, 1, 2, 3, 4].filter(seat => {
+      @is_connected(seat) and @last_line_of_look(seat) == "You still have to draw."
+    })
+  }
+
+  waiting = @last_line_of_look(viewer).trim_prefix("Waiting for ").trim_suffix(".")
+  waiting.split_text(", ").map(name => {
+    names.find_where(other => other == name) else panic("that isn't a player")
+  })
+}
+
 test "a phase ends just when the last of those whom `look` names has moved" (
   steps: List<Step>,
   viewer: Seat,
@@ -259,11 +277,8 @@ test "a phase ends just when the last of those whom `look` names has moved" (
     if attic.game is none { return }
   }
 
-  look = attic.take_letters().last()?.text.lines().last() else panic("there's no reply")
-  waiting = look.trim_prefix("Waiting for ").trim_suffix(".")
   phase = attic.current_game().board.phase
-  for name in waiting.split_text(", ") {
-    seat = names.find_where(other => other == name) else panic("that isn't a player")
+  for seat in attic.awaited_by_look(viewer) {
     expect attic.is_connected(seat) and attic.game?.board.phase == phase
     attic.take_step(plain_move(phase, seat))
   }

@@ -37,10 +37,11 @@ spec fn refusal_to_draw(size: Int, promised: Arc, held: Int, arcs: [Arc]) -> Ref
   if spots.size > held { :not_enough_chalk } else { none }
 }
 
-// Returns the board after an accepted move, which is the same for every drawing.
+// Returns the board after an accepted move, which a drawing leaves as it was.
 pub spec fn board_after(board: Board, seat: Int, move: Move) -> Board {
   require 0 <= seat < board.is_done.size and has_seats(board.tonight, board.is_done.size)
 
+  if move is :draw(_) | :draw_all { return board }
   var after = board
   after.is_done[seat] = true
   match move {
@@ -105,12 +106,14 @@ spec fn hand_follows(board: Board, seat: Int, before: Hand, after: Hand) -> Bool
     :promising => {
       if promise is none { return after == before }
       share = size.ceil_div(max(board.tonight.promises.count(other => other is not none), 1))
-      after.drawn == before.drawn and share - 1 <= after.chalk - before.chalk <= share + 2
+      after.drawn == before.drawn
+        and after.has_drawn == before.has_drawn
+        and share - 1 <= after.chalk - before.chalk <= share + 2
     }
     :drawing => {
       // A drawing that was made stands. A latecomer draws as much of their promise as they can.
       promised = promise else return after == before
-      if board.is_done.get(seat) == true { return after == before }
+      if before.has_drawn { return after == before }
       spots = circle.walk(size, [promised])
       after.chalk == before.chalk
         and after.drawn.size == min(before.chalk, spots.size)

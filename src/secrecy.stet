@@ -3,7 +3,7 @@
 part of room
 
 // Both rooms have a game, and agree on all that the viewer may know. The others' roles, chalk,
-// drawings, keys and letters may differ in any way.
+// keys and letters may differ in any way, and so may what they've drawn, and whether they have.
 spec fn look_alike(one: Room, other: Room, viewer: ClientId) -> Bool {
   one_game = one.game else return false
   other_game = other.game else return false
@@ -40,7 +40,6 @@ pub fn a_request_shows_nothing(
 
   prove one.seat_of(sender) == other.seat_of(sender)
   prove one.attendance() == other.attendance()
-  prove one.awaited_seats() == other.awaited_seats()
 
   // A vote names the same seats in both rooms. Saying so keeps the proof steady.
   prove if request is :trust(names) | :trust_all_but(names)
@@ -112,5 +111,6 @@ spec fn is_played(before: Game, after: Game, seat: Int, move: Move) -> Bool {
       after.is_traitor(other) == before.is_traitor(other)
         and now.chalk == was.chalk
         and now.drawn == if other == seat { drawn } else { was.drawn }
+        and now.has_drawn == (was.has_drawn or (other == seat and move is :draw(_) | :draw_all))
     }
 }
