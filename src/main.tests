@@ -8,6 +8,11 @@ fn with_server(scenario: fn()) {
   scenarios.run(main, settings: ["--listen", "127.0.0.1:8090"], scenario)
 }
 
+fn with_phase_time(phase_time: Duration, scenario: fn()) {
+  settings: List<Text> = ["--listen", "127.0.0.1:8090", "--phase-time", "{phase_time.ms()}ms"]
+  scenarios.run(main, settings: settings.map(word => word[..]), scenario)
+}
+
 // Sends a line on the named connection, and returns all that has arrived since it was last read.
 fn send(connection: Str, line: Str) -> Text {
   write_bytes(connection, "{line}\n", 200ms).bytes().utf8_lossy()
@@ -432,5 +437,41 @@ test "nobody is told that another has drawn, in the news, in `look` or on rejoin
     expect send("ann", "look").ends_with("You have drawn.\n")
     for name in ["phone", "cy", "di"] { expect not send(name, "draw none").contains("SPIRIT") }
     expect send("ed", "draw none").contains("THE SPIRIT GETS IN")
+  })
+}
+
+// A game in the attic, whose times count from the start of its first phase.
+data TimedGame { began_ms: Int, rejoin_lines: List<Text> }
+
+fn TimedGame.new() -> TimedGame {
+  for name in five { _ = send(name, "join attic {name}") }
+  began_ms = checkpoint().at
+  started = send("ann", "start")
+  heard = [started] + five[1..].map(name => receive(name))
+  TimedGame { began_ms, rejoin_lines: heard.map(text => rejoin_line(text)) }
+}
+
+fn TimedGame.elapsed(self) -> Duration { Duration.from_ms(checkpoint().at - @began_ms) }
+
+fn TimedGame.wait_until(self, time: Duration) {
+  expect @elapsed() <= time
+  wait(time - @elapsed())
+}
+
+// Expects the connection to hear the words at that time. The shortest listen takes about 50 ms.
+fn TimedGame.expect_at(self, time: Duration, connection: Str, words: Str) {
+  @wait_until(time - 400ms)
+  expect not receive(connection).contains(words)
+  @wait_until(time - 70ms)
+  expect write_bytes(connection, "", 1ms).bytes().is_empty()
+  @wait_until(time)
+  expect write_bytes(connection, "", 1ms).bytes().contains(words)
+}
+
+test "a phase ends at its time limit, and not a moment later" with scenarios {
+  with_server(() => {
+    attic = TimedGame()
+    attic.expect_at(160s, "ann", "Hurry!")
+    attic.expect_at(180s, "ann", "Night 1: drawing")
   })
 }
