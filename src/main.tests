@@ -475,3 +475,31 @@ test "a phase ends at its time limit, and not a moment later" with scenarios {
     attic.expect_at(180s, "ann", "Night 1: drawing")
   })
 }
+
+type Milliseconds = Int where 0 <= it <= 30_000
+
+test "phases end on time, however long they are and whenever the game begins" (
+  extra: Milliseconds,
+  delay: Milliseconds,
+) with scenarios {
+  phase_time = 2s + Duration.from_ms(extra)
+  with_phase_time(phase_time, () => {
+    wait(Duration.from_ms(delay))
+    attic = TimedGame()
+    for index, phase in ["drawing", "examining", "voting"] {
+      attic.expect_at(phase_time * (index + 1), "ann", "Night 1: {phase}")
+    }
+  })
+}
+
+test "phases of under a second end on time too" with scenarios {
+  phase_time = each(10ms, 100ms, 900ms)
+  with_phase_time(phase_time, () => {
+    attic = TimedGame()
+
+    // Five nights have 18 phases at most.
+    wait(max(phase_time * 18 - attic.elapsed(), 0s))
+    _ = receive("ann")
+    expect send("ann", "history") == refused(:no_game)
+  })
+}
