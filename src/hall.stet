@@ -8,7 +8,8 @@ import ./refusal { Refusal }
 import ./room { ClientId, Room }
 
 pub const max_outbox_size = 64 << 10  // A client that falls further behind is disconnected.
-const alarm_check_interval = 1s
+const longest_round = 1s
+const shortest_round = 1ms  // Sleeps are no more exact than this.
 const output_added = tasks.Notify.new()
 
 // If `is_last` is set, the connection ends once `text` has been sent.
@@ -76,22 +77,42 @@ pub fn Hall.run(edit self, edit tx: Tx, client: ClientId, request: RoomCommand) 
   @settle_line(edit tx, room_name, client)
 }
 
-// Runs until the server stops. A panic in one room doesn't stop the others' clocks.
+// Runs until the server stops. Each round lists the alarms that fall due before the next, and rings
+// each at its time. A round is no longer than a phase, so no deadline is both set and due in one.
+// A panic in one room doesn't stop the others' clocks.
 pub fn ring_alarms() {
-  while tasks.sleep(alarm_check_interval) is :woke {
-    now = Clock.monotonic()
-    due = shared_state.read(
-      Shared,
-      state => state.rooms.keys_where((_, one) => one.is_alarm_due(now)),
-    )
-    for room_name in due {
+  phase_time = shared_state.read(Shared, state => state.phase_time)
+  round_time = min(max(phase_time, shortest_round), longest_round)
+  loop {
+    round_end = Clock.monotonic() + round_time
+    for (at, room_name) in shared_state.read(Shared, state => state.alarms_until(round_end)) {
+      if at > Clock.monotonic() and not sleep_until(at) { return }
       tasks.isolated(() => {
-        shared_state.change(Shared, (state, tx) => state.ring_alarm(edit tx, room_name, now))
+        shared_state.change(Shared, (state, tx) => state.ring_alarm(edit tx, room_name, at))
       }) catch stop {
         Log.line("a room's alarm failed: {stop}")
       }
     }
+
+    if not sleep_until(round_end) { return }
   }
+}
+
+// Returns false if the task is canceled first.
+fn sleep_until(time: MonotonicTime) -> Bool {
+  tasks.sleep(max(time - Clock.monotonic(), 0s)) is :woke
+}
+
+// Lists them with the earliest first.
+fn Hall.alarms_until(self, end: MonotonicTime) -> List<(MonotonicTime, Name)> {
+  var alarms = List<(MonotonicTime, Name)>()
+  @rooms.each((room_name, one) => {
+    for at in one.alarm_times() {
+      if at <= end { alarms.push((at, room_name)) }
+    }
+  })
+
+  alarms.sorted()
 }
 
 fn Hall.ring_alarm(edit self, edit tx: Tx, room_name: Name, now: MonotonicTime) {

@@ -458,13 +458,13 @@ fn TimedGame.wait_until(self, time: Duration) {
   wait(time - @elapsed())
 }
 
-// Expects the connection to hear the words at that time. The shortest listen takes about 50 ms.
+// Expects the connection to hear the words from 40 ms before that time to 20 ms after it.
 fn TimedGame.expect_at(self, time: Duration, connection: Str, words: Str) {
   @wait_until(time - 400ms)
   expect not receive(connection).contains(words)
-  @wait_until(time - 70ms)
+  @wait_until(time - 40ms)
   expect write_bytes(connection, "", 1ms).bytes().is_empty()
-  @wait_until(time)
+  @wait_until(time + 20ms)
   expect write_bytes(connection, "", 1ms).bytes().contains(words)
 }
 

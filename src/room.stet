@@ -153,14 +153,15 @@ fn Room.answer(edit self, client: ClientId, request: RoomCommand) fails Refusal 
   }
 }
 
-pub fn Room.is_alarm_due(self, now: MonotonicTime) -> Bool {
-  match @alarm else return false {
-    :warning(at) | :deadline(at) => now >= at
+// Lists the times at which the room has something to do, unless a request comes first.
+pub fn Room.alarm_times(self) -> List<MonotonicTime> {
+  match @alarm else return [] {
+    :warning(at) | :deadline(at) => [at]
   }
 }
 
 pub fn Room.ring_alarm_if_due(edit self, now: MonotonicTime) {
-  if not @is_alarm_due(now) { return }
+  if @alarm_times().all(at => now < at) { return }
   if @alarm is some(:warning(at)) {
     for seat in @awaited_seats() { @tell(seat, "Hurry! You have {warning_time} left to move.") }
     @alarm = :deadline(at + warning_time)
