@@ -503,3 +503,45 @@ test "phases of under a second end on time too" with scenarios {
     expect send("ann", "history") == refused(:no_game)
   })
 }
+
+fn is_told_to_grow(reply: Str) -> Bool { reply.starts_with("! ") and reply.contains("only grow") }
+
+// Reads and drops whatever the five have been sent.
+fn catch_up() {
+  for name in five { _ = receive(name) }
+}
+
+test "in the last 20 seconds of promising, a promise may only grow" with scenarios {
+  with_server(() => {
+    attic = TimedGame()
+    _ = send("ann", "promise 1-6")
+    catch_up()
+    attic.wait_until(158s)
+    expect send("ann", "promise 1-5").starts_with("ann promises 1-5.")
+    for name in five[1..] { _ = send(name, "ready") }
+    attic.wait_until(161s)
+    catch_up()
+
+    attic.wait_until(162s)
+    for arc in ["1-4", "2-9"] { expect is_told_to_grow(send("ann", "promise {arc}")) }
+    for name in five[1..] { expect receive(name) == "" }
+    expect send("ann", "look").ends_with("Waiting for ann.\n")
+
+    expect send("ann", "promise 25-6").starts_with("ann promises 25-6.")
+    expect send("ann", "look").ends_with("Waiting for ann, bob, cy, di, ed.\n")
+    attic.expect_at(180s, "ann", "Night 1: drawing")
+    expect send("ann", "rules").contains("only grow")
+  })
+}
+
+test "in the last half of a short phase, a promise may only grow" with scenarios {
+  with_phase_time(10s, () => {
+    attic = TimedGame()
+    _ = send("ann", "promise 24-3")
+    attic.wait_until(4s)
+    expect send("ann", "promise 25-3").starts_with("ann promises 25-3.")
+    attic.wait_until(6s)
+    expect is_told_to_grow(send("ann", "promise 1-3"))
+    expect send("ann", "promise 23-3").starts_with("ann promises 23-3.")
+  })
+}
