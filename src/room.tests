@@ -2,6 +2,7 @@
 // told.
 import clock { FakeRandom }
 import random
+import tasks
 import ./board { Phase }
 import ./circle { Arc }
 
@@ -76,8 +77,8 @@ fn Room.take_step(edit self, step: Step) {
   @run(ClientId(seat), request) catch reason { @tell(seat, "! {reason.message}") }
 }
 
-fn started_room() -> Room {
-  var attic = Room("attic", 10s)
+fn started_room(phase_time: Duration = 10s) -> Room {
+  var attic = Room("attic", phase_time)
   for seat, name in names { attic.join(ClientId(seat), name) }
   attic.run(ClientId(0), :start)
   attic
@@ -284,4 +285,33 @@ test "a phase ends just when the last of those whom `look` names has moved" (
   }
 
   expect attic.game?.board.phase != phase
+}
+
+fn Room.spots_promised_by(self, seat: Seat) -> List<Int> {
+  @current_game().board.promised_spots(seat)
+}
+
+test "a promise is refused just when it gives up a spot in the closing seconds" (
+  promises: List<(Seat, Spot, Spot)>,
+) with Random = FakeRandom.new() {
+  (phase_time, closing_start) = each((10s, 5s), (39s, 19.5s), (40s, 20s), (41s, 21s), (3m, 160s))
+  time = each(0s, closing_start - 1ms, closing_start, phase_time - 1ms)
+  var attic = started_room(phase_time)
+  attic.take_step(:promise(0, 24, 3))
+  _ = tasks.sleep(time)
+  if each(false, true) { attic.ring_alarm_if_due(Clock.monotonic()) }
+
+  for (seat, first, last) in promises {
+    if not (1 <= first <= 25 and 1 <= last <= 25) { continue }
+    wanted = List.filled_by((last - first + 25) % 25 + 1, step => (first - 1 + step) % 25 + 1)
+    before = copy attic
+    request = RoomCommand.play(:promise(Arc { first, last }))
+    if time >= closing_start and not attic.spots_promised_by(seat).all(spot => wanted.has(spot)) {
+      expect attic.run(ClientId(seat), request) fails _
+      expect (attic.game, attic.alarm, attic.letters) == (before.game, before.alarm, before.letters)
+    } else {
+      attic.run(ClientId(seat), request)
+      expect attic.spots_promised_by(seat) == wanted.sorted() and attic.alarm == before.alarm
+    }
+  }
 }
