@@ -12,6 +12,7 @@ None.
 6. A game has five to eight apprentices, and exactly one is the traitor.
 7. No phase outlasts its time limit, so nobody can hold up a game by going silent or leaving. Nobody can act or speak as someone else.
 8. When the game is over, each night is shown as it was really drawn, with the chalk that each held. Each gap is traced to just those who promised that spot, or to nobody if nobody did.
+9. No spot loses a promise in the closing seconds of promising, which are the last 20, or the last half of a phase shorter than 40 seconds.
 
 ## Other rules
 - The loyal apprentices win once the circle has held on three nights, and the traitor once the spirit has got in on three.

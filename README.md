@@ -17,7 +17,7 @@ To let other machines in, listen on `0.0.0.0:9000`. A phase lasts three minutes 
 
 The circle has five spots for each player, and its last spot is next to spot 1.
 
-1. **Promise** an arc in public (`promise 24-4`), or keep the one you're offered. Then type `ready`.
+1. **Promise** an arc in public (`promise 24-4`), or keep the one you're offered. Then type `ready`. In the last 20 seconds, or the last half of a phase shorter than 40 seconds, a promise may only grow, and one that gives up a spot is refused.
 2. **Draw** any of it in secret (`draw all`, `draw 24-1 3`). A spot takes one piece of chalk. You learn your ration only now, and it may fall short, so overlaps are insurance. You keep what you don't use. Nobody is told whether you've drawn.
 3. **The spirit** gets in if any spot is bare. You're told a stretch of ten spots that has a gap in it.
 4. **Examine** one spot together (`examine 4`), and learn how many layers it has.
@@ -49,6 +49,7 @@ The proofs cover every call that returns. They don't rule out a panic, and they 
 
 **Moves and chalk**
 - A move is accepted exactly when the rules allow it, and a refused one changes nothing.
+- In the closing seconds, no request takes a spot out of anyone's promise. That the room reads the clock as the request arrives is only tested.
 - A drawing puts chalk on just the spots that were asked for, which for `draw all` is the whole promise. Nobody draws outside their promise, or more than they hold.
 - No move changes anyone's supply, or another player's drawing. A drawing stands when its phase ends, and whoever made none draws as much of their promise as they can.
 - Chalk comes only from a ration in the stated range, and what isn't drawn is kept.

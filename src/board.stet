@@ -136,6 +136,11 @@ pub fn Board.promised_spots(self, seat: Int) -> List<Int> {
   circle.spots_of(@circle_size(), [@tonight.promises[seat] else return []])
 }
 
+// Whether the arc has every spot that the seat has promised.
+pub fn Board.keeps_promise(self, seat: Int, arc: Arc) -> Bool {
+  @promised_spots(seat).all(spot => arc.covers(spot))
+}
+
 // The seat's promised spots, beginning with those that the fewest others promised.
 pub fn Board.spots_by_need(self, seat: Int) -> List<Int> {
   claim if @tonight.promises.get(seat) is some(some(promise)) {

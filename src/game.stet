@@ -105,11 +105,12 @@ pub fn Game.truth(self) -> Truth? {
   Truth { traitor: @traitor, hands: @past_hands + [@hands] }
 }
 
-pub fn Game.play(edit self, seat: Int, move: Move) fails Refusal {
+// `is_closing` is set in the last seconds of a phase, when a promise may only grow.
+pub fn Game.play(edit self, seat: Int, move: Move, is_closing: Bool = false) fails Refusal {
   require 0 <= seat < @hands.size
 
   // Whether a move is refused, and why, depends on no secret but the mover's own chalk.
-  spec refusal = refusal_for(old @board, seat, (old @hands)[seat].chalk, move)
+  spec refusal = refusal_for(old @board, seat, (old @hands)[seat].chalk, move, is_closing)
   claim succeeds == (refusal is none)
   claim if fails Refusal(reason) { refusal == reason }
   claim if fails { identical(self, old self) }
@@ -147,7 +148,7 @@ pub fn Game.play(edit self, seat: Int, move: Move) fails Refusal {
   if @board.phase != phase_of(move) { fail Refusal.wrong_phase }
   if not @board.takes_part(seat) { fail Refusal.sitting_out }
   match move {
-    :promise(arc) => return @promise(seat, arc)
+    :promise(arc) => return @promise(seat, arc, is_closing)
     :ready => {}
     :draw(arcs) => return @draw(seat, arcs)
     :draw_all => return @draw(seat, [@board.tonight.promises[seat] else fail Refusal.sitting_out])
@@ -168,10 +169,11 @@ table phase_of(move: Move) -> Phase {
   :trust(_)             => :voting
 }
 
-fn Game.promise(edit self, seat: Int, arc: Arc) {
+fn Game.promise(edit self, seat: Int, arc: Arc, is_closing: Bool) {
   require @board.phase == :promising
 
   if not @board.has_arc(arc) { fail Refusal.no_such_spot }
+  if is_closing and not @board.keeps_promise(seat, arc) { fail Refusal.late_shrink }
   @board.tonight.promises[seat] = arc
   @board.is_done = List.filled(@hands.size, false)  // What they agreed to has changed.
 }

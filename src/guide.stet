@@ -26,6 +26,7 @@ pub const rules: Str = """
   If it holds on three nights, the loyal win. If the spirit gets in on three, the traitor wins.
   Each night:
   1. PROMISE an arc, in public. You begin with an even split. Arcs may overlap.
+     In the last 20 seconds, or the last half of a phase under 40 seconds, an arc may only grow.
   2. DRAW any of your arc, in secret and in silence. A spot takes one piece of chalk.
      You learn your ration only now, and it may fall short. What you don't use, you keep.
   3. The SPIRIT gets in if any spot is bare. You're told ten spots, and a gap is among them.

@@ -14,6 +14,7 @@ pub table Refusal  | message: Str {
   wrong_phase      | "It isn't the time for that. Type `look` to see what's next."
   sitting_out      | "You're sitting out tonight."
   no_such_spot     | "The circle has no such spot."
+  late_shrink      | "Time is nearly up, so a promise may only grow. Keep every spot of your arc."
   not_promised     | "You can only draw inside the arc that you promised."
   not_enough_chalk | "You don't hold that much chalk. Each spot takes one piece."
   reserved_name    | "The game uses that word, so choose another name."

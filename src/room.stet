@@ -11,6 +11,7 @@ import ./pace { Allowance, TooSoon }
 import ./refusal { Refusal }
 
 const warning_time = 20s
+const closing_time = 20s  // This is how long promises may only grow, or half of a shorter phase.
 const key_size = 16
 
 // Identifies one connection.
@@ -102,18 +103,24 @@ pub fn Room.leave(edit self, client: ClientId) {
 }
 
 pub fn Room.run(edit self, client: ClientId, request: RoomCommand) fails Refusal {
-  @answer(client, request)
+  @answer(client, request, Clock.monotonic())
   @advance_while_nobody_is_awaited()
 }
 
 // Does all that a request does within its phase. secrecy.stet proves that this leaks nothing, so
 // put any new command here.
-fn Room.answer(edit self, client: ClientId, request: RoomCommand) fails Refusal {
+fn Room.answer(edit self, client: ClientId, request: RoomCommand, now: MonotonicTime)
+    fails Refusal {
   claim if fails { identical(self, old self) }
   claim @members == old @members
 
   // No request buys time.
   claim if old @game is not none { @alarm == old @alarm }
+
+  // No spot loses a promise when it's too late for the others to cover it.
+  claim if (old self).is_in_closing_seconds(now) and old @game is some(before) {
+    @game is some(after) and keeps_every_promise(before.board, after.board)
+  }
 
   // Nobody moves or speaks as someone else.
   claim if succeeds and request is :play(move) {
@@ -143,12 +150,12 @@ fn Room.answer(edit self, client: ClientId, request: RoomCommand) fails Refusal 
     :look => @tell(seat, @describe(seat))
     :history => @tell(seat, narration.history(@current_game().board).join("\n"))
     :start => @start()
-    :play(move) => @play(seat, move)
-    :trust(names) => @play(seat, :trust(@seats_named(names)))
+    :play(move) => @play(seat, move, now)
+    :trust(names) => @play(seat, :trust(@seats_named(names)), now)
     :trust_all_but(names) => {
       doubted = @seats_named(names)
       seats = List.filled_by(@members.size, other => other)
-      @play(seat, :trust(seats.filter(other => not doubted.has(other))))
+      @play(seat, :trust(seats.filter(other => not doubted.has(other))), now)
     }
   }
 }
@@ -172,6 +179,17 @@ pub fn Room.ring_alarm_if_due(edit self, now: MonotonicTime) {
   }
 }
 
+fn Room.is_closing(self, now: MonotonicTime) -> Bool {
+  claim result == @is_in_closing_seconds(now)
+
+  deadline = match @alarm else return false {
+    :warning(at) => at + warning_time
+    :deadline(at) => at
+  }
+
+  deadline - now <= min(closing_time, @phase_time / 2)
+}
+
 fn first_alarm(phase_time: Duration) -> Alarm {
   end = Clock.monotonic() + phase_time
   if phase_time > warning_time { :warning(end - warning_time) } else { :deadline(end) }
@@ -192,12 +210,12 @@ fn Room.start(edit self) {
   @alarm = first_alarm(@phase_time)
 }
 
-fn Room.play(edit self, seat: Int, move: Move) {
+fn Room.play(edit self, seat: Int, move: Move, now: MonotonicTime) {
   require 0 <= seat < @members.size
   claim if fails { identical(self, old self) }
   claim identical(self, Room { ..old self, game: @game, letters: @letters })
-  claim succeeds == ((old self).refusal_for(seat, move) is none)
-  claim if fails Refusal(reason) { (old self).refusal_for(seat, move) == reason }
+  claim succeeds == ((old self).refusal_for(seat, move, now) is none)
+  claim if fails Refusal(reason) { (old self).refusal_for(seat, move, now) == reason }
   claim if succeeds {
     old @game is some(before) and @game is some(after) and is_played(before, after, seat, move)
   }
@@ -218,7 +236,7 @@ fn Room.play(edit self, seat: Int, move: Move) {
   }
 
   var played = copy @current_game()
-  played.play(seat, move)
+  played.play(seat, move, @is_closing(now))
   if narration.move_made(played.board, seat, move) is some(news) {
     @tell_everyone(news)
   } else {

@@ -7,14 +7,21 @@ spec fn has_seats(night: Night, count: Int) -> Bool {
 }
 
 // Returns why a move is refused, or none if it's allowed. `held` is the mover's own chalk.
-pub spec fn refusal_for(board: Board, seat: Int, held: Int, move: Move) -> Refusal? {
+pub spec fn refusal_for(
+  board: Board,
+  seat: Int,
+  held: Int,
+  move: Move,
+  is_closing: Bool,
+) -> Refusal? {
   size = 5 * board.names.size
   promise = board.tonight.promises.get(seat) else none
   match (board.phase, move) {
     (:promising, :ready) => if promise is none { :sitting_out } else { none }
     (:promising, :promise(arc)) => {
-      if promise is none { return :sitting_out }
-      if arc.is_on(size) { none } else { :no_such_spot }
+      promised = promise else return :sitting_out
+      if not arc.is_on(size) { return :no_such_spot }
+      if is_closing and gives_up_a_spot(size, promised, arc) { :late_shrink } else { none }
     }
     (:drawing, :draw(arcs)) => {
       promised = promise else return :sitting_out
@@ -28,6 +35,10 @@ pub spec fn refusal_for(board: Board, seat: Int, held: Int, move: Move) -> Refus
     (:voting, :trust(_)) => none
     else => :wrong_phase
   }
+}
+
+spec fn gives_up_a_spot(size: Int, before: Arc, after: Arc) -> Bool {
+  any spot in 1..=size { before.passes(spot) and not after.passes(spot) }
 }
 
 spec fn refusal_to_draw(size: Int, promised: Arc, held: Int, arcs: [Arc]) -> Refusal? {

@@ -10,6 +10,7 @@ spec fn look_alike(one: Room, other: Room, viewer: ClientId) -> Bool {
   one.told(viewer) == other.told(viewer)
     and one_game.board == other_game.board
     and one.alarm == other.alarm
+    and one.phase_time == other.phase_time
     and one.members.size == other.members.size
     and every seat, member in one.members {
       member.client == other.members[seat].client
@@ -33,6 +34,7 @@ pub fn a_request_shows_nothing(
   viewer: ClientId,
   sender: ClientId,
   request: RoomCommand,
+  now: MonotonicTime,
 ) -> ProofOnly<Bool> fails nothing {
   proved require look_alike(one, other, viewer)
   proved require sender == viewer or not is_a_drawing(request)
@@ -48,8 +50,8 @@ pub fn a_request_shows_nothing(
     seats == other_seats
   }
 
-  refusal = one.refusal_of(sender, request)
-  other_refusal = other.refusal_of(sender, request)
+  refusal = one.refusal_of(sender, request, now)
+  other_refusal = other.refusal_of(sender, request, now)
   prove refusal == other_refusal by { cases request }
   prove one.game is some(a) and other.game is some(b) and a.board == b.board by { cases request }
   prove one.told(viewer) == other.told(viewer) by { cases request }
@@ -62,18 +64,24 @@ pub fn a_drawing_shows_nothing(
   viewer: ClientId,
   sender: ClientId,
   drawing: RoomCommand,
+  now: MonotonicTime,
 ) -> ProofOnly<Bool> fails nothing {
   proved require room.game is not none and sender != viewer and is_a_drawing(drawing)
   claim result
 
   before = copy room
-  _ = room.refusal_of(sender, drawing)
+  _ = room.refusal_of(sender, drawing, now)
   prove room.told(viewer) == before.told(viewer)
   proof_only(look_alike(before, room, viewer))
 }
 
-fn Room.refusal_of(edit self, sender: ClientId, request: RoomCommand) -> Refusal? {
-  @answer(sender, request) catch reason { return reason }
+fn Room.refusal_of(
+  edit self,
+  sender: ClientId,
+  request: RoomCommand,
+  now: MonotonicTime,
+) -> Refusal? {
+  @answer(sender, request, now) catch reason { return reason }
   none
 }
 
@@ -92,11 +100,39 @@ spec fn has_client(members: [Member], client: ClientId) -> Bool {
   members.any(member => member.client == client)
 }
 
-spec fn Room.refusal_for(self, seat: Int, move: Move) -> Refusal? {
+spec fn Room.refusal_for(self, seat: Int, move: Move, now: MonotonicTime) -> Refusal? {
   require 0 <= seat < @members.size
 
   current = @game else return :no_game
-  game.refusal_for(current.board, seat, current.hand_of(seat).chalk, move)
+  game.refusal_for(
+    current.board,
+    seat,
+    current.hand_of(seat).chalk,
+    move,
+    @is_in_closing_seconds(now),
+  )
+}
+
+// Returns when the phase's time is up.
+spec fn Room.deadline(self) -> MonotonicTime? {
+  match try @alarm {
+    :warning(at) => at + 20s
+    :deadline(at) => at
+  }
+}
+
+spec fn Room.is_in_closing_seconds(self, now: MonotonicTime) -> Bool {
+  @deadline() is some(end) and end - now <= if @phase_time < 40s { @phase_time / 2 } else { 20s }
+}
+
+spec fn keeps_every_promise(before: Board, after: Board) -> Bool {
+  every seat, promise in before.tonight.promises {
+    every spot in 1..=5 * before.names.size {
+      if promise is some(was) and was.passes(spot) {
+        after.tonight.promises.get(seat) is some(some(arc)) and arc.passes(spot)
+      }
+    }
+  }
 }
 
 // All that an accepted move does to a game.
