@@ -545,3 +545,16 @@ test "in the last half of a short phase, a promise may only grow" with scenarios
     expect send("ann", "promise 23-3").starts_with("ann promises 23-3.")
   })
 }
+
+test "repeating a promise leaves everyone ready, and only the sender is answered" with scenarios {
+  with_server(() => {
+    _ = start_game()
+    _ = send("ann", "promise 1-5")
+    for name in five[1..] { _ = send(name, "ready") }
+    catch_up()
+
+    expect send("ann", "promise 1-5") == "Your arc is already 1-5, so nothing changes.\n"
+    for name in five[1..] { expect receive(name) == "" }
+    expect send("ann", "ready").contains("Night 1: drawing")
+  })
+}
