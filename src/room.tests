@@ -315,3 +315,28 @@ test "a promise is refused just when it gives up a spot in the closing seconds" 
     }
   }
 }
+
+// These are few, so that they repeat. The last two are the whole circle.
+const some_arcs: List<(Spot, Spot)> = [(1, 5), (1, 6), (24, 3), (7, 7), (1, 25), (9, 8)]
+
+type ArcChoice = Int where 0 <= it < 6
+
+test "a promise is news, and undoes `ready`, just when it changes who has which spots" (
+  turns: List<(Seat, ArcChoice, Seat)>,
+) with Random = FakeRandom.new() {
+  var attic = started_room()
+  for (seat, choice, ready_seat) in turns {
+    if ready_seat != 0 { attic.take_step(:ready(ready_seat)) }  // Ann keeps the phase from ending.
+    _ = attic.take_letters()
+    before = copy attic
+    (first, last) = some_arcs[choice]
+    attic.take_step(:promise(seat, first, last))
+
+    hearers = attic.take_letters().map(letter => Int(letter.to))
+    if attic.spots_promised_by(seat) == before.spots_promised_by(seat) {
+      expect hearers == [seat] and attic.game == before.game
+    } else {
+      expect hearers == [0, 1, 2, 3, 4] and attic.awaited_by_look(0) == [0, 1, 2, 3, 4]
+    }
+  }
+}
