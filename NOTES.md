@@ -20,7 +20,8 @@ None.
 - Nobody may draw outside their promise, so each layer missing from an examined spot is one broken promise.
 - The night's chalk is dealt after the promises, so it may fall short, and unused chalk is kept for later nights.
 - A ration is an even share of the circle among those who draw, rounded up, with from one piece less to two more. Whoever sits out gets none, and keeps what they had.
-- Each night's offered arcs split the circle evenly, in a random order. Any `promise`, even of the same arc, makes everyone type `ready` again, and doesn't extend the phase.
+- Each night's offered arcs split the circle evenly, in a random order. A changed promise makes everyone type `ready` again, and doesn't extend the phase.
+- Promising just the spots that you hold changes nothing, and only you are answered. It isn't a refusal. That goes for the arc that you were offered, and for the whole circle however it's written.
 - Nobody may talk while the circle is drawn. Going over your own line makes one layer, and takes one piece.
 - While the circle is drawn, `look` and `rejoin` say only whether you yourself still have to draw. The other phases say who has moved.
 - With several gaps, the announced stretch is placed at random around one that's chosen at random.

@@ -141,6 +141,11 @@ pub fn Board.keeps_promise(self, seat: Int, arc: Arc) -> Bool {
   @promised_spots(seat).all(spot => arc.covers(spot))
 }
 
+// Whether the arc has just the spots that the seat has promised. The whole circle has many names.
+pub fn Board.repeats_promise(self, seat: Int, arc: Arc) -> Bool {
+  @promised_spots(seat) == circle.spots_of(@circle_size(), [arc])
+}
+
 // The seat's promised spots, beginning with those that the fewest others promised.
 pub fn Board.spots_by_need(self, seat: Int) -> List<Int> {
   claim if @tonight.promises.get(seat) is some(some(promise)) {

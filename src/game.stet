@@ -173,6 +173,7 @@ fn Game.promise(edit self, seat: Int, arc: Arc, is_closing: Bool) {
   require @board.phase == :promising
 
   if not @board.has_arc(arc) { fail Refusal.no_such_spot }
+  if @board.repeats_promise(seat, arc) { return }
   if is_closing and not @board.keeps_promise(seat, arc) { fail Refusal.late_shrink }
   @board.tonight.promises[seat] = arc
   @board.is_done = List.filled(@hands.size, false)  // What they agreed to has changed.

@@ -29,7 +29,14 @@ pub fn move_made(board: Board, seat: Int, move: Move) -> Text? {
   }
 }
 
-pub fn own_drawing(board: Board, secrets: Secrets) -> Text {
+// Answers a move that the room doesn't hear of, which is a drawing or a repeated promise.
+pub fn private_reply(board: Board, seat: Int, secrets: Secrets) -> Text {
+  if board.phase == :drawing { return own_drawing(board, secrets) }
+  promise = board.tonight.promises[seat] else panic("whoever sits out can't promise")
+  "Your arc is already {promise}, so nothing changes."
+}
+
+fn own_drawing(board: Board, secrets: Secrets) -> Text {
   drawn = spot_list(board, secrets.hand.drawn)
   "In secret, you draw {drawn}, and keep {secrets.hand.unused()} chalk."
 }

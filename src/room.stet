@@ -220,27 +220,26 @@ fn Room.play(edit self, seat: Int, move: Move, now: MonotonicTime) {
     old @game is some(before) and @game is some(after) and is_played(before, after, seat, move)
   }
 
-  // The room hears of a public move. Only the one who drew hears of a drawing.
-  claim if succeeds and @game is some(after) {
-    drawing = narration.own_drawing(after.board, after.secrets_of(seat))
+  // The room hears of a public move. Only the sender hears of a drawing or a repeated promise.
+  claim if succeeds and old @game is some(before) and @game is some(after) {
     news = narration.move_made(after.board, seat, move)
     every client: ClientId {
-      @told(client)
-        == (old self).told(client)
-          + if news is some(line) {
-            line_if(has_client(@members, client), line)
-          } else {
-            line_if(@members[seat].client == client, drawing)
-          }
+      if news is some(line) and not game.is_repeat(before.board, seat, move) {
+        @told(client) == (old self).told(client) + line_if(has_client(@members, client), line)
+      } else {
+        reply = narration.private_reply(after.board, seat, after.secrets_of(seat))
+        @told(client) == (old self).told(client) + line_if(@members[seat].client == client, reply)
+      }
     }
   }
 
   var played = copy @current_game()
+  is_repeat = move is :promise(arc) and played.board.repeats_promise(seat, arc)
   played.play(seat, move, @is_closing(now))
-  if narration.move_made(played.board, seat, move) is some(news) {
+  if not is_repeat and narration.move_made(played.board, seat, move) is some(news) {
     @tell_everyone(news)
   } else {
-    @tell(seat, narration.own_drawing(played.board, played.secrets_of(seat)))
+    @tell(seat, narration.private_reply(played.board, seat, played.secrets_of(seat)))
   }
 
   @game = played

@@ -48,11 +48,18 @@ spec fn refusal_to_draw(size: Int, promised: Arc, held: Int, arcs: [Arc]) -> Ref
   if spots.size > held { :not_enough_chalk } else { none }
 }
 
-// Returns the board after an accepted move, which a drawing leaves as it was.
+pub spec fn is_repeat(board: Board, seat: Int, move: Move) -> Bool {
+  size = 5 * board.names.size
+  move is :promise(arc)
+    and board.tonight.promises.get(seat) is some(some(promised))
+    and circle.walk(size, [promised]) == circle.walk(size, [arc])
+}
+
+// Returns the board after an accepted move. A drawing or a repeated promise leaves it as it was.
 pub spec fn board_after(board: Board, seat: Int, move: Move) -> Board {
   require 0 <= seat < board.is_done.size and has_seats(board.tonight, board.is_done.size)
 
-  if move is :draw(_) | :draw_all { return board }
+  if move is :draw(_) | :draw_all or is_repeat(board, seat, move) { return board }
   var after = board
   after.is_done[seat] = true
   match move {
