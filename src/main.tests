@@ -558,3 +558,115 @@ test "repeating a promise leaves everyone ready, and only the sender is answered
     expect send("ann", "ready").contains("Night 1: drawing")
   })
 }
+
+const all_but_bob: List<Text> = ["ann", "cy", "di", "ed"]
+
+// Bob is cut off at 10 s, and the others are ready at 15 s.
+fn game_without_bob() -> TimedGame {
+  attic = TimedGame()
+  attic.wait_until(10s)
+  close("bob")
+  expect receive("ann") == "bob is cut off, and has a minute to rejoin.\n"
+  attic.wait_until(15s)
+  for name in all_but_bob { _ = send(name, "ready") }
+  expect send("ann", "look").ends_with("Waiting for bob.\n")
+  attic
+}
+
+test "a player who is cut off is waited for, but only for a minute" with scenarios {
+  with_server(() => {
+    attic = game_without_bob()
+    attic.expect_at(70s, "ann", "Night 1: drawing")
+    for name in all_but_bob {
+      expect send(name, "draw none").contains("SPIRIT") == (name == "ed")
+    }
+
+    expect send("phone", attic.rejoin_lines[1]).ends_with("Waiting for ann, bob, cy, di, ed.\n")
+  })
+}
+
+test "a player who rejoins is waited for until they move or time is up" with scenarios {
+  does_move = each(true, false)
+  with_server(() => {
+    attic = game_without_bob()
+    attic.wait_until(50s)
+    expect send("phone", attic.rejoin_lines[1]).ends_with("Waiting for bob.\n")
+    if does_move {
+      attic.wait_until(100s)
+      expect receive("ann") == "bob is back.\n"
+      expect send("phone", "ready").contains("Night 1: drawing")
+    } else {
+      attic.expect_at(180s, "ann", "Night 1: drawing")
+    }
+  })
+}
+
+test "nobody waits for a player who quits" with scenarios {
+  with_server(() => {
+    attic = TimedGame()
+    attic.wait_until(10s)
+    expect send("bob", "quit") == "Goodbye.\n"
+    expect receive("ann") == "bob leaves.\n"
+    attic.wait_until(15s)
+    for name in all_but_bob {
+      expect send(name, "ready").contains(": drawing") == (name == "ed")
+    }
+  })
+}
+
+test "the minute runs on into the next phase, and doesn't extend this one" with scenarios {
+  with_server(() => {
+    attic = TimedGame()
+    for name in all_but_bob { _ = send(name, "ready") }
+    attic.wait_until(150s)
+    close("bob")
+    attic.expect_at(180s, "ann", "Night 1: drawing")
+    for name in all_but_bob { _ = send(name, "draw none") }
+    attic.expect_at(210s, "ann", "THE SPIRIT GETS IN")
+  })
+}
+
+test "when four are cut off, the fifth can't play on without them" with scenarios {
+  with_server(() => {
+    _ = start_game()
+    _ = simulate(only: [], () => tasks.map(five[1..], name => close(name)))
+    expect not send("ann", "ready").contains(": drawing")
+    expect send("ann", "look").ends_with("Waiting for bob, cy, di, ed.\n")
+  })
+}
+
+test "a game in which all are cut off is kept for a minute" with scenarios {
+  is_ann_in_time = each(true, false)
+  with_server(() => {
+    attic = TimedGame()
+    _ = send("ann", "promise 24-7")
+    before = send("ann", "look")
+    attic.wait_until(10s)
+    for name in five { close(name) }
+
+    attic.wait_until(59s)
+    expect send("zed", "join attic zed").ends_with(refused(:game_going_on))
+    attic.wait_until(if is_ann_in_time { 60s } else { 75s })
+    reply = send("phone", attic.rejoin_lines[0])
+    if is_ann_in_time {
+      expect reply.ends_with("ann is back.\n{before}")
+    } else {
+      expect reply.ends_with(refused(:wrong_key))
+      expect send("zed", "join attic zed").starts_with("zed joins. Here: zed.")
+    }
+  })
+}
+
+test "a game with nobody connected plays on by its clock, and its end closes the room"
+    with scenarios {
+  with_phase_time(2s, () => {
+    attic = TimedGame()
+    for name in five { close(name) }
+    attic.wait_until(9s)
+    expect send("phone", attic.rejoin_lines[0]).contains("Night 2: promising")
+    close("phone")
+
+    attic.wait_until(37s)  // Five nights have 18 phases at most.
+    expect send("zed", "join attic zed").contains("zed joins. Here: zed.")
+  })
+}
