@@ -670,3 +670,111 @@ test "a game with nobody connected plays on by its clock, and its end closes the
     expect send("zed", "join attic zed").contains("zed joins. Here: zed.")
   })
 }
+
+type Presence = connected | cut_off(until: Duration) | gone
+
+// Works out from the rules alone when each phase ends. It shares no code with the room.
+type Timekeeper {
+  phase_time: Duration,
+  deadline: Duration,
+  seats: List<Presence> = List.filled(5, Presence.connected),
+  has_moved: List<Bool> = List.filled(5, false),
+  phases_ended: Int = 0,
+}
+
+fn Timekeeper.is_closed(self) -> Bool { @seats.all(presence => presence == :gone) }
+
+fn Timekeeper.awaited(self) -> List<Int> {
+  [0, 1, 2, 3, 4].filter(seat => @seats[seat] != :gone and not @has_moved[seat])
+}
+
+fn Timekeeper.end_phase_if_due(edit self, now: Duration) {
+  if @is_closed() or (now < @deadline and not @awaited().is_empty()) { return }
+  @phases_ended += 1
+  @has_moved = List.filled(5, false)
+  @deadline = now + @phase_time
+}
+
+fn Timekeeper.run_until(edit self, time: Duration) {
+  while not @is_closed() {
+    var next = @deadline
+    for presence in @seats {
+      if presence is :cut_off(until) { next = min(next, until) }
+    }
+
+    if next > time { return }
+    for edit presence in @seats {
+      if presence == :cut_off(next) { presence = :gone }
+    }
+
+    @end_phase_if_due(next)
+  }
+}
+
+const phase_names: List<Text> = ["promising", "drawing", "examining", "voting"]
+const plain_moves: List<Text> = ["ready", "draw none", "examine 1", "trust all"]
+
+fn Timekeeper.check_look(self, seat: Int, look: Str) {
+  phase = phase_names[@phases_ended % 4]
+  expect look.split_text("== Night ").last() is some(scene)
+    and scene.starts_with("{@phases_ended / 4 + 1}: {phase}")
+  if phase == "drawing" {
+    expect look.ends_with(if @has_moved[seat] { "You have drawn.\n" } else { "to draw.\n" })
+  } else {
+    expect look.ends_with("Waiting for {@awaited().map(other => five[other]).join(", ")}.\n")
+  }
+}
+
+type Event = hang_up | move | rejoin | quit
+type Pause = Int where 0 <= it <= 3
+
+// In each turn, some of the five do the same thing. Every time limit is a multiple of 20 seconds,
+// and each turn comes later in its 20 than the last, so that none ties with an alarm.
+test "however players come and go, each phase ends just when the rules say" (
+  turns: [(Pause, Event, [Bool; 5]); 12],
+) with scenarios {
+  with_phase_time(100s, () => {
+    attic = TimedGame()
+    var keeper = Timekeeper { phase_time: 100s, deadline: 100s }, time = 0s
+    for (pause, event, is_chosen) in turns {
+      time += 20s * pause + 1500ms
+      attic.wait_until(time)
+      keeper.run_until(time)
+      for seat, name in five {
+        if keeper.phases_ended >= 8 { return }  // The third night could end the game.
+        if not is_chosen[seat] or (keeper.seats[seat] == :connected) == (event == :rejoin) {
+          continue
+        }
+
+        now = attic.elapsed()
+        match event {
+          :hang_up => {
+            close(name)
+            keeper.seats[seat] = :cut_off(now + 1m)
+          }
+          :move => {
+            _ = send(name, plain_moves[keeper.phases_ended % 4])
+            keeper.has_moved[seat] = true
+          }
+          :rejoin => {
+            expect send(name, attic.rejoin_lines[seat]).ends_with(refused(:wrong_key))
+              == keeper.is_closed()
+            if keeper.is_closed() { return }
+            keeper.seats[seat] = :connected
+          }
+          :quit => {
+            _ = send(name, "quit")
+            close(name)
+            keeper.seats[seat] = :gone
+          }
+        }
+
+        keeper.end_phase_if_due(now)
+      }
+
+      if keeper.seats.find(:connected) is some(seat) {
+        keeper.check_look(seat, send(five[seat], "look"))
+      }
+    }
+  })
+}
