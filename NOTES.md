@@ -13,6 +13,7 @@ None.
 7. No phase outlasts its time limit, so nobody can hold up a game by going silent or leaving. Nobody can act or speak as someone else.
 8. When the game is over, each night is shown as it was really drawn, with the chalk that each held. Each gap is traced to just those who promised that spot, or to nobody if nobody did.
 9. No spot loses a promise in the closing seconds of promising, which are the last 20, or the last half of a phase shorter than 40 seconds.
+10. For a minute after a player is cut off, no phase ends early without their move.
 
 ## Other rules
 - The loyal apprentices win once the circle has held on three nights, and the traitor once the spirit has got in on three.
@@ -28,10 +29,12 @@ None.
 - The examination and the vote follow every night but the deciding one, even if the circle held.
 - Picks and votes are public as they're made. A voter always trusts themselves. "Most voters" is more than half of those who voted.
 - A move can be changed until its phase ends. Ties are settled by lot, and so is the spot if nobody picks one.
-- A phase ends when every connected player has moved, or its time is up. Those who haven't moved are warned 20 seconds before, if the phase is longer than that.
+- A phase ends when all who are waited for have moved, or its time is up. Those who haven't moved are warned 20 seconds before, if the phase is longer than that.
 - Whoever doesn't move keeps their promise, draws as much of it as they can (the least overlapped spots first), and doesn't vote. That goes for the traitor too.
 - Nobody can join a game that has begun. A player who disconnects keeps their seat until it ends, and takes it back with `rejoin` and the key that they were told at its start. That closes their old connection, and a wrong key closes the new one.
-- The reveal is told once, to those who are connected. After a game, the room can start another. A room closes when its last player disconnects, even during a game.
+- Any end of a connection during a game but `quit` cuts its player off, including being dropped as too slow. Each time brings a new minute. The room hears that they're cut off, and isn't told when the minute is up.
+- The reveal is told once, to those who are connected. The others lose their seats then, even if their minute isn't up. After a game, the room can start another.
+- A room closes when nobody is connected or waited for, even during a game.
 - A name is 1 to 12 letters or digits, begins with a letter, and ignores case. A player can't be called all, but, none, spot, promised, drawn or spirit.
 - A line is at most 512 bytes of UTF-8, with no control characters. A refusal begins with `!`, and speech with `<name>`.
 - After a burst of 50 lines, a client's lines are taken at ten a second. Each of a room's eight seats has the same pace, which counts `join` and `rejoin`, so a new connection brings no new burst.

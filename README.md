@@ -38,6 +38,12 @@ The loyal win when the circle has held on three nights, and the traitor wins whe
 
 Drawing still ends as soon as all who are waited for have drawn, and that can give something away. If it ends early, they all drew. If you know that everyone else has drawn, its ending tells you when the last one did, and its going on tells you that they haven't.
 
+## Losing a connection
+
+At the start of a game you're told a key, and `rejoin attic KEY` takes back your seat at any time until the game ends. If you're cut off, the game waits a minute for you as if you were connected, across phases, though each phase keeps its time limit. Nobody waits for a player who types `quit`.
+
+A game with nobody connected is kept, with its clock running, until the last such minute is up or the game ends.
+
 ## What's proved
 
 The proofs cover every call that returns. They don't rule out a panic, and they stop at the lines that a room hands over for delivery. That a room passes each move on to its game, and ends each phase at the right time, is only tested.
@@ -59,6 +65,7 @@ The proofs cover every call that returns. They don't rule out a panic, and they 
 - If most voters doubt anyone, one of the least trusted sits out, and otherwise nobody does.
 - The phases come in order. A game is over exactly when a side has three nights, and that side is the winner.
 - Speech carries the speaker's own name, and a promise, drawing or pick is recorded as the sender's. For a vote, that's only tested. `rejoin` takes a seat only with that seat's key.
+- A player who is cut off is given a minute. While it runs, no request, `quit` or alarm ends a phase that needs their move before its time limit. Telling a lost connection from `quit`, keeping the room open, and ending the wait are only tested.
 - A game always has an alarm set, and a request that doesn't end the phase can't move it. That the alarm rings is only tested.
 
 **Secrets,** until the game is over

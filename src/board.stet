@@ -120,9 +120,9 @@ pub fn Board.takes_part(self, seat: Int) -> Bool {
 // Whether this phase still needs a move from the seat, for all that the room knows.
 pub fn Board.awaits(self, seat: Int) -> Bool { @takes_part(seat) and not @is_done[seat] }
 
-// Nobody waits for a player who has disconnected.
-pub fn Board.awaited_seats(self, is_connected: [Bool]) -> List<Int> {
-  List.filled_by(@names.size, seat => seat).filter(seat => @awaits(seat) and is_connected[seat])
+// Nobody waits for a player who has quit, or has been cut off for too long.
+pub fn Board.awaited_seats(self, is_waited_for: [Bool]) -> List<Int> {
+  List.filled_by(@names.size, seat => seat).filter(seat => @awaits(seat) and is_waited_for[seat])
 }
 
 // A night's ration is an even share of the circle, give or take a little. It's usually enough, but

@@ -81,8 +81,8 @@ pub fn Game.secrets_of(self, seat: Int) -> Secrets {
 }
 
 // Lists those whose moves the phase still needs. While the circle is drawn, that's a secret.
-pub fn Game.awaited_seats(self, is_connected: [Bool]) -> List<Int> {
-  @board.awaited_seats(is_connected).filter(seat => @awaits(seat))
+pub fn Game.awaited_seats(self, is_waited_for: [Bool]) -> List<Int> {
+  @board.awaited_seats(is_waited_for).filter(seat => @awaits(seat))
 }
 
 fn Game.awaits(self, seat: Int) -> Bool {

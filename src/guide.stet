@@ -34,4 +34,5 @@ pub const rules: Str = """
   5. VOTE on whom to trust. The least trusted sits out a night, if most voters doubt them.
   You may change a move until the phase ends. Ties are settled by lot.
   If time runs out, your promise stands, you draw as much of it as you can, and you don't vote.
+  If you're cut off, the game waits a minute for you to `rejoin`, but no phase is made longer.
   """

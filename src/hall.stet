@@ -42,9 +42,18 @@ pub fn Hall.connect(edit self) -> ClientId {
   client
 }
 
+pub fn Hall.quit(edit self, edit tx: Tx, client: ClientId) {
+  @dismiss(edit tx, client, "Goodbye.")
+  room_name = @room_names.get(client) else return
+  @rooms.at_to_edit(room_name).leave(client)
+  @settle(edit tx, room_name)
+  @room_names.remove(client)
+}
+
+// Follows every connection's end. A client who is still in a room by then has been cut off.
 pub fn Hall.disconnect(edit self, edit tx: Tx, client: ClientId) {
   if @room_names.get(client) is some(room_name) {
-    @rooms.at_to_edit(room_name).leave(client)
+    @rooms.at_to_edit(room_name).cut_off(client, Clock.monotonic())
     @settle(edit tx, room_name)
   }
 

@@ -168,14 +168,14 @@ test "a game goes on without those who leave, and then the room is open again" w
   with_server(() => {
     _ = start_game()
     _ = send("ann", "ready")
-    for name in five[1..] { close(name) }
+    for name in five[1..] { _ = send(name, "quit") }
     expect receive("ann").contains("Night 1: drawing")
 
     night: List<Text> = ["draw none", "examine 1", "trust all"]
     heard = (night + ["ready"] + night + ["ready", "draw none"]).map(line => send("ann", line))
     expect heard[heard.size - 1].contains("over (held 0, breached 3)")
     expect heard.find_where(text => text.contains("The traitor was")) == heard.size - 1
-    expect send("bob", "join attic bob").contains("Here: ann, bob. Waiting for 3 more.")
+    expect send("phone", "join attic bob").contains("Here: ann, bob. Waiting for 3 more.")
   })
 }
 
@@ -230,7 +230,7 @@ test "only a player's key takes back their seat" with scenarios {
     expect guess.bytes() == refused(:wrong_key).bytes and guess.is_closed()
 
     expect send("phone", rejoin_line(heard[1])).ends_with("bob is back.\n{before}")
-    expect receive("ann") == "bob leaves.\nbob is back.\n"
+    expect receive("ann") == "bob is cut off, and has a minute to rejoin.\nbob is back.\n"
     expect send("ann", rejoin_line(heard[1])) == refused(:in_a_room)
   })
 }
@@ -293,10 +293,10 @@ test "after a time limit, a phase that waits only for those who left is skipped"
   })
 }
 
-test "a room closes when its last player goes" with scenarios {
+test "a room closes when its last player quits" with scenarios {
   with_server(() => {
     line = rejoin_line(start_game()[0])
-    for name in five { close(name) }
+    for name in five { _ = send(name, "quit") }
     wait(1s)
     expect send("phone", line).ends_with(refused(:wrong_key))
     expect send("flo", "join attic flo").contains("Here: flo.")
@@ -395,7 +395,9 @@ test "however a player connects, the room hears from them at no more than the pa
       reply = write_bytes(device, lines, 10ms)
       if departure == :hang_up and not reply.is_closed() { close(device) }
 
-      heard_count += receive("ann").lines().count(line => line != "hal leaves.")
+      heard_count += receive("ann")
+        .lines()
+        .count(line => line != "hal leaves." and not line.starts_with("hal is cut off"))
       expect heard_count <= 50 + (checkpoint().at - began) / 100
     }
   })
@@ -415,7 +417,7 @@ test "rejoining too soon is delayed and not refused, and slows nobody else" with
 test "`look` doesn't say that the game is waiting for someone who has left" with scenarios {
   with_server(() => {
     heard = start_game()
-    close("bob")
+    _ = send("bob", "quit")
     _ = receive("ann")
     expect send("ann", "look").ends_with("Waiting for ann, cy, di, ed.\n")
     expect send("phone", rejoin_line(heard[1])).ends_with("Waiting for ann, bob, cy, di, ed.\n")

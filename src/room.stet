@@ -12,6 +12,7 @@ import ./refusal { Refusal }
 
 const warning_time = 20s
 const closing_time = 20s  // This is how long promises may only grow, or half of a shorter phase.
+const grace_time = 1m     // This is how long a game waits for a player who is cut off.
 const key_size = 16
 
 // Identifies one connection.
@@ -21,8 +22,11 @@ pub type ClientId = distinct Int
 pub data Letter { to: ClientId, text: Text }
 
 // A member who disconnects during a game keeps their seat until it ends, with no client. Their
-// key takes it back.
-data Member { name: Name, key: Text, client: ClientId? }
+// key takes it back. If they were cut off, they're waited for until `grace_end`, when the alarm
+// clears it.
+data Member { name: Name, key: Text, client: ClientId?, grace_end: MonotonicTime? = none }
+
+fn Member.is_waited_for(self) -> Bool { @client is not none or @grace_end is not none }
 
 type Alarm = warning(at: MonotonicTime) | deadline(at: MonotonicTime)
 
@@ -47,6 +51,8 @@ pub type Room {
     every j, other in @members { i == j or one.client is none or one.client != other.client }
   }
 
+  claim every member in @members { member.client is none or member.grace_end is none }
+
   claim if @game is some(current) {
     current.board.names.size == @members.size
       and every seat, member in @members { current.board.names[seat] == member.name }
@@ -56,7 +62,7 @@ pub fn Room.new(name: Name, phase_time: Duration) -> Room {
   Room { name, phase_time, allowances: List.filled(max_players, Allowance()) }
 }
 
-pub fn Room.is_deserted(self) -> Bool { @members.all(member => member.client is none) }
+pub fn Room.is_deserted(self) -> Bool { not @members.any(member => member.is_waited_for()) }
 
 pub fn Room.take_letters(edit self) -> List<Letter> { replace(edit @letters, []) }
 
@@ -84,25 +90,59 @@ pub fn Room.rejoin(edit self, client: ClientId, key: Str) -> ClientId? fails Ref
   claim @members.size == (old @members).size
   claim every seat, member in @members {
     member == (old @members)[seat]
-      or (member.key == key and member == Member { ..(old @members)[seat], client })
+      or (member.key == key
+        and member == Member { ..(old @members)[seat], client, grace_end: none })
   }
 
   seat = @members.find_where(member => sha256.constant_time_eq(member.key, key))
     else fail Refusal.wrong_key
   replaced = replace(edit @members[seat].client, client)
+  @members[seat].grace_end = none
   @tell_everyone("{@members[seat].name} is back.")
   @tell(seat, @describe(seat))
   replaced
 }
 
+// The client has quit, so nobody waits for them.
 pub fn Room.leave(edit self, client: ClientId) {
+  claim every seat, member in old @members {
+    if member.grace_end is not none { waits_for(old self, self, seat) }
+  }
+
   seat = @seat_of(client)
   @members[seat].client = none
   @tell_everyone("{@members[seat].name} leaves.")
   if @game is none { @free_empty_seats() } else { @advance_while_nobody_is_awaited() }
 }
 
+// The client's connection has ended without a `quit`.
+pub fn Room.cut_off(edit self, client: ClientId, now: MonotonicTime) {
+  // A game stays as it was, and begins to wait a minute for them.
+  claim if old @game is not none {
+    @game == old @game and @alarm == old @alarm and every seat, member in old @members {
+      @members[seat]
+        == if member.client == client {
+          Member { ..member, client: none, grace_end: now + 60s }
+        } else {
+          member
+        }
+    }
+  }
+
+  if @game is none { return @leave(client) }
+  seat = @seat_of(client)
+  @members[seat].client = none
+  @members[seat].grace_end = now + grace_time
+  @tell_everyone("{@members[seat].name} is cut off, and has a minute to rejoin.")
+}
+
 pub fn Room.run(edit self, client: ClientId, request: RoomCommand) fails Refusal {
+  claim if old @game is not none {
+    every seat, member in old @members {
+      if member.grace_end is not none { waits_for(old self, self, seat) }
+    }
+  }
+
   @answer(client, request, Clock.monotonic())
   @advance_while_nobody_is_awaited()
 }
@@ -163,20 +203,31 @@ fn Room.answer(edit self, client: ClientId, request: RoomCommand, now: Monotonic
 // Lists the times at which the room has something to do, unless a request comes first.
 pub fn Room.alarm_times(self) -> List<MonotonicTime> {
   match @alarm else return [] {
-    :warning(at) | :deadline(at) => [at]
+    :warning(at) | :deadline(at) => @members.filter_map(member => member.grace_end) + [at]
   }
 }
 
 pub fn Room.ring_alarm_if_due(edit self, now: MonotonicTime) {
-  if @alarm_times().all(at => now < at) { return }
-  if @alarm is some(:warning(at)) {
+  // Only the phase's own time limit ends it while someone's minute is running.
+  claim if (old self).deadline() is some(deadline) and now < deadline {
+    every seat, member in old @members {
+      if member.grace_end is some(end) and now < end { waits_for(old self, self, seat) }
+    }
+  }
+
+  for edit member in @members {
+    if member.grace_end is some(end) and now >= end { member.grace_end = none }
+  }
+
+  if @alarm is some(:warning(at)) and now >= at {
     for seat in @awaited_seats() { @tell(seat, "Hurry! You have {warning_time} left to move.") }
     @alarm = :deadline(at + warning_time)
-  } else {
+  } else if @alarm is some(:deadline(at)) and now >= at {
     @tell_everyone("Time is up.")
     @advance()
-    @advance_while_nobody_is_awaited()
   }
+
+  @advance_while_nobody_is_awaited()
 }
 
 fn Room.is_closing(self, now: MonotonicTime) -> Bool {
@@ -246,6 +297,13 @@ fn Room.play(edit self, seat: Int, move: Move, now: MonotonicTime) {
 }
 
 fn Room.advance_while_nobody_is_awaited(edit self) {
+  claim if @game is not none { @members == old @members }
+  claim every seat, member in old @members {
+    if member.grace_end is not none and (old self).needs_move_from(seat) {
+      identical(self, old self)
+    }
+  }
+
   while @game is not none and not @is_deserted() and @awaited_seats().is_empty() { @advance() }
 }
 
@@ -254,8 +312,8 @@ fn Room.awaited_seats(self) -> List<Int> {
   current.awaited_seats(@attendance())
 }
 
-// Whether each seat is connected.
-fn Room.attendance(self) -> List<Bool> { @members.map(member => member.client is not none) }
+// Whether each seat is waited for.
+fn Room.attendance(self) -> List<Bool> { @members.map(member => member.is_waited_for()) }
 
 fn Room.advance(edit self) {
   var current = copy (@game else panic("only a game has phases"))

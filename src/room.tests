@@ -42,6 +42,7 @@ type Step =
   | history(Seat)
   | start(Seat)
   | leave(Seat)
+  | cut_off(Seat)
   | time_out
 
 // Returns who sends what, or none if nothing is sent.
@@ -58,7 +59,7 @@ fn Step.request(self) -> (Seat, RoomCommand)? {
     :look(seat) => (seat, :look)
     :history(seat) => (seat, :history)
     :start(seat) => (seat, :start)
-    :leave(_) | :time_out => none
+    :leave(_) | :cut_off(_) | :time_out => none
   }
 }
 
@@ -69,6 +70,11 @@ fn Room.is_connected(self, seat: Int) -> Bool { @members[seat].client is not non
 fn Room.take_step(edit self, step: Step) {
   if step is :leave(seat) {
     if @is_connected(seat) { @leave(ClientId(seat)) }
+    return
+  }
+
+  if step is :cut_off(seat) {
+    if @is_connected(seat) { @cut_off(ClientId(seat), Clock.monotonic()) }
     return
   }
 
@@ -225,7 +231,16 @@ test "while the circle is drawn, a player is told the same whether or not the ot
 }
 
 test "leaving and rejoining don't show another's role, chalk or drawing" {
-  comings_and_goings: List<Step> = [:leave(1), :leave(0), :look(0), :look(1), :look(3), :time_out]
+  comings_and_goings: List<Step> = [
+    :leave(1),
+    :leave(0),
+    :cut_off(2),
+    :look(2),
+    :look(0),
+    :look(1),
+    :look(3),
+    :time_out,
+  ]
   night = List.filled(4, comings_and_goings).flat_map(phase => phase)
   one = transcripts(
     0,
@@ -238,7 +253,7 @@ test "leaving and rejoining don't show another's role, chalk or drawing" {
     overlapping + [:draw(1, 1, 3), :draw(2, 1, 1)] + night,
   )
   expect one[0].count("ann is back.") == 4 and one[3].count("bob leaves.") == 4
-  expect one[1] != other[1]
+  expect one[3].count("cy is cut off") == 4 and one[1] != other[1]
   for seat in [0, 3, 4] { expect one[seat] == other[seat] }
 }
 
@@ -254,11 +269,11 @@ fn Room.last_line_of_look(edit self, seat: Seat) -> Text {
   @take_letters().last()?.text.lines().last() else panic("there's no reply")
 }
 
-// While the circle is drawn, each has to look for themselves.
+// While the circle is drawn, each has to look for themselves, and rejoins if they were cut off.
 fn Room.awaited_by_look(edit self, viewer: Seat) -> List<Int> {
   if @game?.board.phase == :drawing {
     return [0, 1, 2, 3, 4].filter(seat => {
-      @is_connected(seat) and @last_line_of_look(seat) == "You still have to draw."
+      @members[seat].is_waited_for() and @last_line_of_look(seat) == "You still have to draw."
     })
   }
 
@@ -280,7 +295,7 @@ test "a phase ends just when the last of those whom `look` names has moved" (
 
   phase = attic.current_game().board.phase
   for seat in attic.awaited_by_look(viewer) {
-    expect attic.is_connected(seat) and attic.game?.board.phase == phase
+    expect attic.members[seat].is_waited_for() and attic.game?.board.phase == phase
     attic.take_step(plain_move(phase, seat))
   }
 

@@ -187,3 +187,13 @@ pub spec fn Game.hand_of(self, seat: Int) -> Hand {
 
   @hands[seat]
 }
+
+pub spec fn Game.needs_move_from(self, seat: Int) -> Bool {
+  if not (0 <= seat < @hands.size) { return false }
+  match @board.phase {
+    :promising => @board.tonight.promises[seat] is not none and not @board.is_done[seat]
+    :drawing => @board.tonight.promises[seat] is not none and not @hands[seat].has_drawn
+    :examining | :voting => not @board.is_done[seat]
+    :over => false
+  }
+}

@@ -14,6 +14,7 @@ spec fn look_alike(one: Room, other: Room, viewer: ClientId) -> Bool {
     and one.members.size == other.members.size
     and every seat, member in one.members {
       member.client == other.members[seat].client
+        and member.grace_end == other.members[seat].grace_end
         and (member.client != viewer or has_same_secrets(one_game, other_game, seat))
     }
 }
@@ -123,6 +124,22 @@ spec fn Room.deadline(self) -> MonotonicTime? {
 
 spec fn Room.is_in_closing_seconds(self, now: MonotonicTime) -> Bool {
   @deadline() is some(end) and end - now <= if @phase_time < 40s { @phase_time / 2 } else { 20s }
+}
+
+spec fn Room.needs_move_from(self, seat: Int) -> Bool {
+  @game is some(current) and current.needs_move_from(seat)
+}
+
+// The seat keeps its minute while the game lasts, and a phase that needs its move goes on.
+spec fn waits_for(before: Room, after: Room, seat: Int) -> Bool {
+  (after.game is none or after.members.get(seat) == before.members.get(seat))
+    and if before.needs_move_from(seat) {
+      after.needs_move_from(seat)
+        and after.game?.board.phase == before.game?.board.phase
+        and after.deadline() == before.deadline()
+    } else {
+      true
+    }
 }
 
 spec fn keeps_every_promise(before: Board, after: Board) -> Bool {

@@ -83,7 +83,7 @@ fn run_command(client: ClientId, parsed: Command) {
   match parsed {
     :help => tell(client, guide.help)
     :rules => tell(client, guide.rules)
-    :quit => dismiss(client, "Goodbye.")
+    :quit => shared_state.change(Shared, (state, tx) => state.quit(edit tx, client))
     :join(room_name, name) => {
       shared_state.change(Shared, (state, tx) => state.join(edit tx, client, room_name, name))
     }
