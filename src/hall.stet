@@ -1,13 +1,14 @@
 // The state that all connections share: the rooms, and what each client has yet to be sent.
-// A room closes when its last player disconnects, so the listener's limit on connections bounds
-// both.
-import shared_state { SharedState, Table, Tx, Visitor }
+// The listener's limit on connections bounds both, apart from the games that are kept with nobody
+// connected, which have a limit of their own.
+import shared_state { KeyQueue, SharedState, Table, Tx, Visitor }
 import tasks
 import ./command { Name, RoomCommand }
 import ./refusal { Refusal }
 import ./room { ClientId, Room }
 
 pub const max_outbox_size = 64 << 10  // A client that falls further behind is disconnected.
+const max_unattended_rooms = 1000
 const longest_round = 1s
 const shortest_round = 1ms  // Sleeps are no more exact than this.
 const output_added = tasks.Notify.new()
@@ -20,6 +21,7 @@ pub shared port Shared = SharedState<Hall>
 pub type Hall {
   phase_time: Duration,
   rooms: Table<Name, Room> = Table(),
+  unattended_rooms: KeyQueue<Name> = KeyQueue(),  // those that are kept with nobody connected
   room_names: Table<ClientId, Name> = Table(),
   outboxes: Table<ClientId, Outbox> = Table(),
   connection_count: Int = 0,
@@ -27,6 +29,7 @@ pub type Hall {
 
 fn Hall.visit_tables(edit self, edit visitor: Visitor) {
   @rooms.visit(edit visitor)
+  @unattended_rooms.visit(edit visitor)
   @room_names.visit(edit visitor)
   @outboxes.visit(edit visitor)
 }
@@ -137,11 +140,19 @@ fn Hall.settle_line(edit self, edit tx: Tx, room_name: Name, client: ClientId) {
   @settle(edit tx, room_name)
 }
 
-// Follows each change to a room, to deliver its letters and close it if it's deserted.
+// Follows each change to a room, to deliver its letters and close it if it can't be kept.
 fn Hall.settle(edit self, edit tx: Tx, room_name: Name) {
   letters = @rooms.at_to_edit(room_name).take_letters()
   for letter in letters { @tell(edit tx, letter.to, letter.text) }
-  if @rooms.at(room_name).is_deserted() { @rooms.remove(room_name) }
+
+  @unattended_rooms.remove(room_name)
+  changed = @rooms.at(room_name)
+  if changed.is_anyone_connected() { return }
+  if changed.is_deserted() or @unattended_rooms.size() >= max_unattended_rooms {
+    @rooms.remove(room_name)
+  } else {
+    @unattended_rooms.push_back(room_name)
+  }
 }
 
 pub fn Hall.tell(edit self, edit tx: Tx, client: ClientId, text: Str) {

@@ -62,6 +62,9 @@ pub fn Room.new(name: Name, phase_time: Duration) -> Room {
   Room { name, phase_time, allowances: List.filled(max_players, Allowance()) }
 }
 
+pub fn Room.is_anyone_connected(self) -> Bool { @members.any(member => member.client is not none) }
+
+// Whether nobody is connected, or still has time to come back.
 pub fn Room.is_deserted(self) -> Bool { not @members.any(member => member.is_waited_for()) }
 
 pub fn Room.take_letters(edit self) -> List<Letter> { replace(edit @letters, []) }
