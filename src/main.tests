@@ -780,3 +780,44 @@ test "however players come and go, each phase ends just when the rules say" (
     }
   })
 }
+
+// Starts a game, and returns the key that each connection is told.
+fn deal_keys(room_name: Str, connections: [Text]) -> List<Text> {
+  started = send(connections[0], "start")
+  heard = [started] + connections[1..].map(connection => receive(connection))
+  heard.map(text => text.cut_text("`rejoin {room_name} ").1?.cut('`').0 else panic("no key"))
+}
+
+// The five start a game in the attic, one in the cellar, and then a second in the attic. Their
+// connections' names begin with `prefix`.
+fn keys_of_three_games(prefix: Str) -> List<Text> {
+  var keys = List<Text>()
+  for room_name in ["attic", "cellar"] {
+    connections = five.map(name => "{prefix}{room_name}{name}")
+    for seat, name in five { _ = send(connections[seat], "join {room_name} {name}") }
+    keys += deal_keys(room_name, connections)
+  }
+
+  in_attic = five.map(name => "{prefix}attic{name}")
+  for line in plain_moves + plain_moves + plain_moves[..2] {
+    for connection in in_attic { _ = send(connection, line) }
+  }
+
+  keys + deal_keys("attic", in_attic)
+}
+
+test "each game has new keys, which a restart doesn't repeat, and the old ones are wrong"
+    with scenarios {
+  with_server(() => {
+    earlier = keys_of_three_games("earlier")
+    scenarios.start([])
+    keys = keys_of_three_games("")
+    expect Set.of(keys).size == 15 and Set.of(earlier + keys).size == 30
+
+    expect send("thief", "rejoin attic {keys[1]}").ends_with(refused(:wrong_key))
+    expect send("burglar", "rejoin attic {keys[6]}").ends_with(refused(:wrong_key))
+    expect receive("atticbob") == ""
+    expect send("phone", "rejoin attic {keys[11]}").contains("bob is back.")
+    expect receive("atticbob") == "! You have rejoined from another connection.\n"
+  })
+}
