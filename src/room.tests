@@ -355,3 +355,38 @@ test "a promise is news, and undoes `ready`, just when it changes who has which 
     }
   }
 }
+
+// Returns the keys in the letters, in the order of the seats.
+fn Room.take_keys(edit self) -> List<Text> {
+  @take_letters()
+    .filter_map(letter => Text(try letter.text.cut_text("`rejoin attic ").1?.cut('`').0))
+}
+
+test "during a game, a key takes a seat just if this game dealt it for that seat" (
+  games: [List<Step>; 3],
+) with Random = FakeRandom.new() {
+  var attic = started_room(), old_keys = List<Text>()
+  for steps in games {
+    keys = attic.take_keys()
+    expect keys.size == 5
+    for step in steps {
+      attic.take_step(step)
+      if attic.game is none { return }
+      for key in old_keys {
+        expect (copy attic).rejoin(ClientId(9), key) fails :wrong_key
+      }
+
+      for seat, key in keys {
+        var taken = copy attic
+        _ = taken.rejoin(ClientId(9), key)
+        expect taken.seat_of(ClientId(9)) == seat
+      }
+    }
+
+    // Everyone comes back, and the game is played out.
+    for seat in 0..5 { attic.take_step(:look(seat)) }
+    while attic.game is not none { attic.take_step(:time_out) }
+    old_keys += keys
+    attic.run(ClientId(0), :start)
+  }
+}
