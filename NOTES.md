@@ -32,6 +32,7 @@ None.
 - A phase ends when all who are waited for have moved, or its time is up. Those who haven't moved are warned 20 seconds before, if the phase is longer than that.
 - Whoever doesn't move keeps their promise, draws as much of it as they can (the least overlapped spots first), and doesn't vote. That goes for the traitor too.
 - Nobody can join a game that has begun. A player who disconnects keeps their seat until it ends, and takes it back with `rejoin` and the key that they were told at its start. That closes their old connection, and a wrong key closes the new one.
+- Each `start` gives everyone a new key, and the earlier ones are then wrong keys. Until then, the last game's key still works for a player who has stayed in the room.
 - Any end of a connection during a game but `quit` cuts its player off, including being dropped as too slow. Each time brings a new minute. The room hears that they're cut off, and isn't told when the minute is up.
 - The reveal is told once, to those who are connected. The others lose their seats then, even if their minute isn't up. After a game, the room can start another.
 - A room closes when nobody is connected or waited for, even during a game.

@@ -40,7 +40,7 @@ Drawing still ends as soon as all who are waited for have drawn, and that can gi
 
 ## Losing a connection
 
-At the start of a game you're told a key, and `rejoin attic KEY` takes back your seat at any time until the game ends. If you're cut off, the game waits a minute for you as if you were connected, across phases, though each phase keeps its time limit. Nobody waits for a player who types `quit`.
+At the start of each game you're told a new key, and `rejoin attic KEY` takes back your seat at any time until the game ends. If you're cut off, the game waits a minute for you as if you were connected, across phases, though each phase keeps its time limit. Nobody waits for a player who types `quit`.
 
 A game with nobody connected is kept, with its clock running, until the last such minute is up or the game ends. The server keeps 1,000 such games at most, and any further one closes at once.
 

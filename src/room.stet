@@ -22,9 +22,9 @@ pub type ClientId = distinct Int
 pub data Letter { to: ClientId, text: Text }
 
 // A member who disconnects during a game keeps their seat until it ends, with no client. Their
-// key takes it back. If they were cut off, they're waited for until `grace_end`, when the alarm
-// clears it.
-data Member { name: Name, key: Text, client: ClientId?, grace_end: MonotonicTime? = none }
+// key takes it back, and each game deals a new one. If they were cut off, they're waited for until
+// `grace_end`, when the alarm clears it.
+data Member { name: Name, client: ClientId?, key: Text? = none, grace_end: MonotonicTime? = none }
 
 fn Member.is_waited_for(self) -> Bool { @client is not none or @grace_end is not none }
 
@@ -80,7 +80,7 @@ pub fn Room.join(edit self, client: ClientId, name: Name) fails Refusal {
   if @game is not none { fail Refusal.game_going_on }
   if @members.size >= max_players { fail Refusal.room_full }
   if @members.any(member => member.name == name) { fail Refusal.name_taken }
-  @members.push(Member { name, key: codec.hex(Random.bytes(key_size)), client })
+  @members.push(Member { name, client })
   @tell_everyone("{name} joins. {@describe_lobby()}")
 }
 
@@ -97,8 +97,9 @@ pub fn Room.rejoin(edit self, client: ClientId, key: Str) -> ClientId? fails Ref
         and member == Member { ..(old @members)[seat], client, grace_end: none })
   }
 
-  seat = @members.find_where(member => sha256.constant_time_eq(member.key, key))
-    else fail Refusal.wrong_key
+  seat = @members.find_where(
+    member => member.key is some(own) and sha256.constant_time_eq(own, key)
+  ) else fail Refusal.wrong_key
   replaced = replace(edit @members[seat].client, client)
   @members[seat].grace_end = none
   @tell_everyone("{@members[seat].name} is back.")
@@ -155,7 +156,13 @@ pub fn Room.run(edit self, client: ClientId, request: RoomCommand) fails Refusal
 fn Room.answer(edit self, client: ClientId, request: RoomCommand, now: MonotonicTime)
     fails Refusal {
   claim if fails { identical(self, old self) }
-  claim @members == old @members
+
+  // No request changes who is in the room, and only the start of a game changes a key.
+  claim if request is not :start or old @game is not none { @members == old @members }
+  claim @members.size == (old @members).size
+  claim every seat, member in @members {
+    member == Member { ..(old @members)[seat], key: member.key }
+  }
 
   // No request buys time.
   claim if old @game is not none { @alarm == old @alarm }
@@ -254,7 +261,9 @@ fn Room.start(edit self) {
   started = Game(@members.map(member => Text(member.name)))
   prove every seat, member in @members { started.board.names[seat] == member.name }
   for seat in 0..@members.size {
-    @tell(seat, "If you're cut off, connect again and type `rejoin {@name} {@members[seat].key}`.")
+    key = codec.hex(Random.bytes(key_size))
+    @members[seat].key = key
+    @tell(seat, "If you're cut off, connect again and type `rejoin {@name} {key}`.")
     @tell(seat, narration.role(started.secrets_of(seat)))
   }
 

@@ -79,7 +79,10 @@ fn Room.take_step(edit self, step: Step) {
   }
 
   (seat, request) = step.request() else return @ring_alarm_if_due(Clock.monotonic() + @phase_time)
-  if not @is_connected(seat) { _ = @rejoin(ClientId(seat), @members[seat].key) }
+  if not @is_connected(seat) {
+    _ = @rejoin(ClientId(seat), @members[seat].key else panic("no key"))
+  }
+
   @run(ClientId(seat), request) catch reason { @tell(seat, "! {reason.message}") }
 }
 
