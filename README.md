@@ -65,6 +65,7 @@ The proofs cover every call that returns. They don't rule out a panic, and they 
 - If most voters doubt anyone, one of the least trusted sits out, and otherwise nobody does.
 - The phases come in order. A game is over exactly when a side has three nights, and that side is the winner.
 - Speech carries the speaker's own name, and a promise, drawing or pick is recorded as the sender's. For a vote, that's only tested. `rejoin` takes a seat only with that seat's key.
+- A new key is 128 random bits, and nothing else goes into it. That each `start` deals a new one to each player, and tells them alone, is only tested.
 - A player who is cut off is given a minute. While it runs, no request, `quit` or alarm ends a phase that needs their move before its time limit. Telling a lost connection from `quit`, keeping the room open, and ending the wait are only tested.
 - A game always has an alarm set, and a request that doesn't end the phase can't move it. That the alarm rings is only tested.
 
@@ -93,4 +94,4 @@ A connection can't take a second seat in a room. If that check or another guard 
 | rules, secrecy | the rules as the claims state them, and the proofs that a request leaks nothing |
 | narration, chart, guide, refusal | what players are told |
 | command, pace, talk | a line from a player, how fast lines are taken, and one connection |
-| room, hall, main | a room and its clock, the state that connections share, and the options |
+| room, seat_key, hall, main | a room and its clock, the key to a seat, the state that connections share, and the options |

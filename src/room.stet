@@ -1,19 +1,17 @@
 // A room of players: who is in it, the game that they're playing, and who is told what.
 part secrecy
 
-import codec
-import sha256
 import ./board { Board }
 import ./command { Name, RoomCommand }
 import ./game { Game, Move, Secrets, max_players, min_players }
 import ./narration
 import ./pace { Allowance, TooSoon }
 import ./refusal { Refusal }
+import ./seat_key { SeatKey }
 
 const warning_time = 20s
 const closing_time = 20s  // This is how long promises may only grow, or half of a shorter phase.
 const grace_time = 1m     // This is how long a game waits for a player who is cut off.
-const key_size = 16
 
 // Identifies one connection.
 pub type ClientId = distinct Int
@@ -24,7 +22,12 @@ pub data Letter { to: ClientId, text: Text }
 // A member who disconnects during a game keeps their seat until it ends, with no client. Their
 // key takes it back, and each game deals a new one. If they were cut off, they're waited for until
 // `grace_end`, when the alarm clears it.
-data Member { name: Name, client: ClientId?, key: Text? = none, grace_end: MonotonicTime? = none }
+data Member {
+  name: Name,
+  client: ClientId?,
+  key: SeatKey? = none,
+  grace_end: MonotonicTime? = none,
+}
 
 fn Member.is_waited_for(self) -> Bool { @client is not none or @grace_end is not none }
 
@@ -89,17 +92,16 @@ pub fn Room.rejoin(edit self, client: ClientId, key: Str) -> ClientId? fails Ref
   require not @members.any(member => member.client == client)
 
   // A seat changes hands only for its own key.
-  claim succeeds == any member in old @members { member.key == key }
+  claim succeeds == any member in old @members { member.key?.text == key }
   claim @members.size == (old @members).size
   claim every seat, member in @members {
     member == (old @members)[seat]
-      or (member.key == key
+      or (member.key?.text == key
         and member == Member { ..(old @members)[seat], client, grace_end: none })
   }
 
-  seat = @members.find_where(
-    member => member.key is some(own) and sha256.constant_time_eq(own, key)
-  ) else fail Refusal.wrong_key
+  seat = @members.find_where(member => member.key is some(own) and own.matches(key))
+    else fail Refusal.wrong_key
   replaced = replace(edit @members[seat].client, client)
   @members[seat].grace_end = none
   @tell_everyone("{@members[seat].name} is back.")
@@ -261,9 +263,9 @@ fn Room.start(edit self) {
   started = Game(@members.map(member => Text(member.name)))
   prove every seat, member in @members { started.board.names[seat] == member.name }
   for seat in 0..@members.size {
-    key = codec.hex(Random.bytes(key_size))
+    key = SeatKey()
     @members[seat].key = key
-    @tell(seat, "If you're cut off, connect again and type `rejoin {@name} {key}`.")
+    @tell(seat, "If you're cut off, connect again and type `rejoin {@name} {key.text}`.")
     @tell(seat, narration.role(started.secrets_of(seat)))
   }
 

@@ -1,6 +1,7 @@
 // Most of these tests play a game twice with one secret changed, and compare all that one player is
 // told.
 import clock { FakeRandom }
+import codec
 import random
 import tasks
 import ./board { Phase }
@@ -80,7 +81,7 @@ fn Room.take_step(edit self, step: Step) {
 
   (seat, request) = step.request() else return @ring_alarm_if_due(Clock.monotonic() + @phase_time)
   if not @is_connected(seat) {
-    _ = @rejoin(ClientId(seat), @members[seat].key else panic("no key"))
+    _ = @rejoin(ClientId(seat), @members[seat].key?.text else panic("no key"))
   }
 
   @run(ClientId(seat), request) catch reason { @tell(seat, "! {reason.message}") }
@@ -392,4 +393,25 @@ test "during a game, a key takes a seat just if this game dealt it for that seat
     old_keys += keys
     attic.run(ClientId(0), :start)
   }
+}
+
+test "the keys are just the random bytes that were drawn for them at the start" (seed: u16) {
+  with Random = FakeRandom { seed } {
+    var attic = Room("attic", 10s)
+    for seat, name in names { attic.join(ClientId(seat), name) }
+    for _ in 0..2 {
+      earlier_count = Random.bytes.calls.size
+      attic.run(ClientId(0), :start)
+      drawn = Random.bytes.calls[earlier_count..].filter_map(call => codec.hex(try call.result))
+      expect attic.take_keys() == drawn and drawn.all(key => key.size == 32)
+      while attic.game is not none { attic.take_step(:time_out) }
+    }
+  }
+}
+
+test "nobody has a key before their first game" with Random = FakeRandom.new() {
+  var attic = Room("attic", 10s)
+  attic.join(ClientId(0), "ann")
+  expect attic.members[0].key is none
+  expect attic.rejoin(ClientId(1), each("", "none", "ann")) fails :wrong_key
 }
