@@ -9,6 +9,9 @@ expect parse("say a\r<bob> b") fails :unprintable
 expect parse([0xff]) fails :unprintable
 expect parse("dance") fails :unknown_command
 expect parse("join attic All") fails :reserved_name
+expect parse("join attic {each("everyone", "Nobody", "you")}") fails :reserved_name
+expect parse("join attic young") == :join("attic", "young")
+expect parse("join everyone ann") == :join("everyone", "ann")
 expect parse("promise 24-3") == :in_room(:play(:promise(Arc { first: 24, last: 3 })))
 expect parse(each("promise", "promise 3-", "promise -3", "promise 1-2-3")) fails :bad_promise
 
