@@ -1,5 +1,6 @@
 import ./board { Examination }
 import ./circle { Arc }
+import ./command
 
 fn arc(first: Int, last: Int) -> Arc { Arc { first, last } }
 
@@ -86,4 +87,32 @@ test "when nobody sits out, the news doesn't claim a majority that there wasn't"
 
   next.past[0].ballots = [wary, wary, trusting, trusting, none]
   expect news(next) == ["Nobody is doubted by over half of the voters, so everyone draws tonight."]
+}
+
+// Takes from the game's own lines the words that stand where a player's name could.
+fn words_in_place_of_a_name() -> List<Text> {
+  var shown = Board { ..example(), past: [example().tonight] }
+  no_votes = news(shown)[0]
+  shown.tonight.promises[0] = none
+  shown.tonight.outcome = :breached(arc(1, 10))
+  sitting_out = prompt(shown, 0, Secrets { is_traitor: false, hand: Hand() })
+  charts = chart.promises(shown, shown.tonight)
+    + "\n{chart.drawings(shown, shown.tonight, List.filled(5, Hand()))}"
+
+  var words = List<Text>()
+  for line in [no_votes, unpromised(shown), sitting_out] + charts.lines().map(line => Text(line)) {
+    if line.words().first() is some(word) and word[0].is_letter() { words.push(word) }
+  }
+
+  words.push(stance(shown, Ballot { trusted: [0, 1, 2, 3, 4] }).trim_prefix("trusts "))
+  words.filter(word => not shown.names.has(word))
+}
+
+test "no player can take a word that the game puts in place of a name, though a longer one is fine" {
+  for word in words_in_place_of_a_name() {
+    for name in [word, word.lower_ascii(), word.upper_ascii()] {
+      expect command.parse("join attic {name}") fails :reserved_name
+      expect command.parse("join attic {name}s") succeeds
+    }
+  }
 }
