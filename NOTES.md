@@ -36,7 +36,7 @@ None.
 - Any end of a connection during a game but `quit` cuts its player off, including being dropped as too slow. Each time brings a new minute. The room hears that they're cut off, and isn't told when the minute is up.
 - The reveal is told once, to those who are connected. The others lose their seats then, even if their minute isn't up. After a game, the room can start another.
 - A room closes when nobody is connected or waited for, even during a game.
-- A name is 1 to 12 letters or digits, begins with a letter, and ignores case. A player can't be called all, but, none, spot, promised, drawn or spirit.
+- A name is 1 to 12 letters or digits, begins with a letter, and ignores case. A player can't be called all, but, none, everyone, nobody, you, spot, promised, drawn or spirit.
 - A line is at most 512 bytes of UTF-8, with no control characters. A refusal begins with `!`, and speech with `<name>`.
 - After a burst of 50 lines, a client's lines are taken at ten a second. Each of a room's eight seats has the same pace, which counts `join` and `rejoin`, so a new connection brings no new burst.
 - A client is dropped if it falls 64 KB behind in reading, or is silent for ten minutes before it joins a room.

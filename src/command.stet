@@ -5,8 +5,10 @@ import ./refusal { Refusal }
 
 const max_name_size = 12
 
-// These mean something else in a vote, or label a row of the chart.
-const reserved_words: List<Text> = ["all", "but", "none", "spot", "promised", "drawn", "spirit"]
+// These mean something else in a vote or in the news, or label a row of the chart.
+const reserved_words: List<Text> = [
+  "all", "but", "none", "everyone", "nobody", "you", "spot", "promised", "drawn", "spirit",
+]
 
 // Names are plain, so that one can't pass for another or for the server's own words.
 pub type Name = Text where is_name(it)
