@@ -821,3 +821,17 @@ test "each game has new keys, which a restart doesn't repeat, and the old ones a
     expect receive("atticbob") == "! You have rejoined from another connection.\n"
   })
 }
+
+test "the warning to draw says nothing of who else has drawn" with scenarios {
+  drawn_count = each(0, 1, 4)
+  with_server(() => {
+    _ = start_game()
+    _ = all_send("ready")
+    for name in five[..drawn_count] { _ = send(name, "draw none") }
+    wait(165s)
+    for seat, name in five {
+      expect receive(name)
+        == if seat < drawn_count { "" } else { "Hurry! You have 20s left to move.\n" }
+    }
+  })
+}
