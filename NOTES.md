@@ -16,10 +16,8 @@ None.
 10. For a minute after a player is cut off, no phase ends early without their move.
 
 ## Other rules
-- The loyal apprentices win once the circle has held on three nights, and the traitor once the spirit has got in on three.
 - Whoever most voters don't trust sits out the next night. They draw nothing, but still talk, examine and vote.
 - Nobody may draw outside their promise, so each layer missing from an examined spot is one broken promise.
-- The night's chalk is dealt after the promises, so it may fall short, and unused chalk is kept for later nights.
 - A ration is an even share of the circle among those who draw, rounded up, with from one piece less to two more. Whoever sits out gets none, and keeps what they had.
 - Each night's offered arcs split the circle evenly, in a random order. A changed promise makes everyone type `ready` again, and doesn't extend the phase.
 - Promising just the spots that you hold changes nothing, and only you are answered. It isn't a refusal. That goes for the arc that you were offered, and for the whole circle however it's written.

@@ -40,7 +40,7 @@ Drawing still ends as soon as all who are waited for have drawn, and that can gi
 
 ## Losing a connection
 
-At the start of each game you're told a new key, and `rejoin attic KEY` takes back your seat at any time until the game ends. If you're cut off, the game waits a minute for you as if you were connected, across phases, though each phase keeps its time limit. Nobody waits for a player who types `quit`.
+At the start of each game you're told a new key, and `rejoin attic KEY` takes back your seat for as long as the game goes on. If you're cut off, the game waits a minute for you as if you were connected, across phases, though each phase keeps its time limit. Nobody waits for a player who types `quit`.
 
 A game with nobody connected is kept, with its clock running, until the last such minute is up or the game ends. The server keeps 1,000 such games at most, and any further one closes at once.
 
@@ -77,9 +77,9 @@ The proofs cover every call that returns. They don't rule out a panic, and they 
 ## What's only tested
 
 - Reading commands, and the rest of the words and charts. A referee that shares no code with the game plays whole games, and checks what the players are told against its own record, including the history and the reveal.
-- The rest of secrecy: that the lots, rations and stretch give nothing more away, and what's told on starting, leaving and rejoining. The tests play a game twice with one secret changed, and compare all that the others are told, including refusals. Nothing checks how long a reply takes.
+- The rest of secrecy: that the lots, rations and stretch give nothing more away, and what's told on starting, leaving, being cut off, rejoining and being warned of the time. The tests play a game twice with one secret changed, and compare all that the others are told, including refusals. Nothing checks how long a reply takes.
 - That the traitor, the gap and a tie are chosen at random, that the offered arcs split the circle evenly, and that a latecomer draws the least overlapped spots first.
-- Delivering each line to the right connection, time limits, leaving, floods, and players who act at the same time.
+- Delivering each line to the right connection, time limits, leaving, floods, the limit of 1,000 kept games, and players who act at the same time. A timekeeper that shares no code with the room checks when each phase ends, as players come and go.
 
 ## What's checked as it runs
 

@@ -67,7 +67,7 @@ pub fn Room.new(name: Name, phase_time: Duration) -> Room {
 
 pub fn Room.is_anyone_connected(self) -> Bool { @members.any(member => member.client is not none) }
 
-// Whether nobody is connected, or still has time to come back.
+// Whether nobody is connected, and nobody's minute is still running.
 pub fn Room.is_deserted(self) -> Bool { not @members.any(member => member.is_waited_for()) }
 
 pub fn Room.take_letters(edit self) -> List<Letter> { replace(edit @letters, []) }
