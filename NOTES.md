@@ -14,6 +14,9 @@ None.
 8. When the game is over, each night is shown as it was really drawn, with the chalk that each held. Each gap is traced to just those who promised that spot, or to nobody if nobody did.
 9. No spot loses a promise in the closing seconds of promising, which are the last 20, or the last half of a phase shorter than 40 seconds.
 10. For a minute after a player is cut off, no phase ends early without their move.
+11. Nothing that a bot does in public, or when it does it, depends on anyone's role, chalk or drawing, even its own, beyond what the whole room has been told.
+12. A bot's drawing depends on no secret but its own role and chalk.
+13. Every rule that holds for a person's promise, chalk and secrets holds for a bot's.
 
 ## Other rules
 - Whoever most voters don't trust sits out the next night. They draw nothing, but still talk, examine and vote.
@@ -28,13 +31,23 @@ None.
 - Picks and votes are public as they're made. A voter always trusts themselves. "Most voters" is more than half of those who voted.
 - A move can be changed until its phase ends. Ties are settled by lot, and so is the spot if nobody picks one.
 - A phase ends when all who are waited for have moved, or its time is up. Those who haven't moved are warned 20 seconds before, if the phase is longer than that.
-- Whoever doesn't move keeps their promise, draws as much of it as they can (the least overlapped spots first), and doesn't vote. That goes for the traitor too.
+- A person who doesn't move keeps their promise, draws as much of it as they can (the least overlapped spots first), and doesn't vote. That goes for the traitor too.
 - Nobody can join a game that has begun. A player who disconnects keeps their seat until it ends, and takes it back with `rejoin` and the key that they were told at its start. That closes their old connection, and a wrong key closes the new one.
-- Each `start` gives everyone a new key, and the earlier ones are then wrong keys. Until then, the last game's key still works for a player who has stayed in the room.
+- Each `start` gives each person a new key, and the earlier ones are then wrong keys. Until then, the last game's key still works for a player who has stayed in the room.
 - Any end of a connection during a game but `quit` cuts its player off, including being dropped as too slow. Each time brings a new minute. The room hears that they're cut off, and isn't told when the minute is up.
 - The reveal is told once, to those who are connected. The others lose their seats then, even if their minute isn't up. After a game, the room can start another.
-- A room closes when nobody is connected or waited for, even during a game.
-- A name is 1 to 12 letters or digits, begins with a letter, and ignores case. A player can't be called all, but, none, everyone, nobody, you, spot, promised, drawn or spirit.
+- A room closes when nobody is connected or waited for, even during a game. Its bots count as neither, and go with it.
+- A name is 1 to 12 letters or digits, begins with a letter, and ignores case. A player can't be called all, but, none, everyone, nobody, you, spot, promised, drawn, spirit, or bot1 to bot7.
 - A line is at most 512 bytes of UTF-8, with no control characters. A refusal begins with `!`, and speech with `<name>`.
 - After a burst of 50 lines, a client's lines are taken at ten a second. Each of a room's eight seats has the same pace, which counts `join` and `rejoin`, so a new connection brings no new burst.
 - A client is dropped if it falls 64 KB behind in reading, or is silent for ten minutes before it joins a room.
+- Between games, anyone may type `bots N`, from 0 to 7, unless that makes more than eight apprentices. The bots are bot1 to bot7, and stay from game to game.
+- `bots N` tells the room who typed it and who is here, with the bots last, even if the number stays the same. While the room is short of five, each line that lists who is here gives the `bots N` that would make five.
+- A person who joins a full room takes the place of its highest-numbered bot, which doesn't come back when they leave.
+- A bot has no key, never speaks and picks no spot. Nobody waits for it, so a phase that needs no person's move passes at once.
+- A bot's usual arc is the one that it's offered and the next spot clockwise. Whenever a person's promise changes, it stretches that at each end over up to three open spots in a row, which are those in no person's promise and no bot's usual arc. It gives none back in the closing seconds.
+- The bots' changes are told in the same line as the promise that caused them, before the spots that nobody has.
+- A loyal bot draws as a silent player does. A traitor bot leaves out one spot that it alone promised, at random, if there is one.
+- A traitor bot picks its spot from its whole promise, and then draws as much of the rest as it can. So if it's short, the piece that it saved goes on another spot.
+- Bots vote as voting ends, and are told before the verdict. Each night brings a point for promising a spot in the stretch, for promising an examined spot that was bare, for sitting out when the circle held, and for giving up a spot that was offered.
+- The suspect has the most points in the game so far. A tie goes to whom the most people doubt in this vote, and then to one lot. Each bot doubts just the suspect, unless that's itself or nobody has a point.
