@@ -23,15 +23,18 @@ pub data Night {
 
 pub data Board {
   names: List<Text>,
+  person_count: Size,  // The people have the first seats, and the bots have the rest.
   phase: Phase = :promising,
   is_done: List<Bool>,  // who has made a public move in this phase, which a drawing isn't
   tonight: Night,
   past: List<Night> = [],
 }
 
-pub fn Board.new(names: [Text]) -> Board {
+pub fn Board.new(people: [Text], bots: [Text] = []) -> Board {
+  names = people + bots
   Board {
-    names: copy names,
+    names,
+    person_count: people.size,
     is_done: List.filled(names.size, false),
     tonight: Night.new(names.size, none),
   }
@@ -120,9 +123,9 @@ pub fn Board.takes_part(self, seat: Int) -> Bool {
 // Whether this phase still needs a move from the seat, for all that the room knows.
 pub fn Board.awaits(self, seat: Int) -> Bool { @takes_part(seat) and not @is_done[seat] }
 
-// Nobody waits for a player who has quit, or has been cut off for too long.
+// Nobody waits for a bot, or for a person who has quit or has been cut off for too long.
 pub fn Board.awaited_seats(self, is_waited_for: [Bool]) -> List<Int> {
-  List.filled_by(@names.size, seat => seat).filter(seat => @awaits(seat) and is_waited_for[seat])
+  List.filled_by(@person_count, seat => seat).filter(seat => @awaits(seat) and is_waited_for[seat])
 }
 
 // A night's ration is an even share of the circle, give or take a little. It's usually enough, but

@@ -1,4 +1,5 @@
 // Turns a line from a player into a command.
+import ./bot { BotCount }
 import ./circle { Arc }
 import ./game { Move }
 import ./refusal { Refusal }
@@ -31,6 +32,7 @@ pub type RoomCommand =
   | say(Text)
   | look
   | history
+  | bots(BotCount)
   | start
   | play(Move)
   | trust(List<Text>)
@@ -49,7 +51,7 @@ pub fn parse(bytes: [u8]) -> Command? fails Refusal {
     ["rules"] => :rules
     ["quit"] => :quit
     ["join", room, name] => {
-      if reserved_words.has(name) { fail Refusal.reserved_name }
+      if reserved_words.has(name) or bot.is_name(name) { fail Refusal.reserved_name }
       :join(parse_name(room), parse_name(name))
     }
     ["join", ..] => fail Refusal.bad_join
@@ -64,6 +66,8 @@ fn parse_room_command(words: [Str]) -> RoomCommand {
   match words {
     ["look"] => :look
     ["history"] => :history
+    ["bots", count] => :bots(parse_bot_count(count) else fail Refusal.bad_bots)
+    ["bots", ..] => fail Refusal.bad_bots
     ["start"] => :start
     ["promise", arc] => :play(:promise(parse_arc(arc) else fail Refusal.bad_promise))
     ["promise", ..] => fail Refusal.bad_promise
@@ -90,6 +94,8 @@ fn parse_arc(word: Str) -> Arc? {
 }
 
 fn parse_spot(word: Str) -> Int? { Int.of(try word.parse_digits(10)) }
+
+fn parse_bot_count(word: Str) -> BotCount? { BotCount.of(try word.parse_digits(10)) }
 
 // The server puts commas in a list of names, so a player may too.
 fn parse_names(words: [Str]) -> List<Text> { words.map(word => copy word.trim_suffix(",")) }

@@ -12,6 +12,12 @@ expect parse("join attic All") fails :reserved_name
 expect parse("join attic {each("everyone", "Nobody", "you")}") fails :reserved_name
 expect parse("join attic young") == :join("attic", "young")
 expect parse("join everyone ann") == :join("everyone", "ann")
+expect parse("join attic {each("bot1", "Bot3", "BOT7")}") fails :reserved_name
+expect parse("join attic {each("bot", "bot0", "bot8", "bot01", "bot11", "bots")}") succeeds
+expect parse("join bot1 ann") == :join("bot1", "ann")
+expect parse("Bots 0") == :in_room(:bots(0))
+expect parse("bots 7") == :in_room(:bots(7))
+expect parse("bots {each("", "8", "-1", "two", "1 2", "18446744073709551615")}") fails :bad_bots
 expect parse("promise 24-3") == :in_room(:play(:promise(Arc { first: 24, last: 3 })))
 expect parse(each("promise", "promise 3-", "promise -3", "promise 1-2-3")) fails :bad_promise
 

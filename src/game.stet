@@ -20,6 +20,7 @@ pub type Game {
   past_hands: List<List<Hand>> = [],
 }
   claim 5 <= @hands.size <= 8 and @board.names.size == @hands.size
+  claim @board.person_count <= @hands.size
   claim 0 <= @traitor < @hands.size
   claim @board.is_done.size == @hands.size and has_seats(@board.tonight, @hands.size)
 
@@ -54,22 +55,25 @@ pub data Secrets { is_traitor: Bool, hand: Hand }
 // What comes out when the game is over. `hands` has a list for each night.
 pub data Truth { traitor: Int, hands: List<List<Hand>> }
 
-pub fn Game.new(names: [Text]) -> Game fails Refusal {
-  claim succeeds == (5 <= names.size <= 8)
+pub fn Game.new(people: [Text], bots: [Text] = []) -> Game fails Refusal {
+  claim succeeds == (5 <= people.size + bots.size <= 8)
   claim if succeeds {
-    result.board.names == names and result.board.phase == :promising
+    result.board.names == people + bots
+      and result.board.person_count == people.size
+      and result.board.phase == :promising
   }
 
   claim if succeeds {
     result.board.past.size == 0 and every hand in result.hands { hand.chalk == 0 }
   }
 
-  if names.size < min_players { fail Refusal.too_few }
-  if names.size > max_players { fail Refusal.room_full }
+  count = people.size + bots.size
+  if count < min_players { fail Refusal.too_few }
+  if count > max_players { fail Refusal.room_full }
   Game {
-    board: Board(names),
-    traitor: Random.below(names.size),
-    hands: List.filled(names.size, Hand()),
+    board: Board(people, bots),
+    traitor: Random.below(count),
+    hands: List.filled(count, Hand()),
   }
 }
 

@@ -20,9 +20,18 @@ fn game_at_drawing(held: Size) -> Game {
 
 expect Game(everyone[..4]) fails :too_few
 expect Game(everyone) fails :room_full
+expect Game(everyone[..2], ["bot1", "bot2"]) fails :too_few
+expect Game(everyone[..7], ["bot1", "bot2"]) fails :room_full
 
 test "anyone may be the traitor" {
   expect Set.of(List.filled_by(200, _ => Game(everyone[..8]).traitor)).size == 8
+}
+
+test "a bot is as likely as anyone to be the traitor" {
+  traitors = List.filled_by(2000, _ => Game(["ann"], ["bot1", "bot2", "bot3", "bot4"]).traitor)
+  for seat in 0..5 {
+    expect 300 < traitors.count(traitor => traitor == seat) < 500
+  }
 }
 
 test "a tie may go to any of those who tied" {

@@ -10,6 +10,7 @@ pub const help: Str = """
   join ROOM NAME       enter a room, or open a new one
   rejoin ROOM KEY      take back your seat, with the key that you got when the game began
   say TEXT             talk to the room
+  bots N               between games, set how many bots the room has, from 0 to 7
   start                begin a game, once five to eight are in the room
   promise FIRST-LAST   change your arc, as in `promise 3-8` or `promise 24-2`
   ready                agree to the promises as they stand

@@ -28,4 +28,6 @@ pub table Refusal  | message: Str {
   silence          | "Hush! The circle is drawn in silence."
   bad_rejoin       | "Type `rejoin ROOM KEY`, as you were told when the game began."
   wrong_key        | "That room has no seat with that key. Its game may be over."
+  bad_bots         | "Type `bots N`, with a number from 0 to 7, as in `bots 4`."
+  too_many_bots    | "That would make more than eight apprentices."
 }

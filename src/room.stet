@@ -2,6 +2,7 @@
 part secrecy
 
 import ./board { Board }
+import ./bot { BotCount }
 import ./command { Name, RoomCommand }
 import ./game { Game, Move, Secrets, max_players, min_players }
 import ./narration
@@ -33,13 +34,15 @@ fn Member.is_waited_for(self) -> Bool { @client is not none or @grace_end is not
 
 type Alarm = warning(at: MonotonicTime) | deadline(at: MonotonicTime)
 
-// During a game, a member's position is their seat in it. `allowances` has one for each position,
-// which outlasts whoever is there, so that a new connection doesn't bring a new burst.
+// The members are the people. During a game, a member's position is their seat in it, and the bots
+// sit after them. `allowances` has one for each position, which outlasts whoever is there, so that
+// a new connection doesn't bring a new burst.
 pub type Room {
   name: Name,
   phase_time: Duration,
   allowances: List<Allowance>,
   members: List<Member> = [],
+  bot_count: BotCount = 0,
   game: Game? = none,
   alarm: Alarm? = none,
   letters: List<Letter> = [],
@@ -48,7 +51,7 @@ pub type Room {
   claim (@game is none) == (@alarm is none)
 
   // Nobody shares a name or a connection, and nobody's seat moves during a game.
-  claim @members.size <= 8
+  claim @members.size + @bot_count <= 8
   claim @members.all_distinct(member => member.name)
   claim every i, one in @members {
     every j, other in @members { i == j or one.client is none or one.client != other.client }
@@ -57,7 +60,8 @@ pub type Room {
   claim every member in @members { member.client is none or member.grace_end is none }
 
   claim if @game is some(current) {
-    current.board.names.size == @members.size
+    current.board.person_count == @members.size
+      and current.board.names.size == @members.size + @bot_count
       and every seat, member in @members { current.board.names[seat] == member.name }
   }
 
@@ -80,9 +84,17 @@ pub fn Room.spend_allowance(edit self, client: ClientId) fails TooSoon {
 pub fn Room.join(edit self, client: ClientId, name: Name) fails Refusal {
   require not @members.any(member => member.client == client)
 
+  // A bot never keeps a person out, and gives up its place only if there's no other.
+  claim succeeds
+    == (old @game is none
+      and (old @members).size < 8
+      and every member in old @members { member.name != name })
+  claim @bot_count == min(old @bot_count, 8 - @members.size)
+
   if @game is not none { fail Refusal.game_going_on }
   if @members.size >= max_players { fail Refusal.room_full }
   if @members.any(member => member.name == name) { fail Refusal.name_taken }
+  if @apprentice_count() == max_players { @bot_count -= 1 }
   @members.push(Member { name, client })
   @tell_everyone("{name} joins. {@describe_lobby()}")
 }
@@ -159,11 +171,17 @@ fn Room.answer(edit self, client: ClientId, request: RoomCommand, now: Monotonic
     fails Refusal {
   claim if fails { identical(self, old self) }
 
-  // No request changes who is in the room, and only the start of a game changes a key.
+  // No request changes which people are in the room, and only the start of a game changes a key.
   claim if request is not :start or old @game is not none { @members == old @members }
   claim @members.size == (old @members).size
   claim every seat, member in @members {
     member == Member { ..(old @members)[seat], key: member.key }
+  }
+
+  // Only `bots` changes the bots, and it's accepted just when it's between games and they fit.
+  claim @bot_count == if succeeds and request is :bots(count) { count } else { old @bot_count }
+  claim if request is :bots(count) {
+    succeeds == (old @game is none and @members.size + count <= 8)
   }
 
   // No request buys time.
@@ -201,12 +219,13 @@ fn Room.answer(edit self, client: ClientId, request: RoomCommand, now: Monotonic
     }
     :look => @tell(seat, @describe(seat))
     :history => @tell(seat, narration.history(@current_game().board).join("\n"))
+    :bots(count) => @set_bots(seat, count)
     :start => @start()
     :play(move) => @play(seat, move, now)
     :trust(names) => @play(seat, :trust(@seats_named(names)), now)
     :trust_all_but(names) => {
       doubted = @seats_named(names)
-      seats = List.filled_by(@members.size, other => other)
+      seats = List.filled_by(@apprentice_count(), other => other)
       @play(seat, :trust(seats.filter(other => not doubted.has(other))), now)
     }
   }
@@ -258,9 +277,17 @@ fn first_alarm(phase_time: Duration) -> Alarm {
   if phase_time > warning_time { :warning(end - warning_time) } else { :deadline(end) }
 }
 
+fn Room.set_bots(edit self, seat: Int, count: BotCount) {
+  if @game is not none { fail Refusal.game_going_on }
+  if @members.size + count > max_players { fail Refusal.too_many_bots }
+  @bot_count = count
+  bots = count.with_noun("bot", "bots")
+  @tell_everyone("{@members[seat].name} asks for {bots}. {@describe_lobby()}")
+}
+
 fn Room.start(edit self) {
   if @game is not none { fail Refusal.game_going_on }
-  started = Game(@members.map(member => Text(member.name)))
+  started = Game(@member_names(), bot.names(@bot_count))
   prove every seat, member in @members { started.board.names[seat] == member.name }
   for seat in 0..@members.size {
     key = SeatKey()
@@ -326,7 +353,7 @@ fn Room.awaited_seats(self) -> List<Int> {
   current.awaited_seats(@attendance())
 }
 
-// Whether each seat is waited for.
+// Whether each member is waited for.
 fn Room.attendance(self) -> List<Bool> { @members.map(member => member.is_waited_for()) }
 
 fn Room.advance(edit self) {
@@ -406,10 +433,19 @@ fn Room.describe(self, seat: Int) -> Text {
 }
 
 fn Room.describe_lobby(self) -> Text {
-  missing = min_players - @members.size
-  next = if missing > 0 { "Waiting for {missing} more." } else { "Anyone may type `start`." }
-  "Here: {@members.map(member => member.name).join(", ")}. {next}"
+  missing = min_players - @apprentice_count()
+  next = if missing > 0 {
+    "Waiting for {missing} more. Type `bots {@bot_count + missing}` to make five."
+  } else {
+    "Anyone may type `start`."
+  }
+
+  "Here: {(@member_names() + bot.names(@bot_count)).join(", ")}. {next}"
 }
+
+fn Room.member_names(self) -> List<Text> { @members.map(member => Text(member.name)) }
+
+fn Room.apprentice_count(self) -> Int { @members.size + @bot_count }
 
 fn Room.current_game(self) -> read Game { @game else fail Refusal.no_game }
 

@@ -94,7 +94,8 @@ pub spec fn drawn_after(board: Board, seat: Int, drawn: [Int], move: Move) -> [I
 spec fn follows(before: Board, after: Board) -> Bool {
   (was, now) = (before.tonight, after.tonight)
   if before.phase == :over { return after == before }
-  if after.names != before.names or after.is_done.has(true) { return false }
+  if after.names != before.names or after.person_count != before.person_count { return false }
+  if after.is_done.has(true) { return false }
   if before.phase != :voting and after.past != before.past { return false }
   match before.phase {
     :promising => after.phase == :drawing and now == was
