@@ -14,7 +14,8 @@ pub type Outcome = held | breached(stretch: Arc)
 pub data Examination { spot: Int, layers: Int }
 
 pub data Night {
-  promises: List<Arc?>,  // Whoever sits out has none.
+  offers: List<Arc?>,    // the arcs that the night began with
+  promises: List<Arc?>,  // Whoever sits out has none, and had no offer.
   outcome: Outcome? = none,
   picks: List<Int?>,  // the spot that each wants to examine
   examination: Examination? = none,
@@ -42,7 +43,7 @@ pub fn Board.new(people: [Text], bots: [Text] = []) -> Board {
 
 // Promises begin as an even split of the circle, in an order that changes each night.
 pub fn Night.new(player_count: Size, sitting_out: Int?) -> Night {
-  claim result.promises.size == player_count
+  claim result.promises.size == player_count and result.offers == result.promises
   claim result.picks.size == player_count and every pick in result.picks { pick is none }
   claim result.ballots.size == player_count and every ballot in result.ballots { ballot is none }
   claim result.outcome is none and result.examination is none
@@ -69,6 +70,7 @@ pub fn Night.new(player_count: Size, sitting_out: Int?) -> Night {
   }
 
   Night {
+    offers: promises,
     promises,
     picks: List.filled(player_count, none),
     ballots: List.filled(player_count, none),
@@ -79,6 +81,8 @@ pub fn Board.begin_phase(edit self, phase: Phase) {
   @phase = phase
   @is_done = List.filled(@names.size, false)
 }
+
+pub fn Board.is_bot(self, seat: Int) -> Bool { seat >= @person_count }
 
 pub fn Board.circle_size(self) -> Size { @names.size * spots_per_player }
 

@@ -56,6 +56,14 @@ pub fn all_spots(size: Size) -> List<Int> {
   List.filled_by(size, index => index + 1)
 }
 
+pub fn next_spot(size: Size, spot: Int) -> Int {
+  if spot >= size { 1 } else { spot + 1 }
+}
+
+pub fn previous_spot(size: Size, spot: Int) -> Int {
+  if spot <= 1 { size } else { spot - 1 }
+}
+
 // Joins spots into the fewest arcs that cover just those.
 pub fn arcs_of(size: Size, spots: [Int]) -> List<Arc> {
   claim every spot in 1..=size {

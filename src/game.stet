@@ -3,6 +3,7 @@
 part rules
 
 import ./board { Board, Examination, Night, Phase, nights_breached, nights_held }
+import ./bot
 import ./chalk { Hand }
 import ./circle { Arc }
 import ./refusal { Refusal }
@@ -70,11 +71,9 @@ pub fn Game.new(people: [Text], bots: [Text] = []) -> Game fails Refusal {
   count = people.size + bots.size
   if count < min_players { fail Refusal.too_few }
   if count > max_players { fail Refusal.room_full }
-  Game {
-    board: Board(people, bots),
-    traitor: Random.below(count),
-    hands: List.filled(count, Hand()),
-  }
+  var first_board = Board(people, bots)
+  first_board.tonight.promises = bot.adjusted_promises(first_board)
+  Game { board: first_board, traitor: Random.below(count), hands: List.filled(count, Hand()) }
 }
 
 pub fn Game.secrets_of(self, seat: Int) -> Secrets {
@@ -119,8 +118,9 @@ pub fn Game.play(edit self, seat: Int, move: Move, is_closing: Bool = false) fai
   claim if fails Refusal(reason) { refusal == reason }
   claim if fails { identical(self, old self) }
 
-  // A move is recorded as the mover's, and the board doesn't show a drawing at all.
-  claim if succeeds { @board == board_after(old @board, seat, move) }
+  // A move is recorded as the mover's, bots answer a promise from the board alone, and the board
+  // doesn't show a drawing at all.
+  claim if succeeds { @board == board_after(old @board, seat, move, is_closing) }
   claim @traitor == old @traitor and @past_hands == old @past_hands
 
   // No move makes chalk, or touches another apprentice's.
@@ -180,6 +180,9 @@ fn Game.promise(edit self, seat: Int, arc: Arc, is_closing: Bool) {
   if @board.repeats_promise(seat, arc) { return }
   if is_closing and not @board.keeps_promise(seat, arc) { fail Refusal.late_shrink }
   @board.tonight.promises[seat] = arc
+
+  // A promise that grows opens no spot, so all that a bot could do then is give some back.
+  if not is_closing { @board.tonight.promises = bot.adjusted_promises(@board) }
   @board.is_done = List.filled(@hands.size, false)  // What they agreed to has changed.
 }
 
@@ -288,6 +291,7 @@ fn Game.begin_night(edit self, sitting_out: Int?) {
   require @board.phase == :voting
 
   @board.past.push(replace(edit @board.tonight, Night.new(@hands.size, sitting_out)))
+  @board.tonight.promises = bot.adjusted_promises(@board)
   @past_hands.push(@hands)
   for edit hand in @hands { hand.begin_night() }
   prove @hands.size == (old @hands).size and @board.names.size == @hands.size

@@ -16,17 +16,31 @@ pub fn role(secrets: Secrets) -> Text {
 }
 
 // Tells the room about a move that was just made. There's nothing to tell of a drawing.
-pub fn move_made(board: Board, seat: Int, move: Move) -> Text? {
+pub fn move_made(before: Board, board: Board, seat: Int, move: Move) -> Text? {
   claim (result is none) == (move is :draw(_) | :draw_all)
 
   name = board.names[seat]
   match move {
-    :promise(arc) => "{name} promises {arc}. {unpromised(board)} Everyone has to be `ready` again."
+    :promise(arc) => {
+      changes = "{name} promises {arc}.{bot_changes(before, board)}"
+      "{changes} {unpromised(board)} Everyone has to be `ready` again."
+    }
     :ready => "{name} is ready."
     :draw(_) | :draw_all => none
     :examine(spot) => "{name} wants to examine spot {spot}."
     :trust(seats) => "{name} {stance(board, Ballot { trusted: seats + [seat] })}."
   }
+}
+
+fn bot_changes(before: Board, board: Board) -> Text {
+  var text = ""
+  for seat in board.person_count..board.names.size {
+    if board.tonight.promises[seat] is some(arc) and before.tonight.promises[seat] != arc {
+      text.add(" {board.names[seat]} promises {arc}.")
+    }
+  }
+
+  text
 }
 
 // Answers a move that the room doesn't hear of, which is a drawing or a repeated promise.

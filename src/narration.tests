@@ -11,12 +11,12 @@ fn example() -> Board {
 }
 
 test "a promise warns of the spots that nobody has" {
-  expect move_made(example(), 4, :promise(arc(19, 22)))
+  expect move_made(example(), example(), 4, :promise(arc(19, 22)))
     == "ed promises 19-22. NOBODY has 23! Everyone has to be `ready` again."
 }
 
 test "the room is told nothing of a drawing" {
-  expect move_made(example(), 0, each(:draw_all, :draw([]), :draw([arc(1, 2)]))) is none
+  expect move_made(example(), example(), 0, each(:draw_all, :draw([]), :draw([arc(1, 2)]))) is none
 }
 
 test "`look` doesn't ask for a drawing from someone who sits out" {
@@ -43,7 +43,7 @@ test "an examination is told without a name" {
 }
 
 test "a voter trusts themselves" {
-  expect move_made(example(), 0, :trust([1, 3])) == "ann trusts everyone but cy, ed."
+  expect move_made(example(), example(), 0, :trust([1, 3])) == "ann trusts everyone but cy, ed."
 }
 
 fn hand_of(held: Size, spots: [Int]) -> Hand {

@@ -195,7 +195,9 @@ fn Room.answer(edit self, client: ClientId, request: RoomCommand, now: Monotonic
   // Nobody moves or speaks as someone else.
   claim if succeeds and request is :play(move) {
     old @game is some(before) and @game is some(after) and every seat, member in @members {
-      if member.client == client { is_played(before, after, seat, move) }
+      if member.client == client {
+        is_played(before, after, seat, move, (old self).is_in_closing_seconds(now))
+      }
     }
   }
 
@@ -309,12 +311,14 @@ fn Room.play(edit self, seat: Int, move: Move, now: MonotonicTime) {
   claim succeeds == ((old self).refusal_for(seat, move, now) is none)
   claim if fails Refusal(reason) { (old self).refusal_for(seat, move, now) == reason }
   claim if succeeds {
-    old @game is some(before) and @game is some(after) and is_played(before, after, seat, move)
+    old @game is some(before)
+      and @game is some(after)
+      and is_played(before, after, seat, move, (old self).is_in_closing_seconds(now))
   }
 
   // The room hears of a public move. Only the sender hears of a drawing or a repeated promise.
   claim if succeeds and old @game is some(before) and @game is some(after) {
-    news = narration.move_made(after.board, seat, move)
+    news = narration.move_made(before.board, after.board, seat, move)
     every client: ClientId {
       if news is some(line) and not game.is_repeat(before.board, seat, move) {
         @told(client) == (old self).told(client) + line_if(has_client(@members, client), line)
@@ -325,10 +329,11 @@ fn Room.play(edit self, seat: Int, move: Move, now: MonotonicTime) {
     }
   }
 
-  var played = copy @current_game()
-  is_repeat = move is :promise(arc) and played.board.repeats_promise(seat, arc)
+  current = @current_game()
+  is_repeat = move is :promise(arc) and current.board.repeats_promise(seat, arc)
+  var played = copy current
   played.play(seat, move, @is_closing(now))
-  if not is_repeat and narration.move_made(played.board, seat, move) is some(news) {
+  if not is_repeat and narration.move_made(current.board, played.board, seat, move) is some(news) {
     @tell_everyone(news)
   } else {
     @tell(seat, narration.private_reply(played.board, seat, played.secrets_of(seat)))

@@ -6,6 +6,7 @@ import random
 import tasks
 import ./board { Phase }
 import ./circle { Arc }
+import ./dice { LoadedDice }
 
 const names: List<Name> = ["ann", "bob", "cy", "di", "ed"]
 
@@ -13,19 +14,6 @@ const names: List<Name> = ["ann", "bob", "cy", "di", "ed"]
 // the first night's chalk.
 const traitor_roll = 5
 const bobs_first_ration_roll = 7
-
-// Rolls the same numbers in each run, apart from those in `loaded`, by their position.
-type LoadedDice { loaded: Map<Int, Int>, rng: random.Rng, roll_count: Int = 0 }
-
-LoadedDice is Random {
-  fn below(edit self, n: Int) -> Int {
-    fair = @rng.below(max(n, 1))
-    @roll_count += 1
-    @loaded.get(@roll_count - 1) else fair
-  }
-
-  fn bytes(edit self, n: Int) -> List<u8> { @rng.bytes(n) }
-}
 
 type Seat = Int where 0 <= it < 5
 type Spot = Int where 0 <= it <= 26  // The ends are off the circle.

@@ -3,7 +3,10 @@
 part of game
 
 spec fn has_seats(night: Night, count: Int) -> Bool {
-  night.promises.size == count and night.picks.size == count and night.ballots.size == count
+  night.offers.size == count
+    and night.promises.size == count
+    and night.picks.size == count
+    and night.ballots.size == count
 }
 
 // Returns why a move is refused, or none if it's allowed. `held` is the mover's own chalk.
@@ -56,7 +59,7 @@ pub spec fn is_repeat(board: Board, seat: Int, move: Move) -> Bool {
 }
 
 // Returns the board after an accepted move. A drawing or a repeated promise leaves it as it was.
-pub spec fn board_after(board: Board, seat: Int, move: Move) -> Board {
+pub spec fn board_after(board: Board, seat: Int, move: Move, is_closing: Bool) -> Board {
   require 0 <= seat < board.is_done.size and has_seats(board.tonight, board.is_done.size)
 
   if move is :draw(_) | :draw_all or is_repeat(board, seat, move) { return board }
@@ -65,6 +68,7 @@ pub spec fn board_after(board: Board, seat: Int, move: Move) -> Board {
   match move {
     :promise(arc) => {
       after.tonight.promises[seat] = arc
+      if not is_closing { after.tonight.promises = bot.promises_by_rule(after) }
       after.is_done = board.is_done.map(_ => false)
     }
     :examine(spot) => after.tonight.picks[seat] = spot

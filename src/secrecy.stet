@@ -153,11 +153,11 @@ spec fn keeps_every_promise(before: Board, after: Board) -> Bool {
 }
 
 // All that an accepted move does to a game.
-spec fn is_played(before: Game, after: Game, seat: Int, move: Move) -> Bool {
+spec fn is_played(before: Game, after: Game, seat: Int, move: Move, is_closing: Bool) -> Bool {
   require 0 <= seat < before.board.names.size
 
   drawn = game.drawn_after(before.board, seat, before.hand_of(seat).drawn, move)
-  after.board == game.board_after(before.board, seat, move)
+  after.board == game.board_after(before.board, seat, move, is_closing)
     and after.board.names.size == before.board.names.size
     and every other in 0..before.board.names.size {
       (was, now) = (before.hand_of(other), after.hand_of(other))
