@@ -1,9 +1,10 @@
-// The apprentices that the server plays. They decide from the public board, since this module has
-// no way to the game's secrets.
+// The apprentices that the server plays. They decide from the public board, and this module is
+// given no secret but that a bot which is drawing is the traitor.
 part bot_rules
 
 import ./board { Board }
 import ./circle { Arc }
+import ./tally
 
 const max_count = 7
 const max_stretch = 3
@@ -51,4 +52,11 @@ fn is_open(board: Board, spot: Int) -> Bool {
   }
 
   true
+}
+
+// Returns what a traitor bot would draw if its chalk lasted, with the most needed spots first.
+pub fn treacherous_spots(board: Board, seat: Int) -> List<Int> {
+  spots = board.spots_by_need(seat)
+  skipped = tally.draw_lots(spots.filter(spot => board.tonight.promised_layers(spot) == 1))
+  spots.filter(spot => skipped != spot)
 }

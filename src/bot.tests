@@ -1,8 +1,10 @@
 // Most of these tests play a room with loaded dice, and read what Ann is told.
 import random
 import tasks
+import ./board { Phase }
 import ./command { Name }
 import ./dice { LoadedDice }
+import ./game { Game }
 import ./room { ClientId, Room }
 
 const ann = ClientId(0)
@@ -91,4 +93,67 @@ test "a bot stretches across the wrap, in either direction" {
     var attic = room_with_bots()
     expect attic.send("promise 10").contains(" bot1 promises 3-11. bot4 promises 21-4. ")
   }
+}
+
+// The rolls for the traitor's seat, and then for five rations. Bot2 gets `chalk`, and the rest
+// get 7.
+fn dealt(traitor: Int, chalk: Int = 7) -> List<Int> {
+  usual_offers + [traitor, 3, 3, chalk - 4, 3, 3]
+}
+
+fn game_with_bots() -> Game { Game(["ann"], names(4)) }
+
+fn Game.advance_to(edit self, phase: Phase) {
+  @advance()
+  while @board.phase != phase { @advance() }
+}
+
+test "a loyal bot draws all that it can, and its overlaps last" {
+  (chalk, drawn, kept) = each((4, "11-14", 0), (5, "11-15", 0), (6, "11-16", 0), (7, "11-16", 1))
+  with Random = loaded_dice(dealt(0, chalk)) {
+    var game = game_with_bots()
+    game.advance_to(:examining)
+    hand = game.secrets_of(2).hand
+    expect "{circle.arcs_of(25, hand.drawn)}" == "[{drawn}]" and hand.unused() == kept
+  }
+}
+
+test "a traitor bot leaves out any one spot that it alone promised, and draws the rest" {
+  (chalk, kept) = each((5, 0), (7, 2))
+  var skipped = Set<Int>()
+  for seed in 0..60 {
+    with Random = loaded_dice(dealt(2, chalk), seed) {
+      var game = game_with_bots()
+      game.advance_to(:examining)
+      hand = game.secrets_of(2).hand
+      expect hand.drawn.size == 5 and hand.unused() == kept and game.board.breaches() == 1
+      skipped.extend([11, 12, 13, 14, 15, 16].filter(spot => not hand.drawn.has(spot)))
+    }
+  }
+
+  expect skipped == Set.of([11, 12, 13, 14, 15])
+}
+
+test "a traitor bot draws everything if others promised all of its spots" {
+  with Random = loaded_dice(dealt(2)) {
+    var game = game_with_bots()
+    game.play(0, :promise(Arc { first: 6, last: 15 }))
+    game.advance_to(:examining)
+    expect game.secrets_of(2).hand.drawn.sorted() == [11, 12, 13, 14, 15, 16]
+  }
+}
+
+test "the spirit comes as soon as Ann draws, and until then nothing shows which bot is the traitor" {
+  var transcripts = Set<Text>()
+  for traitor in 1..=4 {
+    with Random = loaded_dice(dealt(traitor)) {
+      var attic = room_with_bots()
+      heard = ["look", "ready", "look", "history", "draw all"].map(line => attic.send(line))
+      (before, rest) = heard[4].cut_text("A cold giggle! THE SPIRIT GETS IN")
+      expect rest is not none
+      transcripts.add(heard[..4].join("") + before)
+    }
+  }
+
+  expect transcripts.size == 1
 }

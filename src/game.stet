@@ -7,7 +7,7 @@ import ./bot
 import ./chalk { Hand }
 import ./circle { Arc }
 import ./refusal { Refusal }
-import ./tally { Ballot }
+import ./tally { Ballot, draw_lots }
 
 pub const min_players = 5
 pub const max_players = 8
@@ -216,7 +216,7 @@ pub fn Game.advance(edit self) {
 
   // Chalk comes only from the night's ration, and goes only into what's drawn.
   claim every seat in 0..@hands.size {
-    hand_follows(old @board, seat, (old @hands)[seat], @hands[seat])
+    hand_follows(old @board, seat, @traitor, (old @hands)[seat], @hands[seat])
   }
 
   // A night's hands are saved as they were drawn.
@@ -249,21 +249,28 @@ fn Game.deal_chalk(edit self) {
 }
 
 // Whoever hasn't drawn keeps as much of their promise as they can, so that a dropped connection
-// doesn't wreck the circle.
+// doesn't wreck the circle. The bots draw now too, and only a bot is treacherous about it.
 fn Game.draw_for_latecomers(edit self) {
   require @board.phase == :drawing
   claim @board == old @board and @traitor == old @traitor and @past_hands == old @past_hands
   claim every seat in 0..@hands.size {
-    hand_follows(@board, seat, (old @hands)[seat], @hands[seat])
+    hand_follows(@board, seat, @traitor, (old @hands)[seat], @hands[seat])
   }
 
   for seat in 0..@hands.size {
     invariant @hands.size == (old @hands).size
     invariant every later in seat..@hands.size { @hands[later] == (old @hands)[later] }
-    invariant every done in 0..seat { hand_follows(@board, done, (old @hands)[done], @hands[done]) }
+    invariant every done in 0..seat {
+      hand_follows(@board, done, @traitor, (old @hands)[done], @hands[done])
+    }
 
     if not @awaits(seat) { continue }
-    spots = @board.spots_by_need(seat)
+    spots = if seat == @traitor and @board.is_bot(seat) {
+      bot.treacherous_spots(@board, seat)
+    } else {
+      @board.spots_by_need(seat)
+    }
+
     if not @hands[seat].draw(spots.first_items(@hands[seat].chalk)) {
       panic("the spots were cut to fit the chalk")
     }
@@ -298,8 +305,4 @@ fn Game.begin_night(edit self, sitting_out: Int?) {
   prove has_seats(@board.tonight, @hands.size)
   @board.begin_phase(:promising)
   prove @board.is_done.size == @hands.size
-}
-
-fn draw_lots(tied: [Int]) -> Int? {
-  if tied.is_empty() { none } else { tied[Random.below(tied.size)] }
 }

@@ -34,10 +34,6 @@ test "a bot is as likely as anyone to be the traitor" {
   }
 }
 
-test "a tie may go to any of those who tied" {
-  expect Set.of(List.filled_by(100, _ => draw_lots([2, 5, 7]) else 0)) == Set.of([2, 5, 7])
-}
-
 test "a changed promise asks everyone to be ready again" {
   var game = Game(everyone[..5])
   game.play(0, :ready)

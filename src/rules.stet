@@ -122,7 +122,7 @@ spec fn obeys_vote(night: Night, ballots: [Ballot?]) -> Bool {
 }
 
 // How one apprentice's hand may change as the board's phase ends.
-spec fn hand_follows(board: Board, seat: Int, before: Hand, after: Hand) -> Bool {
+spec fn hand_follows(board: Board, seat: Int, traitor: Int, before: Hand, after: Hand) -> Bool {
   size = 5 * board.names.size
   promise = board.tonight.promises.get(seat) else none
   match board.phase {
@@ -134,17 +134,28 @@ spec fn hand_follows(board: Board, seat: Int, before: Hand, after: Hand) -> Bool
         and share - 1 <= after.chalk - before.chalk <= share + 2
     }
     :drawing => {
-      // A drawing that was made stands. A latecomer draws as much of their promise as they can.
+      // A drawing that was made stands. A latecomer or a bot draws as much of their promise as
+      // they can, apart from the one spot that a traitor bot leaves out.
       promised = promise else return after == before
       if before.has_drawn { return after == before }
       spots = circle.walk(size, [promised])
+      leaves_a_gap = seat == traitor
+        and seat >= board.person_count
+        and any spot in spots { is_promised_once(board.tonight, spot) }
       after.chalk == before.chalk
-        and after.drawn.size == min(before.chalk, spots.size)
+        and after.drawn.size == min(before.chalk, spots.size - if leaves_a_gap { 1 } else { 0 })
+        and (not leaves_a_gap or any spot in spots {
+          is_promised_once(board.tonight, spot) and not after.drawn.has(spot)
+        })
         and every i, spot in after.drawn { spots.has(spot) and not after.drawn[..i].has(spot) }
     }
     :voting => after.chalk == before.chalk - before.drawn.size and after.drawn.size == 0
     :examining | :over => after == before
   }
+}
+
+spec fn is_promised_once(night: Night, spot: Int) -> Bool {
+  night.promises.count(promise => promise is some(arc) and arc.passes(spot)) == 1
 }
 
 // All that the night's record says so far is true of these hands, which kept inside its promises.

@@ -69,3 +69,7 @@ pub fn least_trusted(ballots: [Ballot?]) -> List<Int> {
   if 2 * most <= turnout(ballots) { return [] }
   seats.filter(seat => doubters(ballots, seat) == most)
 }
+
+pub fn draw_lots(tied: [Int]) -> Int? {
+  if tied.is_empty() { none } else { tied[Random.below(tied.size)] }
+}
