@@ -157,3 +157,117 @@ test "the spirit comes as soon as Ann draws, and until then nothing shows which 
 
   expect transcripts.size == 1
 }
+
+// Bot2 is the traitor, and leaves out 12 or 13. The spirit gets in somewhere in 8-17.
+fn breach_at(gap: Int, bot2_first: Int = 11) -> List<Int> {
+  dealt(2) + [gap - bot2_first, 0, gap - 8]
+}
+
+// Plays night 1 as far as the vote, with an examination of spot 13. Returns all that Ann is told.
+fn Room.reach_vote(edit self, promise: Str = "6-10") -> Text {
+  ["promise {promise}", "ready", "draw all", "examine 13"].map(line => @send(line)).join("")
+}
+
+// Returns the lines for four bots' votes.
+fn votes_against(suspect: Str) -> Text {
+  names(4)
+    .map(name => "{name} trusts everyone{if name == suspect { "" } else { " but {suspect}" }}.\n")
+    .join("")
+}
+
+test "bots vote against whoever has the most points, even if the clock ends the vote" {
+  with Random = loaded_dice(breach_at(13)) {
+    var attic = room_with_bots()
+    heard = attic.reach_vote()
+    expect heard.contains("somewhere in 8-17.") and heard.contains("Spot 13 has 0 layers")
+    expect not heard.contains(" trusts ") and not attic.send("history").contains(" trusts ")
+
+    votes = votes_against("bot2")
+    if each(true, false) {
+      expect attic.send("trust all").starts_with(
+        "ann trusts everyone.\n{votes}bot2 is doubted by 3 of 5, and sits out tonight.\n"
+      )
+    } else {
+      for _ in 0..2 { attic.ring_alarm_if_due(Clock.monotonic() + 3m) }  // The first is a warning.
+      expect attic.listen()
+        .contains("Time is up.\n{votes}bot2 is doubted by 3 of 4, and sits out tonight.\n")
+    }
+
+    expect attic.send("history").contains("\n{votes}\n-- Night 2 --")
+  }
+}
+
+test "points add up over a game, with one for sitting out while the circle holds" {
+  // Night 2's rolls are one for the bots' lot and one for the verdict's, four for the arcs, and
+  // then four for the rations. Night 1's end with the lot for the spot.
+  with Random = loaded_dice(breach_at(13) + [0] + [0, 0, 0, 0, 0, 0, 3, 3, 3, 3]) {
+    var game = game_with_bots()
+    game.advance_to(:examining)
+    game.play(0, :examine(13))
+    game.advance_to(:voting)
+    expect [0, 1, 2, 3, 4].map(seat => points(game.board, seat)) == [1, 0, 2, 1, 0]
+
+    game.advance_to(:voting)
+    expect game.board.tonight.is_sitting_out(2) and game.board.holds() == 1
+    expect [0, 1, 2, 3, 4].map(seat => points(game.board, seat)) == [1, 0, 3, 1, 0]
+  }
+}
+
+test "a tie in points goes to the one whom the most people doubt" {
+  with Random = loaded_dice(breach_at(12)) {
+    var attic = room_with_bots()
+    heard = attic.reach_vote()
+    expect heard.contains("somewhere in 8-17.") and heard.contains("Spot 13 has 1 layer")
+
+    // Bot1 has no point, so doubting it too makes no difference.
+    expect attic.send("trust all but {each("bot3", "bot1 bot3")}")
+      .contains("\n{votes_against("bot3")}bot3 is doubted by 4 of 5, and sits out tonight.\n")
+  }
+}
+
+test "a tie that's left goes by one lot, which all the bots share" {
+  var chosen = Set<Text>()
+  for seed in 0..40 {
+    with Random = loaded_dice(breach_at(12), seed) {
+      var attic = room_with_bots()
+      _ = attic.reach_vote()
+      heard = attic.send("trust all")
+      tied: List<Text> = ["ann", "bot2", "bot3"]
+      chosen.add(
+        tied.first_where(name => heard.contains(votes_against(name))) else panic("they differ")
+      )
+    }
+  }
+
+  expect chosen.size == 3
+}
+
+test "while nobody has a point, the bots trust everyone, whomever the people doubt" {
+  with Random = loaded_dice(dealt(0)) {
+    var attic = room_with_bots()
+    expect attic.reach_vote().contains("THE CIRCLE HOLDS")
+    heard = attic.send("trust {each("all", "all but bot3")}")
+    expect heard.contains(
+      names(4).map(name => "\n{name} trusts everyone.").join("") + "\nNobody is doubted"
+    )
+  }
+}
+
+test "giving up an offered spot is a point, and a night that needs no person's drawing passes at once" {
+  with Random = loaded_dice(breach_at(12, bot2_first: 9)) {
+    var attic = room_with_bots()
+    heard = attic.reach_vote("6-8")
+    expect heard.contains("somewhere in 8-17.") and heard.contains("Spot 13 has 1 layer")
+
+    // She has two points, so she outdoes even those whom she doubts.
+    night = attic.send("trust {each("all", "all but bot2 bot3")}")
+    expect night.contains(
+      "\n{votes_against("ann")}ann is doubted by 4 of 5, and sits out tonight.\n"
+    )
+    expect night.contains("Night 2: promising") and night.contains("Night 2: drawing")
+    expect night.count("THE SPIRIT GETS IN") + night.count("THE CIRCLE HOLDS") == 1
+    expect night.ends_with(
+      "Type `examine SPOT`. The layers are counted at the most popular spot.\n"
+    )
+  }
+}

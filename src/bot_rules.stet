@@ -49,3 +49,77 @@ pub spec fn promises_by_rule(board: Board) -> [Arc?] {
     }
   })
 }
+
+spec fn point_if(is_earned: Bool) -> Int {
+  if is_earned { 1 } else { 0 }
+}
+
+spec fn night_points_by_rule(size: Int, night: Night, seat: Int) -> Int {
+  promise = night.promises.get(seat) else none
+  in_stretch = promise is some(arc)
+    and night.outcome is some(:breached(stretch))
+    and any spot in 1..=size { arc.passes(spot) and stretch.passes(spot) }
+  at_bare_spot = promise is some(arc)
+    and night.examination is some(found)
+    and arc.passes(found.spot)
+    and found.layers == 0
+  held_without_them = promise is none and night.outcome == :held
+  short_of_offer = promise is some(arc)
+    and night.offers.get(seat) is some(some(offered))
+    and any spot in 1..=size { offered.passes(spot) and not arc.passes(spot) }
+  point_if(in_stretch)
+    + point_if(at_bare_spot)
+    + point_if(held_without_them)
+    + point_if(short_of_offer)
+}
+
+spec fn points_by_rule(board: Board, seat: Int) -> Int {
+  (board.past + [board.tonight]).sum(
+    night => night_points_by_rule(5 * board.names.size, night, seat)
+  )
+}
+
+spec fn doubting_people(board: Board, seat: Int) -> Int {
+  board.tonight.ballots.first_items(board.person_count)
+    .count(ballot => ballot is some(cast) and not cast.trusted.has(seat))
+}
+
+spec fn is_nobody_suspected(board: Board) -> Bool {
+  every seat in 0..board.tonight.ballots.size { points_by_rule(board, seat) <= 0 }
+}
+
+// The seat has a point, nobody has more, and nobody with as many is doubted by more people.
+spec fn is_suspect(board: Board, seat: Int) -> Bool {
+  own = points_by_rule(board, seat)
+  0 <= seat < board.tonight.ballots.size
+    and own > 0
+    and every other in 0..board.tonight.ballots.size {
+      points_by_rule(board, other) < own
+        or (points_by_rule(board, other) == own
+          and doubting_people(board, other) <= doubting_people(board, seat))
+    }
+}
+
+// Every bot votes, and doubts just the suspect, unless that's itself.
+spec fn bots_doubt(board: Board, ballots: [Ballot?], suspect: Int?) -> Bool {
+  every voter in board.person_count..ballots.size {
+    ballots[voter] is some(cast) and every seat in 0..ballots.size {
+      cast.trusted.has(seat) == (seat == voter or suspect != seat)
+    }
+  }
+}
+
+// The people's votes stand, and the bots agree on one suspect, if anyone has a point.
+pub spec fn is_vote_by_rule(board: Board, ballots: [Ballot?]) -> Bool {
+  ballots.size == board.tonight.ballots.size
+    and (every seat, ballot in ballots {
+      seat >= board.person_count or ballot == board.tonight.ballots[seat]
+    })
+    and if board.person_count >= ballots.size or is_nobody_suspected(board) {
+      bots_doubt(board, ballots, none)
+    } else {
+      any suspect in 0..ballots.size {
+        is_suspect(board, suspect) and bots_doubt(board, ballots, suspect)
+      }
+    }
+}

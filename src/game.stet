@@ -209,7 +209,12 @@ pub fn Game.advance(edit self) {
       and tally.is_favorite(5 * @hands.size, @board.tonight.picks, found.spot)
   }
 
-  claim if old @board.phase == :voting { obeys_vote(@board.tonight, (old @board).tonight.ballots) }
+  // The bots' votes follow from the board alone, and count like the people's.
+  claim if old @board.phase == :voting {
+    @board.past.last() is some(night)
+      and bot.is_vote_by_rule(old @board, night.ballots)
+      and obeys_vote(@board.tonight, night.ballots)
+  }
 
   // The phases come in order, and what's on the board stays there.
   claim follows(old @board, @board)
@@ -230,7 +235,10 @@ pub fn Game.advance(edit self) {
       @let_spirit_arrive()
     }
     :examining => @examine()
-    :voting => @begin_night(draw_lots(tally.least_trusted(@board.tonight.ballots)))
+    :voting => {
+      @board.tonight.ballots = bot.final_ballots(@board)
+      @begin_night(draw_lots(tally.least_trusted(@board.tonight.ballots)))
+    }
     :over => {}
   }
 }

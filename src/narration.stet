@@ -67,7 +67,7 @@ pub fn news(board: Board) -> List<Text> {
   }
 
   match board.phase {
-    :promising => if board.past.is_empty() { [] } else { [verdict(board)] }
+    :promising => if board.past.is_empty() { [] } else { end_of_vote(board) }
     :drawing => ["The promises are made."]
     :examining | :over => [outcome(board.tonight)]
     :voting => findings(board.tonight)
@@ -123,9 +123,7 @@ pub fn history(board: Board) -> List<Text> {
     lines += ["", "-- Night {index + 1} --", chart.promises(board, night)]
     if night.outcome is not none { lines.push(outcome(night)) }
     lines += findings(night)
-    for seat, ballot in night.ballots {
-      if ballot is some(cast) { lines.push("{board.names[seat]} {stance(board, cast)}.") }
-    }
+    lines += votes(board, night, 0)
   }
 
   lines
@@ -236,6 +234,22 @@ fn findings(night: Night) -> List<Text> {
   found = night.examination else return []
   layers = found.layers.with_noun("layer", "layers")
   ["Spot {found.spot} has {layers} of chalk, of {night.promised_layers(found.spot)} promised."]
+}
+
+// The people's votes were told as they were made.
+fn end_of_vote(board: Board) -> List<Text> {
+  votes(board, board.past[board.past.size - 1], board.person_count) + [verdict(board)]
+}
+
+fn votes(board: Board, night: Night, first_seat: Int) -> List<Text> {
+  var lines = List<Text>()
+  for seat in first_seat..night.ballots.size {
+    if night.ballots[seat] is some(cast) {
+      lines.push("{board.names[seat]} {stance(board, cast)}.")
+    }
+  }
+
+  lines
 }
 
 fn verdict(board: Board) -> Text {

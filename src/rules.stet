@@ -105,7 +105,9 @@ spec fn follows(before: Board, after: Board) -> Bool {
     :promising => after.phase == :drawing and now == was
     :drawing => after.phase is :examining | :over and now == Night { ..was, outcome: now.outcome }
     :examining => after.phase == :voting and now == Night { ..was, examination: now.examination }
-    :voting | :over => after.phase == :promising and after.past == before.past + [was]
+    :voting | :over => after.phase == :promising
+      and after.past.last() is some(last)
+      and after.past == before.past + [Night { ..was, ballots: last.ballots }]
   }
 }
 
