@@ -271,3 +271,74 @@ test "giving up an offered spot is a point, and a night that needs no person's d
     )
   }
 }
+
+type Spot = Int where 1 <= it <= 25
+type Roll = Int where 0 <= it <= 3
+
+// The rolls for the traitor's seat and five rations, of which Ann's is 7.
+fn dealt_to_bots(traitor: Int, rations: [Roll; 4]) -> List<Int> {
+  usual_offers + [traitor, 3] + rations.map(roll => Int(roll))
+}
+
+test "whatever Ann promises, bots answer and are shown alike, whatever their roles and chalk" (
+  promises: List<(Spot, Spot)>,
+  secrets: [(Roll, [Roll; 4]); 2],
+) {
+  var transcripts = Set<Text>()
+  for (traitor, rations) in secrets {
+    with Random = loaded_dice(dealt_to_bots(traitor + 1, rations)) {
+      var attic = room_with_bots()
+      lines = promises.map(((first, last)) => "promise {first}-{last}")
+      transcripts.add(
+        (lines + ["look", "ready", "look", "history"]).map(line => attic.send(line)).join("")
+      )
+    }
+  }
+
+  expect transcripts.size == 1
+}
+
+test "bots vote alike, whichever of them made the gap and whatever chalk they hold" (seed: u8) {
+  doubted = each("ann", "bot1", "bot2", "bot3")
+
+  // Bot2 leaves out 12 in one game, and bot3 leaves out 17 in the other. Both are told as 8-17.
+  worlds = [dealt_to_bots(2, [3, 3, 3, 3]) + [1, 0, 4], dealt_to_bots(3, [2, 2, 2, 2]) + [0, 0, 9]]
+  var transcripts = Set<Text>()
+  for rolls in worlds {
+    with Random = loaded_dice(rolls, seed) {
+      var attic = room_with_bots()
+      heard = attic.reach_vote() + attic.send("history") + attic.send("trust all but {doubted}")
+      expect heard.contains("somewhere in 8-17.") and heard.contains("Night 2: promising")
+      transcripts.add(heard.cut_text("Night 2: drawing").0)
+    }
+  }
+
+  expect transcripts.size == 1
+}
+
+test "a bot draws the same, whatever the others' roles, chalk and drawings" (
+  promise: (Spot, Spot),
+  is_traitor: Bool,
+  own_ration: Roll,
+  others: [(Roll, [Roll; 4], Bool); 2],
+  seed: u8,
+) {
+  var drawings = Set<List<Int>>()
+  for (other, rations, does_ann_draw) in others {
+    var rolls = dealt_to_bots(if is_traitor { 2 } else { [0, 1, 3, 4][other] }, rations)
+    rolls[8] = own_ration
+    with Random = loaded_dice(rolls, seed) {
+      var game = game_with_bots()
+      game.play(0, :promise(Arc { first: promise.0, last: promise.1 }))
+      game.advance()
+      if does_ann_draw {
+        game.play(0, :draw([Arc { first: promise.0, last: promise.0 }]))
+      }
+
+      game.advance()
+      drawings.add(game.secrets_of(2).hand.drawn)
+    }
+  }
+
+  expect drawings.size == 1
+}
