@@ -41,13 +41,9 @@ None.
 - A line is at most 512 bytes of UTF-8, with no control characters. A refusal begins with `!`, and speech with `<name>`.
 - After a burst of 50 lines, a client's lines are taken at ten a second. Each of a room's eight seats has the same pace, which counts `join` and `rejoin`, so a new connection brings no new burst.
 - A client is dropped if it falls 64 KB behind in reading, or is silent for ten minutes before it joins a room.
-- Between games, anyone may type `bots N`, from 0 to 7, unless that makes more than eight apprentices. The bots are bot1 to bot7, and stay from game to game.
 - `bots N` tells the room who typed it and who is here, with the bots last, even if the number stays the same. While the room is short of five, each line that lists who is here gives the `bots N` that would make five.
-- A person who joins a full room takes the place of its highest-numbered bot, which doesn't come back when they leave.
-- A bot has no key, never speaks and picks no spot. Nobody waits for it, so a phase that needs no person's move passes at once.
-- A bot's usual arc is the one that it's offered and the next spot clockwise. Whenever a person's promise changes, it stretches that at each end over up to three open spots in a row, which are those in no person's promise and no bot's usual arc. It gives none back in the closing seconds.
+- A bot that gave its place to a person doesn't come back when they leave.
+- A bot has no key. It's always ready, which isn't announced, so a phase that needs no person's move passes at once.
 - The bots' changes are told in the same line as the promise that caused them, before the spots that nobody has.
-- A loyal bot draws as a silent player does. A traitor bot leaves out one spot that it alone promised, at random, if there is one.
 - A traitor bot picks its spot from its whole promise, and then draws as much of the rest as it can. So if it's short, the piece that it saved goes on another spot.
-- Bots vote as voting ends, and are told before the verdict. Each night brings a point for promising a spot in the stretch, for promising an examined spot that was bare, for sitting out when the circle held, and for giving up a spot that was offered.
-- The suspect has the most points in the game so far. A tie goes to whom the most people doubt in this vote, and then to one lot. Each bot doubts just the suspect, unless that's itself or nobody has a point.
+- The bots' votes are told just before the verdict, even if the clock ended the vote, and are in `history`. A bot that sits out still votes.

@@ -1,6 +1,6 @@
 # The Gap in the Chalk
 
-A hidden-traitor game for five to eight players, served over TCP to any line-by-line client. The apprentices must close a chalk circle before a mischievous spirit arrives, but one of them wants it to get in.
+A hidden-traitor game for five to eight players, of whom all but one may be bots, served over TCP to any line-by-line client. The apprentices must close a chalk circle before a mischievous spirit arrives, but one of them wants it to get in.
 
 ## Running it
 
@@ -9,7 +9,13 @@ A hidden-traitor game for five to eight players, served over TCP to any line-by-
 
 Each player connects, as with `nc 127.0.0.1 9000`, and types `join attic ann` with their own name. Once five to eight are in the room, anyone types `start`. The server prompts for each move, and `rules` and `help` explain the rest.
 
-Anyone who knows a room's name can take its free seats or start its game, and can't be put out. So choose a name that's hard to guess, of up to 12 letters and digits, and tell only your friends.
+To practice alone, connect and type:
+
+    join attic ann
+    bots 4
+    start
+
+Anyone who knows a room's name can take its free seats, change its bots or start its game, and can't be put out. So choose a name that's hard to guess, of up to 12 letters and digits, and tell only your friends.
 
 To let other machines in, listen on `0.0.0.0:9000`. A phase lasts three minutes at most, which `--phase-time 90s` changes. Games are kept in memory, and connections aren't encrypted.
 
@@ -37,6 +43,23 @@ The circle has five spots for each player, and its last spot is next to spot 1.
 The loyal win when the circle has held on three nights, and the traitor wins when it's been breached on three. Then every drawing is shown, and each gap is traced to its broken promise.
 
 Drawing still ends as soon as all who are waited for have drawn, and that can give something away. If it ends early, they all drew. If you know that everyone else has drawn, its ending tells you when the last one did, and its going on tells you that they haven't.
+
+## Bots
+
+Between games, anyone may type `bots N`, from 0 to 7, as long as the room then has eight apprentices at most. The bots are bot1 to bot7, and stay from game to game. A person who joins a full room takes the place of the highest-numbered one.
+
+A bot is an apprentice like any other, and is as likely to be the traitor. It never speaks, nobody waits for it, and it doesn't keep a room open. All that it does in public goes by what the whole room has been told.
+
+- **Promising.** A bot's usual arc is the one that it's offered and the next spot clockwise. A spot is open if it's in no person's promise and no bot's usual arc. Whenever a person's promise changes, each bot promises its usual arc, stretched at each end over up to three open spots in a row. So it gives spots back too, though never in the closing seconds.
+- **Drawing.** A loyal bot draws as much of its promise as it can, the least overlapped spots first. A traitor bot leaves out one spot that it alone promised, at random, if there is one, and draws the rest in the same way.
+- **Examining.** Bots pick no spot.
+- **Voting.** Bots vote as voting ends, and count as voters. They go by points, which add up over a game. Each night, tonight included, an apprentice gets one for each of these:
+  - Their promise had a spot in the announced stretch.
+  - They promised the examined spot, and it had no chalk.
+  - They sat out, and the circle held.
+  - Their final promise lacked a spot of the arc that they were offered.
+
+The suspect is whoever has the most points. A tie goes to the one whom the most people doubt in this vote, and then by one lot that the bots share. Each bot trusts everyone but the suspect. A bot that is the suspect trusts everyone, and so do they all if nobody has a point.
 
 ## Losing a connection
 
@@ -91,7 +114,8 @@ A connection can't take a second seat in a room. If that check or another guard 
 |-|-|
 | circle, chalk, tally | arcs, hands of chalk, and the counting of votes |
 | board, game | what everyone knows about a game, and its rules and secrets |
-| rules, secrecy | the rules as the claims state them, and the proofs that a request leaks nothing |
+| bot | the bots' names, and how they promise, cheat and vote |
+| rules, bot_rules, secrecy | the rules as the claims state them, and the proofs that a request leaks nothing |
 | narration, chart, guide, refusal | what players are told |
 | command, pace, talk | a line from a player, how fast lines are taken, and one connection |
 | room, seat_key, hall, main | a room and its clock, the key to a seat, the state that connections share, and the options |

@@ -36,4 +36,16 @@ pub const rules: Str = """
   You may change a move until the phase ends. Ties are settled by lot.
   If time runs out, your promise stands, you draw as much of it as you can, and you don't vote.
   If you're cut off, the game waits a minute for you to `rejoin`, but no phase is made longer.
+  BOTS fill empty seats, if you type `bots N` between games. One of them may be the traitor.
+  Nobody waits for a bot. It never speaks, and picks no spot to examine.
+  A bot's usual arc is the one that it's offered and the next spot. It stretches that over up to
+  three spots at each end, while they're in no person's promise and no bot's usual arc.
+  A loyal bot draws all that it can. A traitor bot leaves out one spot that it alone promised.
+  Bots vote last, by points that add up over the game. Each night, you get a point for each of these:
+  - Your promise had a spot among the ten where the spirit got in.
+  - You promised the examined spot, and it had no chalk.
+  - You sat out, and the circle held.
+  - Your final promise lacked a spot of the arc that you were offered.
+  Bots doubt just the one with the most points, or nobody if there are none. A tie goes to the one
+  whom the most people doubt, and then by lot. No bot doubts itself.
   """

@@ -839,6 +839,7 @@ test "the warning to draw says nothing of who else has drawn" with scenarios {
 test "one person fills the empty seats with bots, which stay for the next game" with scenarios {
   with_server(() => {
     expect send("ann", "help").contains("\nbots N ")
+    expect send("ann", "rules").contains("Bots vote last, by points")
     expect send("ann", "bots 4") == refused(:not_in_a_room)
     expect send("ann", "join attic ann")
       == "ann joins. Here: ann. Waiting for 4 more. Type `bots 4` to make five.\n"
