@@ -56,9 +56,18 @@ fn is_open(board: Board, spot: Int) -> Bool {
 
 // Returns what a traitor bot would draw if its chalk lasted, with the most needed spots first.
 pub fn treacherous_spots(board: Board, seat: Int) -> List<Int> {
-  spots = board.spots_by_need(seat)
-  skipped = tally.draw_lots(spots.filter(spot => board.tonight.promised_layers(spot) == 1))
-  spots.filter(spot => skipped != spot)
+  claim lists_its_spots(board, seat, true, result)
+
+  var spots = board.spots_by_need(seat)
+  lone_spots = spots.filter(spot => board.tonight.promised_layers(spot) == 1)
+  prove every spot: Int {
+    lone_spots.has(spot) == (spots.has(spot) and is_promised_once(board.tonight, spot))
+  }
+
+  skipped = tally.draw_lots(lone_spots) else return spots
+  _ = spots.remove(spots.find(skipped) else panic("the lot is drawn among these spots"))
+  prove not spots.has(skipped) and is_promised_once(board.tonight, skipped)
+  spots
 }
 
 // Returns tonight's ballots, with the bots' added to the people's.
@@ -68,14 +77,23 @@ pub fn final_ballots(board: Board) -> List<Ballot?> {
   ballots = board.tonight.ballots
   if board.person_count == ballots.size { return ballots }  // With no bots, no lot is drawn.
   suspect = tally.draw_lots(suspects(board))
-  seats = List.filled_by(ballots.size, seat => seat)
-  seats.map(seat => {
-    if board.is_bot(seat) {
-      Ballot { trusted: seats.filter(other => other == seat or suspect != other) }
-    } else {
-      ballots[seat]
-    }
+  all_cast = List.filled_by(ballots.size, seat => {
+    if board.is_bot(seat) { ballot_of(seat, suspect, ballots.size) } else { ballots[seat] }
   })
+
+  prove bots_doubt(board, all_cast, suspect)
+  prove if suspect is some(seat) { is_suspect(board, seat) }
+  all_cast
+}
+
+fn ballot_of(voter: Int, suspect: Int?, seat_count: Size) -> Ballot {
+  claim every seat in 0..seat_count {
+    result.trusted.has(seat) == (seat == voter or suspect != seat)
+  }
+
+  seats = List.filled_by(seat_count, seat => seat)
+  prove every seat in 0..seat_count { seats[seat] == seat and seats.has(seat) }
+  Ballot { trusted: seats.filter(seat => seat == voter or suspect != seat) }
 }
 
 // Returns those with the most points whom the most people doubt, or nobody if there are no points.
@@ -85,10 +103,25 @@ fn suspects(board: Board) -> List<Int> {
 
   seats = List.filled_by(board.tonight.ballots.size, seat => seat)
   most_points = seats.map(seat => points(board, seat)).max() else return []
+  prove every seat: Int { seats.has(seat) == (0 <= seat < seats.size) }
+  prove every seat in 0..seats.size { points_by_rule(board, seat) <= most_points }
+  prove any seat in 0..seats.size { points_by_rule(board, seat) == most_points }
   leaders = seats.filter(seat => most_points > 0 and points(board, seat) == most_points)
-  votes = board.tonight.ballots[..board.person_count]
-  most_doubts = leaders.map(seat => tally.doubters(votes, seat)).max() else return []
-  leaders.filter(seat => tally.doubters(votes, seat) == most_doubts)
+  prove every seat: Int {
+    leaders.has(seat)
+      == (0 <= seat < seats.size and most_points > 0 and points_by_rule(board, seat) == most_points)
+  }
+
+  most_doubts = leaders.map(seat => doubts(board, seat)).max() else return []
+  prove every seat in leaders { doubting_people(board, seat) <= most_doubts }
+  prove any seat in leaders { doubting_people(board, seat) == most_doubts }
+  leaders.filter(seat => doubts(board, seat) == most_doubts)
+}
+
+fn doubts(board: Board, seat: Int) -> Int {
+  claim result == doubting_people(board, seat)
+
+  tally.doubters(board.tonight.ballots[..board.person_count], seat)
 }
 
 fn points(board: Board, seat: Int) -> Int {

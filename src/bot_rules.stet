@@ -41,6 +41,10 @@ spec fn arc_by_rule(board: Board, seat: Int) -> Arc? {
 
 // The people's promises are as they were, and each bot's is its usual arc, stretched.
 pub spec fn promises_by_rule(board: Board) -> [Arc?] {
+  opaque
+
+  claim result.size == board.tonight.promises.size
+
   range_list(0, board.tonight.promises.size).map(seat => {
     if seat < board.person_count {
       board.tonight.promises.get(seat) else none
@@ -48,6 +52,27 @@ pub spec fn promises_by_rule(board: Board) -> [Arc?] {
       arc_by_rule(board, seat)
     }
   })
+}
+
+// The list has each promised spot once, but for one that nobody else promised, if the seat cheats.
+pub spec fn lists_its_spots(board: Board, seat: Int, cheats: Bool, listed: [Int]) -> Bool {
+  some(some(promised)) = board.tonight.promises.get(seat) else return listed.size == 0
+  spots = circle.walk(5 * board.names.size, [promised])
+  (every spot in listed { spots.has(spot) })
+    and (every i in 0..listed.size {
+      every j in 0..i { listed[i] != listed[j] }
+    })
+    and if cheats and any spot in spots { is_promised_once(board.tonight, spot) } {
+      listed.size == spots.size - 1 and any spot in spots {
+        is_promised_once(board.tonight, spot) and not listed.has(spot)
+      }
+    } else {
+      listed.size == spots.size
+    }
+}
+
+pub spec fn is_promised_once(night: Night, spot: Int) -> Bool {
+  night.promises.count(promise => promise is some(arc) and arc.passes(spot)) == 1
 }
 
 spec fn point_if(is_earned: Bool) -> Int {
@@ -74,12 +99,14 @@ spec fn night_points_by_rule(size: Int, night: Night, seat: Int) -> Int {
 }
 
 spec fn points_by_rule(board: Board, seat: Int) -> Int {
+  opaque
   (board.past + [board.tonight]).sum(
     night => night_points_by_rule(5 * board.names.size, night, seat)
   )
 }
 
 spec fn doubting_people(board: Board, seat: Int) -> Int {
+  opaque
   board.tonight.ballots.first_items(board.person_count)
     .count(ballot => ballot is some(cast) and not cast.trusted.has(seat))
 }

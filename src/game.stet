@@ -272,17 +272,23 @@ fn Game.draw_for_latecomers(edit self) {
       hand_follows(@board, done, @traitor, (old @hands)[done], @hands[done])
     }
 
-    if not @awaits(seat) { continue }
-    spots = if seat == @traitor and @board.is_bot(seat) {
-      bot.treacherous_spots(@board, seat)
-    } else {
-      @board.spots_by_need(seat)
-    }
-
-    if not @hands[seat].draw(spots.first_items(@hands[seat].chalk)) {
-      panic("the spots were cut to fit the chalk")
-    }
+    if @awaits(seat) { draw_late(edit @hands[seat], @board, seat, seat == @traitor) }
   }
+}
+
+// This is given no secret but the seat's own.
+fn draw_late(edit hand: Hand, board: Board, seat: Int, is_traitor: Bool) {
+  claim hand.chalk == old hand.chalk
+  claim is_late_drawing(board, seat, is_traitor, hand.chalk, hand.drawn)
+
+  spots = if is_traitor and board.is_bot(seat) {
+    bot.treacherous_spots(board, seat)
+  } else {
+    board.spots_by_need(seat)
+  }
+
+  prove bot.lists_its_spots(board, seat, is_traitor and seat >= board.person_count, spots)
+  if not hand.draw(spots.first_items(hand.chalk)) { panic("the spots were cut to fit the chalk") }
 }
 
 fn Game.let_spirit_arrive(edit self) {

@@ -288,6 +288,8 @@ fn Room.set_bots(edit self, seat: Int, count: BotCount) {
 }
 
 fn Room.start(edit self) {
+  claim if old @game is not none { fails Refusal(reason) and reason == :game_going_on }
+
   if @game is not none { fail Refusal.game_going_on }
   started = Game(@member_names(), bot.names(@bot_count))
   prove every seat, member in @members { started.board.names[seat] == member.name }

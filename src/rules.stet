@@ -136,28 +136,36 @@ spec fn hand_follows(board: Board, seat: Int, traitor: Int, before: Hand, after:
         and share - 1 <= after.chalk - before.chalk <= share + 2
     }
     :drawing => {
-      // A drawing that was made stands. A latecomer or a bot draws as much of their promise as
-      // they can, apart from the one spot that a traitor bot leaves out.
-      promised = promise else return after == before
-      if before.has_drawn { return after == before }
-      spots = circle.walk(size, [promised])
-      leaves_a_gap = seat == traitor
-        and seat >= board.person_count
-        and any spot in spots { is_promised_once(board.tonight, spot) }
+      // A drawing that was made stands.
+      if promise is none or before.has_drawn { return after == before }
       after.chalk == before.chalk
-        and after.drawn.size == min(before.chalk, spots.size - if leaves_a_gap { 1 } else { 0 })
-        and (not leaves_a_gap or any spot in spots {
-          is_promised_once(board.tonight, spot) and not after.drawn.has(spot)
-        })
-        and every i, spot in after.drawn { spots.has(spot) and not after.drawn[..i].has(spot) }
+        and is_late_drawing(board, seat, seat == traitor, before.chalk, after.drawn)
     }
     :voting => after.chalk == before.chalk - before.drawn.size and after.drawn.size == 0
     :examining | :over => after == before
   }
 }
 
-spec fn is_promised_once(night: Night, spot: Int) -> Bool {
-  night.promises.count(promise => promise is some(arc) and arc.passes(spot)) == 1
+// A latecomer or a bot draws as much of their promise as they can, apart from the one spot that a
+// traitor bot leaves out.
+spec fn is_late_drawing(
+  board: Board,
+  seat: Int,
+  is_traitor: Bool,
+  held: Int,
+  drawn: [Int],
+) -> Bool {
+  opaque
+  some(some(promised)) = board.tonight.promises.get(seat) else return drawn.size == 0
+  spots = circle.walk(5 * board.names.size, [promised])
+  leaves_a_gap = is_traitor
+    and seat >= board.person_count
+    and any spot in spots { bot.is_promised_once(board.tonight, spot) }
+  drawn.size == min(held, spots.size - if leaves_a_gap { 1 } else { 0 })
+    and (not leaves_a_gap or any spot in spots {
+      bot.is_promised_once(board.tonight, spot) and not drawn.has(spot)
+    })
+    and every i, spot in drawn { spots.has(spot) and not drawn[..i].has(spot) }
 }
 
 // All that the night's record says so far is true of these hands, which kept inside its promises.

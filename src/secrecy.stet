@@ -43,6 +43,7 @@ pub fn a_request_shows_nothing(
 
   prove one.seat_of(sender) == other.seat_of(sender)
   prove one.attendance() == other.attendance()
+  prove one.bot_count == other.bot_count
 
   // A vote names the same seats in both rooms. Saying so keeps the proof steady.
   prove if request is :trust(names) | :trust_all_but(names)
@@ -53,6 +54,11 @@ pub fn a_request_shows_nothing(
 
   refusal = one.refusal_of(sender, request, now)
   other_refusal = other.refusal_of(sender, request, now)
+
+  // Taking the moves one at a time keeps the proof quick.
+  prove if request is :play(_) { refusal == other_refusal }
+  prove if request is :trust(_) { refusal == other_refusal }
+  prove if request is :trust_all_but(_) { refusal == other_refusal }
   prove refusal == other_refusal by { cases request }
   prove one.game is some(a) and other.game is some(b) and a.board == b.board by { cases request }
   prove one.told(viewer) == other.told(viewer) by { cases request }
@@ -143,6 +149,7 @@ spec fn waits_for(before: Room, after: Room, seat: Int) -> Bool {
 }
 
 spec fn keeps_every_promise(before: Board, after: Board) -> Bool {
+  opaque
   every seat, promise in before.tonight.promises {
     every spot in 1..=5 * before.names.size {
       if promise is some(was) and was.passes(spot) {
