@@ -54,6 +54,21 @@ pub spec fn promises_by_rule(board: Board) -> [Arc?] {
   })
 }
 
+// Whatever the people promise, a bot stays on the circle and keeps the arc that it was offered. So
+// they can't make it open a gap there, or earn a point for giving a spot up.
+pub proof fn a_bot_keeps_its_offer(board: Board, seat: Int, offered: Arc) {
+  spec size = 5 * board.names.size
+
+  require board.person_count <= seat < board.tonight.promises.size
+  require board.tonight.offers.get(seat) is some(some(own)) and own == offered
+  require size >= 25 and offered.is_on(size)
+  require 2 * circle.steps(size, offered.first, offered.last) < size
+
+  claim promises_by_rule(board)[seat] is some(arc) and arc.is_on(size) and every spot in 1..=size {
+    if offered.passes(spot) { arc.passes(spot) }
+  }
+}
+
 // The list has each promised spot once, but for one that nobody else promised, if the seat cheats.
 pub spec fn lists_its_spots(board: Board, seat: Int, cheats: Bool, listed: [Int]) -> Bool {
   some(some(promised)) = board.tonight.promises.get(seat) else return listed.size == 0
