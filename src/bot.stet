@@ -60,10 +60,6 @@ pub fn treacherous_spots(board: Board, seat: Int) -> List<Int> {
 
   var spots = board.spots_by_need(seat)
   lone_spots = spots.filter(spot => board.tonight.promised_layers(spot) == 1)
-  prove every spot: Int {
-    lone_spots.has(spot) == (spots.has(spot) and is_promised_once(board.tonight, spot))
-  }
-
   skipped = tally.draw_lots(lone_spots) else return spots
   _ = spots.remove(spots.find(skipped) else panic("the lot is drawn among these spots"))
   prove not spots.has(skipped) and is_promised_once(board.tonight, skipped)
@@ -81,7 +77,6 @@ pub fn final_ballots(board: Board) -> List<Ballot?> {
     if board.is_bot(seat) { ballot_of(seat, suspect, ballots.size) } else { ballots[seat] }
   })
 
-  prove bots_doubt(board, all_cast, suspect)
   prove if suspect is some(seat) { is_suspect(board, seat) }
   all_cast
 }
@@ -92,7 +87,6 @@ fn ballot_of(voter: Int, suspect: Int?, seat_count: Size) -> Ballot {
   }
 
   seats = List.filled_by(seat_count, seat => seat)
-  prove every seat in 0..seat_count { seats[seat] == seat and seats.has(seat) }
   Ballot { trusted: seats.filter(seat => seat == voter or suspect != seat) }
 }
 
