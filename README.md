@@ -80,7 +80,7 @@ The proofs cover every call that returns. They don't rule out a panic, and they 
 - A move is accepted exactly when the rules allow it, and a refused one changes nothing.
 - In the closing seconds, no request takes a spot out of anyone's promise. That the room reads the clock as the request arrives is only tested.
 - A drawing puts chalk on just the spots that were asked for, which for `draw all` is the whole promise. Nobody draws outside their promise, or more than they hold.
-- No move changes anyone's supply, or another player's drawing. A drawing stands when its phase ends, and whoever made none draws as much of their promise as they can.
+- No move changes anyone's supply, or another player's drawing. A drawing stands when its phase ends, and whoever made none draws as much of their promise as they can, apart from a traitor bot's one spot.
 - Chalk comes only from a ration in the stated range, and what isn't drawn is kept.
 
 **The game and the room**
@@ -92,6 +92,13 @@ The proofs cover every call that returns. They don't rule out a panic, and they 
 - A player who is cut off is given a minute. While it runs, no request, `quit` or alarm ends a phase that needs their move before its time limit. Telling a lost connection from `quit`, keeping the room open, and ending the wait are only tested.
 - A game always has an alarm set, and a request that doesn't end the phase can't move it. That the alarm rings is only tested.
 
+**Bots,** to whom all that's said above of promises and chalk applies too
+- `bots N` is accepted exactly when it's between games and they fit. A bot never keeps a person out, and gives up its place only when the room is full.
+- When a person's promise changes, each bot promises its usual arc, stretched as the rule says. In the closing seconds, no bot's promise changes. Both depend on the public board and the time alone.
+- If a bot is offered up to half of the circle, no promise of the people's takes it off that arc. That offers are that short, and that a night begins with the usual arcs, is only tested.
+- A traitor bot leaves out a spot that it alone promised, if there is one, and draws as much of the rest as it can.
+- As voting ends, the people's votes stand and every bot votes. They share one suspect, who has the most points and, among those, the most people's doubts. With no points, they trust everyone. The points come from the public board alone.
+
 **Secrets,** until the game is over
 - The reply or refusal that a player gets doesn't depend on another's role, chalk, drawing or key, or on whether another has drawn. Nor does what they're told of another's speech or public move.
 - When someone draws, changes a drawing or has one refused, the others are told nothing.
@@ -101,7 +108,9 @@ The proofs cover every call that returns. They don't rule out a panic, and they 
 
 - Reading commands, and the rest of the words and charts. A referee that shares no code with the game plays whole games, and checks what the players are told against its own record, including the history and the reveal.
 - The rest of secrecy: that the lots, rations and stretch give nothing more away, and what's told on starting, leaving, being cut off, rejoining and being warned of the time. The tests play a game twice with one secret changed, and compare all that the others are told, including refusals. Nothing checks how long a reply takes.
-- That the traitor, the gap and a tie are chosen at random, that the offered arcs split the circle evenly, and that a latecomer draws the least overlapped spots first.
+- That a bot's drawing depends on no other's secret, and that the bots' lot and timing give none away. The code that chooses is handed only the public board and, for a drawing, that bot's own role and chalk. The tests play twice with the secrets changed.
+- That nobody waits for a bot, that bots keep no room open and stay for the next game, and that no person can take their names. The referee plays with any number of bots, and works out their promises and votes for itself.
+- That the traitor, the gap, a traitor bot's spot and a tie are chosen at random, that the offered arcs split the circle evenly, and that a latecomer draws the least overlapped spots first.
 - Delivering each line to the right connection, time limits, leaving, floods, the limit of 1,000 kept games, and players who act at the same time. A timekeeper that shares no code with the room checks when each phase ends, as players come and go.
 
 ## What's checked as it runs
