@@ -1,7 +1,7 @@
 # Notes
 
 ## Open questions about the spec
-None.
+- Should `hurry` cut short the minute of a player who was cut off? The ticket ends a hurried phase after 30 seconds, but rule 10 forbids that while such a player hasn't moved. The ticket doesn't name rule 10, so it stands, even once they've rejoined. The phase goes on until they move or quit, their minute is up, or it reaches its own time limit.
 
 ## Rules that must always hold
 1. The spirit enters exactly when some spot has no chalk on it, including where the numbering wraps.
@@ -17,6 +17,8 @@ None.
 11. Nothing that a bot does in public, or when it does it, depends on anyone's role, chalk or drawing, even its own, beyond what the whole room has been told.
 12. A bot's drawing depends on no secret but its own role and chalk.
 13. Every rule that holds for a person's promise, chalk and secrets holds for a bot's.
+14. `hurry` never makes a phase longer.
+15. Until a `hurry` brings the count to half of the people connected, a phase runs just as it would without any.
 
 ## Other rules
 - Whoever most voters don't trust sits out the next night. They draw nothing, but still talk, examine and vote.
@@ -30,7 +32,10 @@ None.
 - The examination and the vote follow every night but the deciding one, even if the circle held.
 - Picks and votes are public as they're made. A voter always trusts themselves. "Most voters" is more than half of those who voted.
 - A move can be changed until its phase ends. Ties are settled by lot, and so is the spot if nobody picks one.
-- A phase ends when all who are waited for have moved, or its time is up. Those who haven't moved are warned 20 seconds before, if the phase is longer than that.
+- A phase ends when all who are waited for have moved, or its time is up, which a `hurry` can bring forward. Those who haven't moved are warned once, 20 seconds before, if the phase is longer than that.
+- The count for `hurry` is taken only as someone types it, even for a second time, so leaving never hurries a phase. A player's `hurry` isn't counted while they're away, and counts again when they rejoin.
+- In a hurried phase, the warning and the closing seconds go by the end of the 30 seconds, even if a cut-off player's minute keeps it going. The closing seconds then last until it ends, and are as long as `--phase-time` makes them, however soon it was hurried.
+- Once a hurried phase's 30 seconds are up, it waits only for those whose minute is running, though anyone may still move. However it then ends, the room hears that time is up.
 - A person who doesn't move keeps their promise, draws as much of it as they can (the least overlapped spots first), and doesn't vote. That goes for the traitor too.
 - Nobody can join a game that has begun. A player who disconnects keeps their seat until it ends, and takes it back with `rejoin` and the key that they were told at its start. That closes their old connection, and a wrong key closes the new one.
 - Each `start` gives each person a new key, and the earlier ones are then wrong keys. Until then, the last game's key still works for a player who has stayed in the room.
