@@ -127,4 +127,4 @@ A connection can't take a second seat in a room. If that check or another guard 
 | rules, bot_rules, secrecy | the rules as the claims state them, and the proofs that a request leaks nothing |
 | narration, chart, guide, refusal | what players are told |
 | command, pace, talk | a line from a player, how fast lines are taken, and one connection |
-| room, seat_key, hall, main | a room and its clock, the key to a seat, the state that connections share, and the options |
+| room, timer, seat_key, hall, main | a room, a phase's clock, the key to a seat, the state that connections share, and the options |

@@ -9,8 +9,8 @@ import ./narration
 import ./pace { Allowance, TooSoon }
 import ./refusal { Refusal }
 import ./seat_key { SeatKey }
+import ./timer { Timer, warning_time }
 
-const warning_time = 20s
 const closing_time = 20s  // This is how long promises may only grow, or half of a shorter phase.
 const grace_time = 1m     // This is how long a game waits for a player who is cut off.
 
@@ -32,8 +32,6 @@ data Member {
 
 fn Member.is_waited_for(self) -> Bool { @client is not none or @grace_end is not none }
 
-type Alarm = warning(at: MonotonicTime) | deadline(at: MonotonicTime)
-
 // The members are the people. During a game, a member's position is their seat in it, and the bots
 // sit after them. `allowances` has one for each position, which outlasts whoever is there, so that
 // a new connection doesn't bring a new burst.
@@ -44,11 +42,11 @@ pub type Room {
   members: List<Member> = [],
   bot_count: BotCount = 0,
   game: Game? = none,
-  alarm: Alarm? = none,
+  timer: Timer? = none,
   letters: List<Letter> = [],
 }
   // Silence can't hold up a game, since its clock is always running.
-  claim (@game is none) == (@alarm is none)
+  claim (@game is none) == (@timer is none)
 
   // Nobody shares a name or a connection, and nobody's seat moves during a game.
   claim @members.size + @bot_count <= 8
@@ -137,7 +135,7 @@ pub fn Room.leave(edit self, client: ClientId) {
 pub fn Room.cut_off(edit self, client: ClientId, now: MonotonicTime) {
   // A game stays as it was, and begins to wait a minute for them.
   claim if old @game is not none {
-    @game == old @game and @alarm == old @alarm and every seat, member in old @members {
+    @game == old @game and @timer == old @timer and every seat, member in old @members {
       @members[seat]
         == if member.client == client {
           Member { ..member, client: none, grace_end: now + 60s }
@@ -185,7 +183,7 @@ fn Room.answer(edit self, client: ClientId, request: RoomCommand, now: Monotonic
   }
 
   // No request buys time.
-  claim if old @game is not none { @alarm == old @alarm }
+  claim if old @game is not none { @timer == old @timer }
 
   // No spot loses a promise when it's too late for the others to cover it.
   claim if (old self).is_in_closing_seconds(now) and old @game is some(before) {
@@ -235,9 +233,8 @@ fn Room.answer(edit self, client: ClientId, request: RoomCommand, now: Monotonic
 
 // Lists the times at which the room has something to do, unless a request comes first.
 pub fn Room.alarm_times(self) -> List<MonotonicTime> {
-  match @alarm else return [] {
-    :warning(at) | :deadline(at) => @members.filter_map(member => member.grace_end) + [at]
-  }
+  running = @timer else return []
+  @members.filter_map(member => member.grace_end) + [running.alarm_time()]
 }
 
 pub fn Room.ring_alarm_if_due(edit self, now: MonotonicTime) {
@@ -252,12 +249,14 @@ pub fn Room.ring_alarm_if_due(edit self, now: MonotonicTime) {
     if member.grace_end is some(end) and now >= end { member.grace_end = none }
   }
 
-  if @alarm is some(:warning(at)) and now >= at {
-    for seat in @awaited_seats() { @tell(seat, "Hurry! You have {warning_time} left to move.") }
-    @alarm = :deadline(at + warning_time)
-  } else if @alarm is some(:deadline(at)) and now >= at {
-    @tell_everyone("Time is up.")
-    @advance()
+  if edit @timer is some(running) and now >= running.alarm_time() {
+    if running.stage == :before_warning {
+      running.stage = :before_end
+      for seat in @awaited_seats() { @tell(seat, "Hurry! You have {warning_time} left to move.") }
+    } else {
+      @tell_everyone("Time is up.")
+      @advance()
+    }
   }
 
   @advance_while_nobody_is_awaited()
@@ -266,17 +265,7 @@ pub fn Room.ring_alarm_if_due(edit self, now: MonotonicTime) {
 fn Room.is_closing(self, now: MonotonicTime) -> Bool {
   claim result == @is_in_closing_seconds(now)
 
-  deadline = match @alarm else return false {
-    :warning(at) => at + warning_time
-    :deadline(at) => at
-  }
-
-  deadline - now <= min(closing_time, @phase_time / 2)
-}
-
-fn first_alarm(phase_time: Duration) -> Alarm {
-  end = Clock.monotonic() + phase_time
-  if phase_time > warning_time { :warning(end - warning_time) } else { :deadline(end) }
+  @timer is some(running) and running.end - now <= min(closing_time, @phase_time / 2)
 }
 
 fn Room.set_bots(edit self, seat: Int, count: BotCount) {
@@ -303,7 +292,7 @@ fn Room.start(edit self) {
   @tell_everyone("Each phase ends when everyone has moved, or after {@phase_time}.")
   @announce_phase(started)
   @game = started
-  @alarm = first_alarm(@phase_time)
+  @timer = Timer(Clock.monotonic(), @phase_time)
 }
 
 fn Room.play(edit self, seat: Int, move: Move, now: MonotonicTime) {
@@ -369,12 +358,12 @@ fn Room.advance(edit self) {
   @announce_phase(current)
   if current.board.phase == :over {
     @game = none
-    @alarm = none
+    @timer = none
     @free_empty_seats()
     @tell_everyone(@describe_lobby())
   } else {
     @game = current
-    @alarm = first_alarm(@phase_time)
+    @timer = Timer(Clock.monotonic(), @phase_time)
   }
 }
 

@@ -315,10 +315,10 @@ test "a promise is refused just when it gives up a spot in the closing seconds" 
     request = RoomCommand.play(:promise(Arc { first, last }))
     if time >= closing_start and not attic.spots_promised_by(seat).all(spot => wanted.has(spot)) {
       expect attic.run(ClientId(seat), request) fails _
-      expect (attic.game, attic.alarm, attic.letters) == (before.game, before.alarm, before.letters)
+      expect (attic.game, attic.timer, attic.letters) == (before.game, before.timer, before.letters)
     } else {
       attic.run(ClientId(seat), request)
-      expect attic.spots_promised_by(seat) == wanted.sorted() and attic.alarm == before.alarm
+      expect attic.spots_promised_by(seat) == wanted.sorted() and attic.timer == before.timer
     }
   }
 }

@@ -9,7 +9,7 @@ spec fn look_alike(one: Room, other: Room, viewer: ClientId) -> Bool {
   other_game = other.game else return false
   one.told(viewer) == other.told(viewer)
     and one_game.board == other_game.board
-    and one.alarm == other.alarm
+    and one.timer == other.timer
     and one.phase_time == other.phase_time
     and one.members.size == other.members.size
     and every seat, member in one.members {
@@ -121,12 +121,7 @@ spec fn Room.refusal_for(self, seat: Int, move: Move, now: MonotonicTime) -> Ref
 }
 
 // Returns when the phase's time is up.
-spec fn Room.deadline(self) -> MonotonicTime? {
-  match try @alarm {
-    :warning(at) => at + 20s
-    :deadline(at) => at
-  }
-}
+spec fn Room.deadline(self) -> MonotonicTime? { @timer?.end }
 
 spec fn Room.is_in_closing_seconds(self, now: MonotonicTime) -> Bool {
   @deadline() is some(end) and end - now <= if @phase_time < 40s { @phase_time / 2 } else { 20s }
