@@ -34,6 +34,7 @@ pub type RoomCommand =
   | history
   | bots(BotCount)
   | start
+  | hurry
   | play(Move)
   | trust(List<Text>)
   | trust_all_but(List<Text>)
@@ -69,6 +70,7 @@ fn parse_room_command(words: [Str]) -> RoomCommand {
     ["bots", count] => :bots(parse_bot_count(count) else fail Refusal.bad_bots)
     ["bots", ..] => fail Refusal.bad_bots
     ["start"] => :start
+    ["hurry"] => :hurry
     ["promise", arc] => :play(:promise(parse_arc(arc) else fail Refusal.bad_promise))
     ["promise", ..] => fail Refusal.bad_promise
     ["ready"] => :play(:ready)

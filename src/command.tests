@@ -18,6 +18,8 @@ expect parse("join bot1 ann") == :join("bot1", "ann")
 expect parse("Bots 0") == :in_room(:bots(0))
 expect parse("bots 7") == :in_room(:bots(7))
 expect parse("bots {each("", "8", "-1", "two", "1 2", "18446744073709551615")}") fails :bad_bots
+expect parse("Hurry") == :in_room(:hurry)
+expect parse("hurry up") fails :unknown_command
 expect parse("promise 24-3") == :in_room(:play(:promise(Arc { first: 24, last: 3 })))
 expect parse(each("promise", "promise 3-", "promise -3", "promise 1-2-3")) fails :bad_promise
 

@@ -950,3 +950,73 @@ test "bots don't keep a room open" with scenarios {
     expect send("zed", "join attic zed").contains("zed joins. Here: zed. ")
   })
 }
+
+const all_but_ed: List<Text> = ["ann", "bob", "cy", "di"]
+
+fn hurry_news(name: Str, count: Str) -> Text { "{name} wants to hurry, which makes {count}.\n" }
+
+// Returns just the answer to a `hurry` that's typed at that time.
+fn TimedGame.hurry_at(self, time: Duration, name: Str) -> Text {
+  @wait_until(time - 300ms)
+  _ = receive(name)
+  @wait_until(time)
+  send(name, "hurry")
+}
+
+// All but Ed are ready, and Ann and Bob have typed `hurry` by 30 s.
+fn game_with_two_hurries() -> TimedGame {
+  attic = TimedGame()
+  for name in all_but_ed { _ = send(name, "ready") }
+  expect attic.hurry_at(20s, "ann") == hurry_news("ann", "1 of 5")
+  expect attic.hurry_at(25s, "ann") == hurry_news("ann", "1 of 5")
+  expect attic.hurry_at(30s, "bob") == hurry_news("bob", "2 of 5")
+  expect receive("ed")
+    .ends_with("di is ready.\n{hurry_news("ann", "1 of 5").repeat(2)}{hurry_news("bob", "2 of 5")}")
+  attic
+}
+
+test "the room hears of each `hurry`, and fewer than half change nothing" with scenarios {
+  with_server(() => {
+    attic = game_with_two_hurries()
+    attic.expect_at(160s, "ed", "Hurry!")
+    attic.expect_at(180s, "ann", "Night 1: drawing")
+    expect send("cy", "hurry").ends_with(hurry_news("cy", "1 of 5"))
+  })
+}
+
+test "a `hurry` is counted only while its player is connected" with scenarios {
+  with_server(() => {
+    attic = game_with_two_hurries()
+    close("bob")
+    expect attic.hurry_at(35s, "ann") == hurry_news("ann", "1 of 4")
+    _ = send("phone", attic.rejoin_lines[1])
+    expect attic.hurry_at(40s, "ann") == hurry_news("ann", "2 of 5")
+  })
+}
+
+test "`hurry` is refused outside a game, and `hurry up` at any time" with scenarios {
+  with_server(() => {
+    _ = receive("ann")
+    expect send("ann", "hurry") == refused(:not_in_a_room)
+    expect send("ann", "hurry up") == refused(:unknown_command)
+    _ = send("ann", "join attic ann\nbots 4")
+    expect send("ann", "hurry") == refused(:no_game)
+    expect send("ann", "hurry up") == refused(:unknown_command)
+    _ = send("ann", "start")
+    expect send("ann", "hurry up") == refused(:unknown_command)
+
+    for _ in 0..5 { wait(12m) }
+    _ = receive("ann")
+    expect send("ann", "hurry") == refused(:no_game)
+  })
+}
+
+test "`hurry` is refused in the last 30 seconds, which may be the whole phase" with scenarios {
+  (phase_time, time) = each((3m, 150.01s), (3m, 170s), (31s, 2s), (30s, 2s), (10s, 2s))
+  with_phase_time(phase_time, () => {
+    attic = TimedGame()
+    expect attic.hurry_at(time, "ann") == refused(:late_hurry)
+    expect not receive("bob").contains("wants to hurry")
+    attic.expect_at(phase_time, "ann", "Night 1: drawing")
+  })
+}

@@ -183,7 +183,8 @@ fn Room.answer(edit self, client: ClientId, request: RoomCommand, now: Monotonic
   }
 
   // No request buys time.
-  claim if old @game is not none { @timer == old @timer }
+  claim if old @game is not none and request is not :hurry { @timer == old @timer }
+  claim if old @game is not none { @deadline() == (old self).deadline() }
 
   // No spot loses a promise when it's too late for the others to cover it.
   claim if (old self).is_in_closing_seconds(now) and old @game is some(before) {
@@ -221,6 +222,7 @@ fn Room.answer(edit self, client: ClientId, request: RoomCommand, now: Monotonic
     :history => @tell(seat, narration.history(@current_game().board).join("\n"))
     :bots(count) => @set_bots(seat, count)
     :start => @start()
+    :hurry => @hurry(seat, now)
     :play(move) => @play(seat, move, now)
     :trust(names) => @play(seat, :trust(@seats_named(names)), now)
     :trust_all_but(names) => {
@@ -293,6 +295,13 @@ fn Room.start(edit self) {
   @announce_phase(started)
   @game = started
   @timer = Timer(Clock.monotonic(), @phase_time)
+}
+
+fn Room.hurry(edit self, seat: Int, now: MonotonicTime) {
+  connected = @connected_seats()
+  edit running = @timer else fail Refusal.no_game
+  count = running.hurry(seat, connected, now)
+  @tell_everyone("{@members[seat].name} wants to hurry, which makes {count} of {connected.size}.")
 }
 
 fn Room.play(edit self, seat: Int, move: Move, now: MonotonicTime) {
@@ -440,6 +449,10 @@ fn Room.describe_lobby(self) -> Text {
 }
 
 fn Room.member_names(self) -> List<Text> { @members.map(member => Text(member.name)) }
+
+fn Room.connected_seats(self) -> List<Int> {
+  List.filled_by(@members.size, seat => seat).filter(seat => @members[seat].client is not none)
+}
 
 fn Room.apprentice_count(self) -> Int { @members.size + @bot_count }
 
