@@ -616,6 +616,15 @@ test "nobody waits for a player who quits" with scenarios {
   })
 }
 
+test "nobody waits for a player who rejoins and then quits" with scenarios {
+  with_server(() => {
+    attic = game_without_bob()
+    _ = send("phone", attic.rejoin_lines[1])
+    _ = send("phone", "quit")
+    expect receive("ann").contains("bob leaves.\nThe promises are made.\n")
+  })
+}
+
 test "the minute runs on into the next phase, and doesn't extend this one" with scenarios {
   with_server(() => {
     attic = TimedGame()

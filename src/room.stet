@@ -22,7 +22,7 @@ pub data Letter { to: ClientId, text: Text }
 
 // A member who disconnects during a game keeps their seat until it ends, with no client. Their
 // key takes it back, and each game deals a new one. If they were cut off, they're waited for until
-// `grace_end`, when the alarm clears it.
+// `grace_end`, when the alarm clears it. That minute runs on if they rejoin, but not if they quit.
 data Member {
   name: Name,
   client: ClientId?,
@@ -54,8 +54,6 @@ pub type Room {
   claim every i, one in @members {
     every j, other in @members { i == j or one.client is none or one.client != other.client }
   }
-
-  claim every member in @members { member.client is none or member.grace_end is none }
 
   claim if @game is some(current) {
     current.board.person_count == @members.size
@@ -106,14 +104,12 @@ pub fn Room.rejoin(edit self, client: ClientId, key: Str) -> ClientId? fails Ref
   claim @members.size == (old @members).size
   claim every seat, member in @members {
     member == (old @members)[seat]
-      or (member.key?.text == key
-        and member == Member { ..(old @members)[seat], client, grace_end: none })
+      or (member.key?.text == key and member == Member { ..(old @members)[seat], client })
   }
 
   seat = @members.find_where(member => member.key is some(own) and own.matches(key))
     else fail Refusal.wrong_key
   replaced = replace(edit @members[seat].client, client)
-  @members[seat].grace_end = none
   @tell_everyone("{@members[seat].name} is back.")
   @tell(seat, @describe(seat))
   replaced
@@ -122,11 +118,12 @@ pub fn Room.rejoin(edit self, client: ClientId, key: Str) -> ClientId? fails Ref
 // The client has quit, so nobody waits for them.
 pub fn Room.leave(edit self, client: ClientId) {
   claim every seat, member in old @members {
-    if member.grace_end is not none { waits_for(old self, self, seat) }
+    if member.grace_end is not none and member.client != client { waits_for(old self, self, seat) }
   }
 
   seat = @seat_of(client)
   @members[seat].client = none
+  @members[seat].grace_end = none
   @tell_everyone("{@members[seat].name} leaves.")
   if @game is none { @free_empty_seats() } else { @advance_while_nobody_is_awaited() }
 }
