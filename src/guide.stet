@@ -17,6 +17,7 @@ pub const help: Str = """
   draw ARC ...         draw in secret, as in `draw 3-5 7`, `draw all` or `draw none`
   examine SPOT         choose where to count the layers
   trust NAME ...       vote, or `trust all`, `trust all but NAME ...` or `trust none`
+  hurry                ask to end this phase early, which takes half of the people here
   look                 show where things stand
   history              show each night so far
   rules, help, quit
@@ -36,6 +37,9 @@ pub const rules: Str = """
   You may change a move until the phase ends. Ties are settled by lot.
   If time runs out, your promise stands, you draw as much of it as you can, and you don't vote.
   If you're cut off, the game waits a minute for you to `rejoin`, but no phase is made longer.
+  Anyone may type `hurry` while a phase has over 30 seconds left, and can't take it back. If that
+  makes at least half of the people connected, slow players have 30 seconds more, and then time runs
+  out. It doesn't cut short the minute of anyone who was cut off. Each phase begins a new count.
   BOTS fill empty seats, if you type `bots N` between games. One of them may be the traitor.
   Nobody waits for a bot. It never speaks, and picks no spot to examine.
   A bot's usual arc is the one that it's offered and the next spot. It stretches that over up to

@@ -1029,3 +1029,141 @@ test "`hurry` is refused in the last 30 seconds, which may be the whole phase" w
     attic.expect_at(phase_time, "ann", "Night 1: drawing")
   })
 }
+
+fn hurried_news(name: Str, count: Str) -> Text {
+  "{name} wants to hurry, which makes {count}. Slow players have 30 seconds more.\n"
+}
+
+test "when half have typed `hurry`, the slow are warned, and have 30 seconds" with scenarios {
+  with_server(() => {
+    attic = game_with_two_hurries()
+    offered = send("ed", "look").cut_text("Your arc is ").1?.cut('.').0 else panic("no arc")
+    expect attic.hurry_at(40s, "cy") == hurried_news("cy", "3 of 5")
+    expect receive("ed") == hurried_news("cy", "3 of 5")
+    expect attic.hurry_at(45s, "di") == refused(:already_hurried)
+    catch_up()
+    attic.expect_at(50s, "ed", "Hurry! You have 20s left to move.\n")
+    for name in five { expect receive(name) == "" }
+    attic.expect_at(70s, "ann", "Time is up.\nThe promises are made.\n")
+    expect receive("ed").contains("You promised {offered},")
+
+    // The drawing begins with no `hurry`, and can be hurried in its turn.
+    for name in all_but_ed { _ = send(name, "draw none") }
+    expect attic.hurry_at(70s + 60s, "ann") == hurry_news("ann", "1 of 5")
+    expect attic.hurry_at(70s + 69s, "bob") == hurry_news("bob", "2 of 5")
+    expect attic.hurry_at(70s + 70s, "cy") == hurried_news("cy", "3 of 5")
+    attic.expect_at(70s + 100s, "ann", "THE SPIRIT GETS IN")
+    _ = receive("ed")
+    look = send("ed", "look")
+    expect look.contains("you draw {offered},") or look.contains(", and keep 0 chalk.")
+  })
+}
+
+test "a hurried phase ends sooner if everyone moves, and the next has its whole time"
+    with scenarios {
+  with_server(() => {
+    attic = game_with_two_hurries()
+    _ = attic.hurry_at(40s, "cy")
+    attic.wait_until(55s)
+    expect send("ed", "ready").contains("ed is ready.\nThe promises are made.\n")
+    attic.expect_at(55s + 160s, "ann", "Hurry!")
+    attic.expect_at(55s + 180s, "ann", "Night 1: examining")
+  })
+}
+
+test "a changed promise doesn't undo a `hurry`, and the closing seconds come sooner"
+    with scenarios {
+  with_server(() => {
+    attic = TimedGame()
+    _ = send("cy", "promise 1-5")
+    _ = attic.hurry_at(9s, "ann")
+    _ = attic.hurry_at(10s, "bob")
+    attic.wait_until(20s)
+    expect send("cy", "promise 1-6").contains("cy promises 1-6.")
+    expect attic.hurry_at(30s, "di") == hurried_news("di", "3 of 5")
+
+    attic.wait_until(39s)
+    expect send("cy", "promise 1-5").contains("cy promises 1-5.")
+    attic.wait_until(40.1s)
+    expect send("cy", "promise 1-4").ends_with(refused(:late_shrink))
+    expect send("cy", "promise 1-7").starts_with("cy promises 1-7.")
+    attic.expect_at(60s, "ann", "Night 1: drawing")
+  })
+}
+
+// Makes the last move of a phase, and counts times from the start of the next.
+fn TimedGame.begin_phase(edit self, name: Str, line: Str) {
+  @began_ms = checkpoint().at
+  expect send(name, line).contains("== Night ")
+}
+
+test "bots don't count toward a `hurry`, and vote as the hurried vote ends" with scenarios {
+  with_server(() => {
+    _ = send("bob", "join attic bob")
+    _ = send("ann", "join attic ann\nbots 3\nstart")
+    var attic = TimedGame { began_ms: 0, rejoin_lines: [] }
+    for line in plain_moves[..3] {
+      _ = send("bob", line)
+      attic.begin_phase("ann", line)
+    }
+
+    _ = send("ann", "trust all")
+    expect attic.hurry_at(5s, "ann") == hurried_news("ann", "1 of 2")
+    attic.expect_at(35s, "ann", "Time is up.\nbot1 trusts ")
+    heard = receive("bob")
+    expect heard.count(" trusts everyone") == 4
+    expect heard.contains(" of 4, ") or heard.contains("Nobody is doubted by over half")
+  })
+}
+
+test "whoever sits out counts toward a `hurry`, and whoever quit doesn't" with scenarios {
+  with_server(() => {
+    var attic = TimedGame()
+    _ = send("ed", "quit")
+    for line in plain_moves[..3] + ["trust all but di"] {
+      for name in ["bob", "cy", "di"] { _ = send(name, line) }
+      attic.begin_phase("ann", line)
+    }
+
+    for name in ["ann", "bob"] { _ = send(name, "ready") }
+    expect send("di", "ready").ends_with(refused(:sitting_out))
+    expect attic.hurry_at(9s, "ann") == hurry_news("ann", "1 of 4")
+    expect attic.hurry_at(10s, "di") == hurried_news("di", "2 of 4")
+    attic.expect_at(40s, "ann", "Night 2: drawing")
+  })
+}
+
+test "the third `hurry` shortens the examination only if it comes in time" with scenarios {
+  (time, answer, end) = each(
+    (145s, hurried_news("cy", "3 of 5"), 175s),
+    (149.9s, hurried_news("cy", "3 of 5"), 179.9s),
+    (155s, refused(:late_hurry), 180s),
+  )
+  with_server(() => {
+    var attic = TimedGame()
+    for line in plain_moves[..2] {
+      for name in five[1..] { _ = send(name, line) }
+      attic.begin_phase("ann", line)
+    }
+
+    for name in ["ann", "bob"] { _ = send(name, "hurry") }
+    expect attic.hurry_at(time, "cy") == answer
+    attic.expect_at(end, "ann", "Night 1: voting")
+  })
+}
+
+test "a hurried phase waits out the minute of a slow player who is cut off" with scenarios {
+  with_server(() => {
+    attic = game_with_two_hurries()
+    attic.wait_until(35s)
+    close("ed")
+    expect attic.hurry_at(40s, "cy").ends_with(
+      "3 of 4. Slow players have 30 seconds more. Anyone who was cut off still has their minute.\n"
+    )
+    attic.expect_at(95s, "ann", "Time is up.\nThe promises are made.\n")
+  })
+}
+
+test "`help` and `rules` tell of `hurry`" {
+  expect guide.help.contains("\nhurry ") and guide.rules.contains("Anyone may type `hurry`")
+}

@@ -31,4 +31,5 @@ pub table Refusal  | message: Str {
   bad_bots         | "Type `bots N`, with a number from 0 to 7, as in `bots 4`."
   too_many_bots    | "That would make more than eight apprentices."
   late_hurry       | "This phase has 30 seconds or less left, so it's too late to hurry it."
+  already_hurried  | "This phase has already been hurried."
 }

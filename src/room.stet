@@ -9,7 +9,7 @@ import ./narration
 import ./pace { Allowance, TooSoon }
 import ./refusal { Refusal }
 import ./seat_key { SeatKey }
-import ./timer { Timer, warning_time }
+import ./timer { Timer, hurry_time, warning_time }
 
 const closing_time = 20s  // This is how long promises may only grow, or half of a shorter phase.
 const grace_time = 1m     // This is how long a game waits for a player who is cut off.
@@ -181,7 +181,7 @@ fn Room.answer(edit self, client: ClientId, request: RoomCommand, now: Monotonic
 
   // No request buys time.
   claim if old @game is not none and request is not :hurry { @timer == old @timer }
-  claim if old @game is not none { @deadline() == (old self).deadline() }
+  claim if old @game is not none { @time_limit() == (old self).time_limit() }
 
   // No spot loses a promise when it's too late for the others to cover it.
   claim if (old self).is_in_closing_seconds(now) and old @game is some(before) {
@@ -238,7 +238,7 @@ pub fn Room.alarm_times(self) -> List<MonotonicTime> {
 
 pub fn Room.ring_alarm_if_due(edit self, now: MonotonicTime) {
   // Only the phase's own time limit ends it while someone's minute is running.
-  claim if (old self).deadline() is some(deadline) and now < deadline {
+  claim if (old self).time_limit() is some(limit) and now < limit {
     every seat, member in old @members {
       if member.grace_end is some(end) and now < end { waits_for(old self, self, seat) }
     }
@@ -252,6 +252,8 @@ pub fn Room.ring_alarm_if_due(edit self, now: MonotonicTime) {
     if running.stage == :before_warning {
       running.stage = :before_end
       for seat in @awaited_seats() { @tell(seat, "Hurry! You have {warning_time} left to move.") }
+    } else if now < running.limit {
+      running.stage = :overtime
     } else {
       @tell_everyone("Time is up.")
       @advance()
@@ -298,7 +300,20 @@ fn Room.hurry(edit self, seat: Int, now: MonotonicTime) {
   connected = @connected_seats()
   edit running = @timer else fail Refusal.no_game
   count = running.hurry(seat, connected, now)
-  @tell_everyone("{@members[seat].name} wants to hurry, which makes {count} of {connected.size}.")
+  news = "{@members[seat].name} wants to hurry, which makes {count} of {connected.size}."
+  @tell_everyone(news + @describe_hurry())
+}
+
+// This mustn't depend on who has moved, which is a secret while the circle is drawn.
+fn Room.describe_hurry(self) -> Text {
+  running = @timer else panic("only a game can be hurried")
+  if not running.is_hurried() { return "" }
+  notice = " Slow players have {hurry_time.seconds()} seconds more."
+  if @members.any(member => member.grace_end is some(end) and end > running.end) {
+    notice + " Anyone who was cut off still has their minute."
+  } else {
+    notice
+  }
 }
 
 fn Room.play(edit self, seat: Int, move: Move, now: MonotonicTime) {
@@ -347,7 +362,11 @@ fn Room.advance_while_nobody_is_awaited(edit self) {
     }
   }
 
-  while @game is not none and not @is_deserted() and @awaited_seats().is_empty() { @advance() }
+  while @game is not none and not @is_deserted() and @awaited_seats().is_empty() {
+    // This is said even if everyone has moved, or it would show whether the slow had drawn.
+    if @is_in_overtime() { @tell_everyone("Time is up.") }
+    @advance()
+  }
 }
 
 fn Room.awaited_seats(self) -> List<Int> {
@@ -355,8 +374,14 @@ fn Room.awaited_seats(self) -> List<Int> {
   current.awaited_seats(@attendance())
 }
 
-// Whether each member is waited for.
-fn Room.attendance(self) -> List<Bool> { @members.map(member => member.is_waited_for()) }
+// Whether each member is waited for. In overtime, only those whose minute is running are.
+fn Room.attendance(self) -> List<Bool> {
+  @members.map(member => {
+    if @is_in_overtime() { member.grace_end is not none } else { member.is_waited_for() }
+  })
+}
+
+fn Room.is_in_overtime(self) -> Bool { @timer?.stage == :overtime }
 
 fn Room.advance(edit self) {
   var current = copy (@game else panic("only a game has phases"))

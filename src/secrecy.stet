@@ -120,7 +120,9 @@ spec fn Room.refusal_for(self, seat: Int, move: Move, now: MonotonicTime) -> Ref
   )
 }
 
-// Returns when the phase's time is up.
+spec fn Room.time_limit(self) -> MonotonicTime? { @timer?.limit }
+
+// Returns when slow players' time is up, which is before the time limit in a hurried phase.
 spec fn Room.deadline(self) -> MonotonicTime? { @timer?.end }
 
 spec fn Room.is_in_closing_seconds(self, now: MonotonicTime) -> Bool {
@@ -137,7 +139,7 @@ spec fn waits_for(before: Room, after: Room, seat: Int) -> Bool {
     and if before.needs_move_from(seat) {
       after.needs_move_from(seat)
         and after.game?.board.phase == before.game?.board.phase
-        and after.deadline() == before.deadline()
+        and after.time_limit() == before.time_limit()
     } else {
       true
     }
