@@ -359,7 +359,7 @@ test "overlong lines are slowed like any others" with scenarios {
 }
 
 type Arrival = stay | join | rejoin
-type Noise = talk | promise | ready
+type Noise = talk | promise | ready | hurry
 type Departure = stay | quit | hang_up
 
 // The last of eight players does all that they can to be heard, in a lobby or a game.
@@ -389,6 +389,7 @@ test "however a player connects, the room hears from them at no more than the pa
         :talk => "say x\n".repeat(40)
         :promise => "promise 1-2\npromise 1-3\n".repeat(20)
         :ready => "ready\n".repeat(40)
+        :hurry => "hurry\n".repeat(40)
       }
 
       if departure == :quit { lines += "quit\n" }
@@ -688,29 +689,52 @@ type Presence = connected | cut_off(until: Duration) | gone
 type Timekeeper {
   phase_time: Duration,
   deadline: Duration,
+  hurried_end: Duration? = none,
+  minute_ends: List<Duration> = List.filled(5, 0s),  // These outlast a `rejoin`.
+  has_hurried: List<Bool> = List.filled(5, false),
   seats: List<Presence> = List.filled(5, Presence.connected),
   has_moved: List<Bool> = List.filled(5, false),
   phases_ended: Int = 0,
+  last_alarm: Duration = 0s,
 }
 
 fn Timekeeper.is_closed(self) -> Bool { @seats.all(presence => presence == :gone) }
 
-fn Timekeeper.awaited(self) -> List<Int> {
-  [0, 1, 2, 3, 4].filter(seat => @seats[seat] != :gone and not @has_moved[seat])
+fn Timekeeper.awaited(self, now: Duration) -> List<Int> {
+  slow = [0, 1, 2, 3, 4].filter(seat => @seats[seat] != :gone and not @has_moved[seat])
+  if @hurried_end is some(end) and now >= end {
+    slow.filter(seat => now < @minute_ends[seat])
+  } else {
+    slow
+  }
 }
 
 fn Timekeeper.end_phase_if_due(edit self, now: Duration) {
-  if @is_closed() or (now < @deadline and not @awaited().is_empty()) { return }
+  if @is_closed() or (now < @deadline and not @awaited(now).is_empty()) { return }
   @phases_ended += 1
   @has_moved = List.filled(5, false)
   @deadline = now + @phase_time
+  @hurried_end = none
+  @has_hurried = List.filled(5, false)
+}
+
+// Returns words that the answer must have.
+fn Timekeeper.hurry(edit self, seat: Int, now: Duration) -> Text {
+  if @hurried_end is not none { return refused(:already_hurried) }
+  if now + 30s >= @deadline { return refused(:late_hurry) }
+  @has_hurried[seat] = true
+  here = [0, 1, 2, 3, 4].filter(other => @seats[other] == :connected)
+  count = here.count(other => @has_hurried[other])
+  if count < here.size - count { return hurry_news(five[seat], "{count} of {here.size}") }
+  @hurried_end = now + 30s
+  hurried_news(five[seat], "{count} of {here.size}").trim()
 }
 
 fn Timekeeper.run_until(edit self, time: Duration) {
   while not @is_closed() {
     var next = @deadline
-    for presence in @seats {
-      if presence is :cut_off(until) { next = min(next, until) }
+    for end in @minute_ends + [@hurried_end else @deadline] {
+      if end > @last_alarm { next = min(next, end) }
     }
 
     if next > time { return }
@@ -718,6 +742,7 @@ fn Timekeeper.run_until(edit self, time: Duration) {
       if presence == :cut_off(next) { presence = :gone }
     }
 
+    @last_alarm = next
     @end_phase_if_due(next)
   }
 }
@@ -725,30 +750,31 @@ fn Timekeeper.run_until(edit self, time: Duration) {
 const phase_names: List<Text> = ["promising", "drawing", "examining", "voting"]
 const plain_moves: List<Text> = ["ready", "draw none", "examine 1", "trust all"]
 
-fn Timekeeper.check_look(self, seat: Int, look: Str) {
+fn Timekeeper.check_look(self, seat: Int, now: Duration, look: Str) {
   phase = phase_names[@phases_ended % 4]
   expect look.split_text("== Night ").last() is some(scene)
     and scene.starts_with("{@phases_ended / 4 + 1}: {phase}")
   if phase == "drawing" {
     expect look.ends_with(if @has_moved[seat] { "You have drawn.\n" } else { "to draw.\n" })
   } else {
-    expect look.ends_with("Waiting for {@awaited().map(other => five[other]).join(", ")}.\n")
+    expect look.ends_with("Waiting for {@awaited(now).map(other => five[other]).join(", ")}.\n")
   }
 }
 
-type Event = hang_up | move | rejoin | quit
+type Event = hang_up | move | rejoin | quit | hurry
 type Pause = Int where 0 <= it <= 3
 
-// In each turn, some of the five do the same thing. Every time limit is a multiple of 20 seconds,
-// and each turn comes later in its 20 than the last, so that none ties with an alarm.
-test "however players come and go, each phase ends just when the rules say" (
-  turns: [(Pause, Event, [Bool; 5]); 12],
-) with scenarios {
-  with_phase_time(100s, () => {
+// In each turn, some of the five do the same thing.
+type Turn = (Pause, Event, [Bool; 5])
+
+// Every time limit is a multiple of 30 seconds, and each turn comes later in its 30 than the last,
+// so that none ties with an alarm.
+fn check_turns(turns: [Turn]) {
+  with_phase_time(150s, () => {
     attic = TimedGame()
-    var keeper = Timekeeper { phase_time: 100s, deadline: 100s }, time = 0s
+    var keeper = Timekeeper { phase_time: 150s, deadline: 150s }, time = 0s
     for (pause, event, is_chosen) in turns {
-      time += 20s * pause + 1500ms
+      time += 30s * pause + 1500ms
       attic.wait_until(time)
       keeper.run_until(time)
       for seat, name in five {
@@ -762,6 +788,7 @@ test "however players come and go, each phase ends just when the rules say" (
           :hang_up => {
             close(name)
             keeper.seats[seat] = :cut_off(now + 1m)
+            keeper.minute_ends[seat] = now + 1m
           }
           :move => {
             _ = send(name, plain_moves[keeper.phases_ended % 4])
@@ -777,17 +804,36 @@ test "however players come and go, each phase ends just when the rules say" (
             _ = send(name, "quit")
             close(name)
             keeper.seats[seat] = :gone
+            keeper.minute_ends[seat] = 0s
           }
+          :hurry => expect send(name, "hurry").contains(keeper.hurry(seat, now))
         }
 
         keeper.end_phase_if_due(now)
       }
 
       if keeper.seats.find(:connected) is some(seat) {
-        keeper.check_look(seat, send(five[seat], "look"))
+        keeper.check_look(seat, attic.elapsed(), send(five[seat], "look"))
       }
     }
   })
+}
+
+test "however players come and go, each phase ends just when the rules say" (turns: [Turn; 12])
+    with scenarios {
+  check_turns(turns)
+}
+
+// Random turns seldom bring a `hurry` and a lost connection together, so these begin with both.
+test "however players come and go, a hurried phase ends just when the rules say" (
+  is_cut_off: [Bool; 5],
+  is_back: [Bool; 5],
+  turns: [Turn; 8],
+) with scenarios {
+  hurry: Turn = (0, :hurry, [true; 5])
+  hang_up: Turn = (0, :hang_up, is_cut_off)
+  opening: List<Turn> = each([hurry, hang_up], [hang_up, hurry])
+  check_turns(opening + [(each(0, 1), :rejoin, is_back)] + turns)
 }
 
 // Starts a game, and returns the key that each connection is told.
@@ -1161,6 +1207,62 @@ test "a hurried phase waits out the minute of a slow player who is cut off" with
       "3 of 4. Slow players have 30 seconds more. Anyone who was cut off still has their minute.\n"
     )
     attic.expect_at(95s, "ann", "Time is up.\nThe promises are made.\n")
+  })
+}
+
+test "the minute holds a hurried phase until its player moves or quits, even once they're back"
+    with scenarios {
+  last_line = each("ready", "quit", "look")
+  with_server(() => {
+    attic = game_with_two_hurries()
+    _ = send("di", "promise 1-25")  // Now nobody is ready.
+    _ = attic.hurry_at(40s, "cy")
+    attic.wait_until(45s)
+    close("ed")
+    attic.wait_until(80s)
+    expect send("phone", attic.rejoin_lines[4]).ends_with("Waiting for ed.\n")
+
+    // Ed's next move may end the phase, so no spot can be given up.
+    expect send("di", "promise 1-24").ends_with(refused(:late_shrink))
+    expect send("di", "hurry") == refused(:already_hurried)
+    expect not receive("ann").contains("Time is up.")
+    _ = send("phone", last_line)
+    if last_line == "look" {
+      attic.expect_at(105s, "ann", "Time is up.\nThe promises are made.\n")
+    } else {
+      expect receive("ann").contains("Time is up.\nThe promises are made.\n")
+    }
+  })
+}
+
+test "a hurried phase doesn't wait for one who has moved, or past its own limit" with scenarios {
+  (absentee, end) = each(("di", 170s), ("ed", 180s))
+  with_server(() => {
+    attic = game_with_two_hurries()
+    _ = attic.hurry_at(140s, "cy")
+    close(absentee)
+    attic.expect_at(end, "ann", "Time is up.\nThe promises are made.\n")
+  })
+}
+
+test "leaving doesn't hurry a phase, but the next `hurry` counts again" with scenarios {
+  with_server(() => {
+    attic = game_with_two_hurries()
+    _ = send("di", "quit")
+    expect attic.hurry_at(100s, "ann") == hurried_news("ann", "2 of 4")
+    attic.expect_at(130s, "ann", "Night 1: drawing")
+  })
+}
+
+test "when everyone types `hurry` at once, the phase is hurried once" with scenarios {
+  with_server(() => {
+    attic = TimedGame()
+    replies = simulate(only: [], () => tasks.map(five, name => send(name, "hurry")))
+    heard = with_the_rest(replies)
+    expect heard.all(text => text.count("wants to hurry") == 3 and text.count("Slow players") == 1)
+    expect heard.count(text => text.contains(refused(:already_hurried))) == 2
+    attic.wait_until(40s)
+    expect receive("ann").count("== Night") == 1
   })
 }
 
