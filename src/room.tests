@@ -30,6 +30,7 @@ type Step =
   | look(Seat)
   | history(Seat)
   | start(Seat)
+  | hurry(Seat)
   | leave(Seat)
   | cut_off(Seat)
   | time_out
@@ -48,6 +49,7 @@ fn Step.request(self) -> (Seat, RoomCommand)? {
     :look(seat) => (seat, :look)
     :history(seat) => (seat, :history)
     :start(seat) => (seat, :start)
+    :hurry(seat) => (seat, :hurry)
     :leave(_) | :cut_off(_) | :time_out => none
   }
 }
@@ -67,7 +69,7 @@ fn Room.take_step(edit self, step: Step) {
     return
   }
 
-  (seat, request) = step.request() else return @ring_alarm_if_due(Clock.monotonic() + @phase_time)
+  (seat, request) = step.request() else return @time_out()
   if not @is_connected(seat) {
     _ = @rejoin(ClientId(seat), @members[seat].key?.text else panic("no key"))
   }
@@ -75,7 +77,14 @@ fn Room.take_step(edit self, step: Step) {
   @run(ClientId(seat), request) catch reason { @tell(seat, "! {reason.message}") }
 }
 
-fn started_room(phase_time: Duration = 10s) -> Room {
+fn Room.time_out(edit self) {
+  limit = Clock.monotonic() + @phase_time
+  if @timer?.stage == :before_warning { @ring_alarm_if_due(limit) }
+  @ring_alarm_if_due(limit)
+}
+
+// The usual phase here is long enough to hurry, and shorter than a cut-off player's minute.
+fn started_room(phase_time: Duration = 35s) -> Room {
   var attic = Room("attic", phase_time)
   for seat, name in names { attic.join(ClientId(seat), name) }
   attic.run(ClientId(0), :start)
@@ -146,7 +155,7 @@ test "nobody else can tell how much chalk a player holds" (seed: u8) {
 
 // Every kind of request, at every spot on and just off the circle, whether it's allowed or not.
 fn prying(seat: Seat) -> List<Step> {
-  var steps: List<Step> = [:say(seat), :start(seat), :ready(seat), :draw_none(seat)]
+  var steps: List<Step> = [:say(seat), :start(seat), :hurry(seat), :ready(seat), :draw_none(seat)]
   for spot in 0..=26 {
     steps += [:promise(seat, 1, spot), :draw(seat, spot, spot), :draw(seat, 1, spot)]
     steps += [:draw(seat, spot, 25), :examine(seat, spot)]
@@ -247,6 +256,64 @@ test "leaving and rejoining don't show another's role, chalk or drawing" {
   expect one[0].count("ann is back.") == 4 and one[3].count("bob leaves.") == 4
   expect one[3].count("cy is cut off") == 4 and one[1] != other[1]
   for seat in [0, 3, 4] { expect one[seat] == other[seat] }
+}
+
+fn Room.is_drawing(self) -> Bool { @game?.board.phase == :drawing }
+
+fn Room.ring_due_alarms(edit self) {
+  while @alarm_times().min() is some(at) and at <= Clock.monotonic() { @ring_alarm_if_due(at) }
+}
+
+// Returns what a seat has been told, up to the news of the spirit.
+fn Room.told_before_spirit(self, seat: Seat) -> Text {
+  told =
+    @letters.filter(letter => letter.to == ClientId(seat)).map(letter => letter.text).join("\n")
+  told.cut_text("A cold giggle!").0.cut_text("The spirit prowls").0
+}
+
+type Action = hurry | cut_off | look | draw
+
+table step_of(action: Action, seat: Seat) -> Step {
+  :hurry   | _ => :hurry(seat)
+  :cut_off | _ => :cut_off(seat)
+  :look    | _ => :look(seat)
+  :draw    | _ => :draw_none(seat)
+}
+
+// Bob has drawn in one room, and not in the other. Both are hurried, and a step comes every 5 s.
+test "a hurried drawing shows whether another has drawn only by when it ends" (
+  absentee: Seat,
+  is_ann_slow: Bool,
+  turns: List<(Action, Seat)>,
+) with Random = FakeRandom.new() {
+  var slow = started_room(3m)
+  for step in overlapping { slow.take_step(step) }
+  var quick = copy slow
+  quick.take_step(:draw_none(1))
+
+  others = [0, 2, 3, 4].filter(seat => seat != absentee)
+  var steps = others.filter(seat => seat != 0 or not is_ann_slow).map(seat => Step.draw_none(seat))
+  steps.push(:cut_off(absentee))
+  steps += others.map(seat => Step.hurry(seat))
+  steps += turns.map(((action, seat)) => step_of(action, seat))
+  for step in steps + List.filled(36, Step.look(others[0])) {
+    _ = tasks.sleep(5s)
+    slow.ring_due_alarms()
+    quick.ring_due_alarms()
+    if slow.is_drawing() and quick.is_drawing() {
+      slow.take_step(step)
+      quick.take_step(step)
+    }
+
+    if slow.is_drawing() != quick.is_drawing() { return }
+    for seat in others {
+      expect slow.told_before_spirit(seat) == quick.told_before_spirit(seat)
+    }
+
+    if not slow.is_drawing() { break }
+  }
+
+  expect not slow.is_drawing()
 }
 
 table plain_move(phase: Phase, seat: Seat) -> Step {
