@@ -48,6 +48,9 @@ pub type Room {
   // Silence can't hold up a game, since its clock is always running.
   claim (@game is none) == (@timer is none)
 
+  // Overtime comes only to a phase that was hurried.
+  claim if @timer is some(running) and running.stage == :overtime { running.end < running.limit }
+
   // Nobody shares a name or a connection, and nobody's seat moves during a game.
   claim @members.size + @bot_count <= 8
   claim @members.all_distinct(member => member.name)
@@ -150,9 +153,12 @@ pub fn Room.cut_off(edit self, client: ClientId, now: MonotonicTime) {
 }
 
 pub fn Room.run(edit self, client: ClientId, request: RoomCommand) fails Refusal {
+  // While someone's minute is running, only their own move ends a phase that needs it.
   claim if old @game is not none {
     every seat, member in old @members {
-      if member.grace_end is not none { waits_for(old self, self, seat) }
+      if member.grace_end is not none and not (member.client == client and is_a_move(request)) {
+        waits_for(old self, self, seat)
+      }
     }
   }
 
@@ -182,6 +188,28 @@ fn Room.answer(edit self, client: ClientId, request: RoomCommand, now: Monotonic
   // No request buys time.
   claim if old @game is not none and request is not :hurry { @timer == old @timer }
   claim if old @game is not none { @time_limit() == (old self).time_limit() }
+
+  // Nothing but a player's own move means that the phase no longer needs one from them.
+  claim if old @game is some(before) {
+    @game?.board.phase == before.board.phase and every seat, member in old @members {
+      if before.needs_move_from(seat) and not (member.client == client and is_a_move(request)) {
+        @needs_move_from(seat)
+      }
+    }
+  }
+
+  // A `hurry` is recorded as the sender's, and changes nothing in the game.
+  claim if request is :hurry {
+    @game == old @game and succeeds == (old @timer is some(before) and before.allows_hurry(now))
+  }
+
+  claim if succeeds and request is :hurry {
+    old @timer is some(before) and @timer is some(after) and every seat, member in @members {
+      if member.client == client {
+        timer.is_hurry_by(seat, @connected_seats(), before, after, now)
+      }
+    }
+  }
 
   // No spot loses a promise when it's too late for the others to cover it.
   claim if (old self).is_in_closing_seconds(now) and old @game is some(before) {
@@ -244,6 +272,15 @@ pub fn Room.ring_alarm_if_due(edit self, now: MonotonicTime) {
     }
   }
 
+  // Until slow players' time is up, a phase waits for each of them who is connected.
+  claim if (old self).deadline() is some(end) and now < end and (old @timer)?.stage != :overtime {
+    every seat, member in old @members {
+      if member.client is not none and (old self).needs_move_from(seat) {
+        @game == old @game and @deadline() == end
+      }
+    }
+  }
+
   for edit member in @members {
     if member.grace_end is some(end) and now >= end { member.grace_end = none }
   }
@@ -297,23 +334,43 @@ fn Room.start(edit self) {
 }
 
 fn Room.hurry(edit self, seat: Int, now: MonotonicTime) {
+  require 0 <= seat < @members.size
+  claim identical(self, Room { ..old self, timer: @timer, letters: @letters })
+  claim if fails { identical(self, old self) }
+  claim succeeds == (old @timer is some(before) and before.allows_hurry(now))
+  claim if fails Refusal(reason) and old @timer is some(before) {
+    reason == if before.end < before.limit { :already_hurried } else { :late_hurry }
+  }
+
+  claim if succeeds and old @timer is some(before) {
+    @timer is some(after) and timer.is_hurry_by(seat, @connected_seats(), before, after, now)
+  }
+
+  // The whole room hears the same.
+  claim if succeeds and @timer is some(after) {
+    news = hurry_news(@members[seat].name, after, @connected_seats(), @grace_ends())
+    every client: ClientId {
+      @told(client) == (old self).told(client) + line_if(has_client(@members, client), news)
+    }
+  }
+
   connected = @connected_seats()
   edit running = @timer else fail Refusal.no_game
-  count = running.hurry(seat, connected, now)
-  news = "{@members[seat].name} wants to hurry, which makes {count} of {connected.size}."
-  @tell_everyone(news + @describe_hurry())
+  running.hurry(seat, connected, now)
+  @tell_everyone(hurry_news(@members[seat].name, running, connected, @grace_ends()))
 }
 
-// This mustn't depend on who has moved, which is a secret while the circle is drawn.
-fn Room.describe_hurry(self) -> Text {
-  running = @timer else panic("only a game can be hurried")
-  if not running.is_hurried() { return "" }
-  notice = " Slow players have {hurry_time.seconds()} seconds more."
-  if @members.any(member => member.grace_end is some(end) and end > running.end) {
-    notice + " Anyone who was cut off still has their minute."
-  } else {
-    notice
+// This isn't given who has moved, which is a secret while the circle is drawn.
+fn hurry_news(name: Str, running: Timer, connected: [Int], grace_ends: [MonotonicTime?]) -> Text {
+  count = running.hurry_count(connected)
+  var news = "{name} wants to hurry, which makes {count} of {connected.size}."
+  if not running.is_hurried() { return news }
+  news.add(" Slow players have {hurry_time.seconds()} seconds more.")
+  if grace_ends.any(grace_end => grace_end is some(end) and end > running.end) {
+    news.add(" Anyone who was cut off still has their minute.")
   }
+
+  news
 }
 
 fn Room.play(edit self, seat: Int, move: Move, now: MonotonicTime) {
@@ -358,6 +415,14 @@ fn Room.advance_while_nobody_is_awaited(edit self) {
   claim if @game is not none { @members == old @members }
   claim every seat, member in old @members {
     if member.grace_end is not none and (old self).needs_move_from(seat) {
+      identical(self, old self)
+    }
+  }
+
+  claim every seat, member in old @members {
+    if member.client is not none
+        and (old self).needs_move_from(seat)
+        and (old @timer)?.stage != :overtime {
       identical(self, old self)
     }
   }
@@ -473,7 +538,19 @@ fn Room.describe_lobby(self) -> Text {
 fn Room.member_names(self) -> List<Text> { @members.map(member => Text(member.name)) }
 
 fn Room.connected_seats(self) -> List<Int> {
-  List.filled_by(@members.size, seat => seat).filter(seat => @members[seat].client is not none)
+  claim result.is_sorted() and result.all_distinct(seat => seat)
+  claim every seat: Int { result.has(seat) == (@members.get(seat)?.client is not none) }
+
+  seats_where(@connections())
+}
+
+// Whether each member is connected.
+fn Room.connections(self) -> List<Bool> { @members.map(member => member.client is not none) }
+
+fn Room.grace_ends(self) -> List<MonotonicTime?> { @members.map(member => member.grace_end) }
+
+fn seats_where(is_listed: [Bool]) -> List<Int> {
+  List.filled_by(is_listed.size, seat => seat).filter(seat => is_listed[seat])
 }
 
 fn Room.apprentice_count(self) -> Int { @members.size + @bot_count }

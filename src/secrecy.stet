@@ -44,6 +44,9 @@ pub fn a_request_shows_nothing(
   prove one.seat_of(sender) == other.seat_of(sender)
   prove one.attendance() == other.attendance()
   prove one.bot_count == other.bot_count
+  prove has_client(one.members, viewer) == has_client(other.members, viewer)
+  prove every seat, member in one.members { member.name == other.members[seat].name }
+  prove one.connections() == other.connections() and one.grace_ends() == other.grace_ends()
 
   // A vote names the same seats in both rooms. Saying so keeps the proof steady.
   prove if request is :trust(names) | :trust_all_but(names)
@@ -61,7 +64,15 @@ pub fn a_request_shows_nothing(
   prove if request is :trust_all_but(_) { refusal == other_refusal }
   prove refusal == other_refusal by { cases request }
   prove one.game is some(a) and other.game is some(b) and a.board == b.board by { cases request }
+  prove if request is :hurry { one.timer == other.timer }
+  prove if request is :hurry { one.told(viewer) == other.told(viewer) }
+  prove if request is :play(_) { one.told(viewer) == other.told(viewer) }
+  prove if request is :trust(_) { one.told(viewer) == other.told(viewer) }
+  prove if request is :trust_all_but(_) { one.told(viewer) == other.told(viewer) }
   prove one.told(viewer) == other.told(viewer) by { cases request }
+  prove one.timer == other.timer and one.phase_time == other.phase_time
+  prove one.members == (old one).members and other.members == (old other).members
+  prove look_alike(one, other, viewer) by { cases request }
   proof_only(refusal == other_refusal and look_alike(one, other, viewer))
 }
 
@@ -97,6 +108,10 @@ fn Room.refusal_of(
 // Returns the lines that are on their way to a client.
 spec fn Room.told(self, client: ClientId) -> [Text] {
   @letters.filter(letter => letter.to == client).map(letter => letter.text)
+}
+
+spec fn is_a_move(request: RoomCommand) -> Bool {
+  request is :play(_) | :trust(_) | :trust_all_but(_)
 }
 
 spec fn line_if(is_told: Bool, line: Text) -> [Text] {

@@ -14,8 +14,13 @@ pub type Timer {
   pub stage: Stage,
   pub readonly hurriers: List<Int> = [],  // the seats that have typed `hurry`
 }
+  // However it's hurried, a phase is never made longer.
+  claim @end <= @limit
 
 pub fn Timer.new(now: MonotonicTime, phase_time: Duration) -> Timer {
+  claim result.limit == now + phase_time and result.end == result.limit
+  claim result.hurriers.is_empty() and result.stage != :overtime
+
   Timer {
     limit: now + phase_time,
     end: now + phase_time,
@@ -33,13 +38,41 @@ pub fn Timer.alarm_time(self) -> MonotonicTime {
   }
 }
 
-// Records a seat's `hurry`, and returns how many of the connected seats have typed it.
-pub fn Timer.hurry(edit self, seat: Int, connected: [Int], now: MonotonicTime) -> Int
-    fails Refusal {
+// Returns how many of the connected seats have typed `hurry`.
+pub fn Timer.hurry_count(self, connected: [Int]) -> Int {
+  connected.count(seat => @hurriers.has(seat))
+}
+
+pub fn Timer.hurry(edit self, seat: Int, connected: [Int], now: MonotonicTime) fails Refusal {
+  claim succeeds == (old self).allows_hurry(now)
+  claim if fails { identical(self, old self) }
+  claim if succeeds { is_hurry_by(seat, connected, old self, self, now) }
+
   if @is_hurried() { fail Refusal.already_hurried }
   if @end - now <= hurry_time { fail Refusal.late_hurry }
   @hurriers.push_unique(seat)
-  count = connected.count(other => @hurriers.has(other))
-  if 2 * count >= connected.size { @end = now + hurry_time }
-  count
+  if 2 * @hurry_count(connected) >= connected.size { @end = now + hurry_time }
+}
+
+// The rest are terms for claims.
+
+pub spec fn Timer.allows_hurry(self, now: MonotonicTime) -> Bool {
+  @end == @limit and @limit - now > 30s
+}
+
+// All that an accepted `hurry` does. It leaves 30 seconds if half of the connected seats have now
+// typed it, and otherwise it's only recorded.
+pub spec fn is_hurry_by(
+  seat: Int,
+  connected: [Int],
+  before: Timer,
+  after: Timer,
+  now: MonotonicTime,
+) -> Bool {
+  hurriers = if before.hurriers.has(seat) { before.hurriers } else { before.hurriers + [seat] }
+  is_half = 2 * connected.count(other => hurriers.has(other)) >= connected.size
+  after.hurriers == hurriers
+    and after.end == (if is_half { now + 30s } else { before.end })
+    and after.limit == before.limit
+    and after.stage == before.stage
 }
