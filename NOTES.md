@@ -1,7 +1,7 @@
 # Notes
 
 ## Open questions about the spec
-- Should `hurry` cut short the minute of a player who was cut off? The ticket ends a hurried phase after 30 seconds, but rule 10 forbids that while such a player hasn't moved. The ticket doesn't name rule 10, so it stands, even once they've rejoined. The phase goes on until they move or quit, their minute is up, or it reaches its own time limit.
+- Should `hurry` cut short the minute of a player who was cut off? The ticket that added it ends a hurried phase after 30 seconds, but rule 10 forbids that while such a player hasn't moved. The ticket doesn't name rule 10, so it stands, even once they've rejoined. The phase goes on until they move or quit, their minute is up, or it reaches its own time limit.
 
 ## Rules that must always hold
 1. The spirit enters exactly when some spot has no chalk on it, including where the numbering wraps.
@@ -36,6 +36,7 @@
 - The count for `hurry` is taken only as someone types it, even for a second time, so leaving never hurries a phase. A player's `hurry` isn't counted while they're away, and counts again when they rejoin.
 - In a hurried phase, the warning and the closing seconds go by the end of the 30 seconds, even if a cut-off player's minute keeps it going. The closing seconds then last until it ends, and are as long as `--phase-time` makes them, however soon it was hurried.
 - Once a hurried phase's 30 seconds are up, it waits only for those whose minute is running, though anyone may still move. However it then ends, the room hears that time is up.
+- If anyone's minute will outlast the 30 seconds, the room is told so as the phase is hurried, whether or not that player has moved.
 - A person who doesn't move keeps their promise, draws as much of it as they can (the least overlapped spots first), and doesn't vote. That goes for the traitor too.
 - Nobody can join a game that has begun. A player who disconnects keeps their seat until it ends, and takes it back with `rejoin` and the key that they were told at its start. That closes their old connection, and a wrong key closes the new one.
 - Each `start` gives each person a new key, and the earlier ones are then wrong keys. Until then, the last game's key still works for a player who has stayed in the room.

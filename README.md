@@ -42,7 +42,17 @@ The circle has five spots for each player, and its last spot is next to spot 1.
 
 The loyal win when the circle has held on three nights, and the traitor wins when it's been breached on three. Then every drawing is shown, and each gap is traced to its broken promise.
 
-Drawing still ends as soon as all who are waited for have drawn, and that can give something away. If it ends early, they all drew. If you know that everyone else has drawn, its ending tells you when the last one did, and its going on tells you that they haven't.
+Drawing still ends as soon as all who are waited for have drawn, and that can give something away. If it ends early, they all drew. If you know that everyone else has drawn, its ending tells you when the last one did, and its going on tells you that they haven't. If a hurried drawing goes on past its 30 seconds, someone who was cut off hasn't drawn.
+
+## Hurrying a slow player
+
+In any phase, anyone may type `hurry`, whether or not they've moved, and even if they sit out. The room hears who typed it, and how many of the people now connected have typed it in this phase, as in "2 of 5". Bots don't count.
+
+If that's at least half, slow players have 30 seconds more, and are warned with 20 to go. Then time is up, as if the phase had run out, so a hurried promising has its closing seconds sooner too. The phase still ends sooner if everyone moves.
+
+A `hurry` can't be taken back, and a changed promise doesn't undo it. Each phase begins with none, and has its whole time. It's refused outside a game, once the phase has been hurried, and when 30 seconds or less are left.
+
+A `hurry` doesn't cut short the minute of a player who was cut off and hasn't moved, even once they've rejoined. The phase goes on until they move or quit, their minute is up, or it reaches its own time limit.
 
 ## Bots
 
@@ -63,7 +73,7 @@ The suspect is whoever has the most points. A tie goes to the one whom the most 
 
 ## Losing a connection
 
-At the start of each game you're told a new key, and `rejoin attic KEY` takes back your seat for as long as the game goes on. If you're cut off, the game waits a minute for you as if you were connected, across phases, though each phase keeps its time limit. Nobody waits for a player who types `quit`.
+At the start of each game you're told a new key, and `rejoin attic KEY` takes back your seat for as long as the game goes on. If you're cut off, the game waits a minute for you as if you were connected, across phases, though each phase keeps its time limit. The others can't cut that minute short with `hurry`. Nobody waits for a player who types `quit`.
 
 A game with nobody connected is kept, with its clock running, until the last such minute is up or the game ends. The server keeps 1,000 such games at most, and any further one closes at once.
 
@@ -89,8 +99,10 @@ The proofs cover every call that returns. They don't rule out a panic, and they 
 - The phases come in order. A game is over exactly when a side has three nights, and that side is the winner.
 - Speech carries the speaker's own name, and a promise, drawing or pick is recorded as the sender's. For a vote, that's only tested. `rejoin` takes a seat only with that seat's key.
 - A new key is 128 random bits, and nothing else goes into it. That each `start` deals a new one to each player, and tells them alone, is only tested.
-- A player who is cut off is given a minute. While it runs, no request, `quit` or alarm ends a phase that needs their move before its time limit. Telling a lost connection from `quit`, keeping the room open, and ending the wait are only tested.
-- A game always has an alarm set, and a request that doesn't end the phase can't move it. That the alarm rings is only tested.
+- A player who is cut off is given a minute. While it runs, even after a `rejoin`, nothing but their own move or `quit` ends a phase that needs their move before its time limit, hurried or not. Telling a lost connection from `quit`, keeping the room open, and ending the wait are only tested.
+- A game always has an alarm set, and no request but `hurry` can move it without ending the phase. That the alarm rings is only tested.
+- `hurry` is accepted exactly when a phase has over 30 seconds left and hasn't been hurried. It's recorded as the sender's, and changes nothing in the game.
+- If half of the people connected have then typed it, slow players' time is up 30 seconds later, and otherwise the clock stays as it was. It never makes a phase longer. That each phase begins a new count, and the words that the room hears, are only tested.
 
 **Bots,** to whom all that's said above of promises and chalk applies too
 - `bots N` is accepted exactly when it's between games and they fit. A bot never keeps a person out, and gives up its place only when the room is full.
@@ -107,11 +119,11 @@ The proofs cover every call that returns. They don't rule out a panic, and they 
 ## What's only tested
 
 - Reading commands, and the rest of the words and charts. A referee that shares no code with the game plays whole games, and checks what the players are told against its own record, including the history and the reveal.
-- The rest of secrecy: that the lots, rations and stretch give nothing more away, and what's told on starting, leaving, being cut off, rejoining and being warned of the time. The tests play a game twice with one secret changed, and compare all that the others are told, including refusals. Nothing checks how long a reply takes.
+- The rest of secrecy: that the lots, rations and stretch give nothing more away, and what's told on starting, leaving, being cut off, rejoining, being warned of the time and running out of it. The tests play a game twice with one secret changed, and compare all that the others are told, including refusals. Nothing checks how long a reply takes.
 - That a bot's drawing depends on no other's secret, and that the bots' lot and timing give none away. The code that chooses is handed only the public board and, for a drawing, that bot's own role and chalk. The tests play twice with the secrets changed.
 - That nobody waits for a bot, that bots keep no room open and stay for the next game, and that no person can take their names. The referee plays with any number of bots, and works out their promises and votes for itself.
 - That the traitor, the gap, a traitor bot's spot and a tie are chosen at random, that the offered arcs split the circle evenly, and that a latecomer draws the least overlapped spots first.
-- Delivering each line to the right connection, time limits, leaving, floods, the limit of 1,000 kept games, and players who act at the same time. A timekeeper that shares no code with the room checks when each phase ends, as players come and go.
+- Delivering each line to the right connection, time limits, leaving, floods, the limit of 1,000 kept games, and players who act at the same time. A timekeeper that shares no code with the room checks when each phase ends, as players come, go and hurry.
 
 ## What's checked as it runs
 
