@@ -79,18 +79,22 @@ A game with nobody connected is kept, with its clock running, until the last suc
 
 ## What's proved
 
-The proofs cover every call that returns. They don't rule out a panic, and they stop at the lines that a room hands over for delivery. That a room passes each move on to its game, and ends each phase at the right time, is only tested.
+The proofs cover the rules of a game and of a room. They don't rule out a panic, and don't cover reading a player's line or delivering the answer. That a room passes each move on to its game is only tested.
+
+They cover the times that are set for a phase, but that it really ends on time is only tested. One case is known to be late: a phase that's hurried with just over 30 seconds left, while a player is cut off, can run up to a second past its limit (see REVIEWS.md).
+
+Below, a *request* is any command but `join`, `rejoin`, `quit`, `help` and `rules`. The *board* is what the whole room knows of a game.
 
 **The circle**
 - The spirit enters exactly when some spot has no chalk, including at the wrap. The stretch is ten spots, and has such a spot in it. The news says which happened, and gives the stretch's ends in order.
 - An examination is of a spot that was picked most. It gives the number of apprentices who drew there, and the news gives that spot and that number.
-- The reveal is handed the real traitor, and each night's hands just as they were when the spirit came. It assigns each gap to just those who promised it, or else to nobody. Its charts and sentences are only tested.
+- The reveal is made from the real traitor, and each night's chalk and drawings as they were when the spirit came. It assigns each gap to just those who promised it, or else to nobody. Its charts and sentences are only tested.
 
 **Moves and chalk**
 - A move is accepted exactly when the rules allow it, and a refused one changes nothing.
 - In the closing seconds, no request takes a spot out of anyone's promise. That the room reads the clock as the request arrives is only tested.
 - A drawing puts chalk on just the spots that were asked for, which for `draw all` is the whole promise. Nobody draws outside their promise, or more than they hold.
-- No move changes anyone's supply, or another player's drawing. A drawing stands when its phase ends, and whoever made none draws as much of their promise as they can, apart from a traitor bot's one spot.
+- No move changes how much chalk anyone holds, or another player's drawing. A drawing stands when its phase ends, and whoever made none draws as much of their promise as they can, apart from a traitor bot's one spot.
 - Chalk comes only from a ration in the stated range, and what isn't drawn is kept.
 
 **The game and the room**
@@ -100,21 +104,21 @@ The proofs cover every call that returns. They don't rule out a panic, and they 
 - Speech carries the speaker's own name, and a promise, drawing or pick is recorded as the sender's. For a vote, that's only tested. `rejoin` takes a seat only with that seat's key.
 - A new key is 128 random bits, and nothing else goes into it. That each `start` deals a new one to each player, and tells them alone, is only tested.
 - A player who is cut off is given a minute. While it runs, even after a `rejoin`, nothing but their own move or `quit` ends a phase that needs their move before its time limit, hurried or not. Telling a lost connection from `quit`, keeping the room open, and ending the wait are only tested.
-- A game always has an alarm set, and no request but `hurry` can move it without ending the phase. That the alarm rings is only tested.
+- Every phase has a time limit, which no request can move. No request but `hurry` changes when slow players' time is up. That `rejoin` and `quit` leave the clock alone isn't proved.
 - `hurry` is accepted exactly when a phase has over 30 seconds left and hasn't been hurried. It's recorded as the sender's, and changes nothing in the game.
-- If half of the people connected have then typed it, slow players' time is up 30 seconds later, and otherwise the clock stays as it was. It never makes a phase longer. That each phase begins a new count, and the words that the room hears, are only tested.
+- If half of the people connected have then typed it, slow players' time is set to end 30 seconds later, and otherwise the clock stays as it was. It's never set past the phase's time limit. That each phase begins a new count, and the words that the room hears, are only tested.
 
 **Bots,** to whom all that's said above of promises and chalk applies too
 - `bots N` is accepted exactly when it's between games and they fit. A bot never keeps a person out, and gives up its place only when the room is full.
 - When a person's promise changes, each bot promises its usual arc, stretched as the rule says. In the closing seconds, no bot's promise changes. Both depend on the public board and the time alone.
-- If a bot is offered up to half of the circle, no promise of the people's takes it off that arc. That offers are that short, and that a night begins with the usual arcs, is only tested.
+- Whatever the people promise, a bot keeps the arc that it was offered, if that's at most half of the circle. That offers are that short, and that a night begins with the usual arcs, is only tested.
 - A traitor bot leaves out a spot that it alone promised, if there is one, and draws as much of the rest as it can.
 - As voting ends, the people's votes stand and every bot votes. They share one suspect, who has the most points and, among those, the most people's doubts. With no points, they trust everyone. The points come from the public board alone.
 
 **Secrets,** until the game is over
-- The reply or refusal that a player gets doesn't depend on another's role, chalk, drawing or key, or on whether another has drawn. Nor does what they're told of another's speech or public move.
+- The reply or refusal to a player's request doesn't depend on another's role, chalk, drawing or key, or on whether another has drawn. Nor does what they're told of another's speech or public move.
 - When someone draws, changes a drawing or has one refused, the others are told nothing.
-- Those proofs stop where a request ends the phase. As the next begins, the news and each player's scene are made from the public board and that player's own secrets alone.
+- Those proofs stop where a request ends the phase. As the next begins, the news and each player's chart and prompt are made from the public board and that player's own secrets alone.
 
 ## What's only tested
 
@@ -127,7 +131,7 @@ The proofs cover every call that returns. They don't rule out a panic, and they 
 
 ## What's checked as it runs
 
-A connection can't take a second seat in a room. If that check or another guard fails, the change is dropped, and only that connection or that ring of the alarm ends.
+A connection can't take a second seat in a room. If that check or another guard fails, the change is dropped, and only that connection ends. If it fails as a room's time runs out, the other rooms carry on.
 
 ## The source
 
