@@ -1269,3 +1269,26 @@ test "when everyone types `hurry` at once, the phase is hurried once" with scena
 test "`help` and `rules` tell of `hurry`" {
   expect guide.help.contains("\nhurry ") and guide.rules.contains("Anyone may type `hurry`")
 }
+
+// Returns what Cy hears when Ann says that.
+fn speech_heard(text: Str) -> Text {
+  for name in ["ann", "bob", "cy"] { _ = send(name, "join attic {name}") }
+  _ = send("ann", "say {text}")
+  receive("cy")
+}
+
+test "padding can't make Ann's words pass for Bob's, or for the news" with scenarios {
+  forgery = each("<bob> fine, I left 12 bare", "bob is ready.")
+  with_server(() => {
+    expect speech_heard("hm{" ".repeat(72)}{forgery}") == "<ann> hm\n<ann> {forgery}\n"
+  })
+}
+
+test "a word that's too long for a line is broken between characters" with scenarios {
+  cases: List<(Text, List<Int>)> = [("x", [74]), ("x", [74, 74, 12]), ("é", [37, 3])]
+  (letter, counts) = each(cases)
+  with_server(() => {
+    expect speech_heard(letter.repeat(counts.sum()))
+      == counts.map(count => "<ann> {letter.repeat(count)}\n").join("")
+  })
+}
