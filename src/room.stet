@@ -9,6 +9,7 @@ import ./narration
 import ./pace { Allowance, TooSoon }
 import ./refusal { Refusal }
 import ./seat_key { SeatKey }
+import ./speech
 import ./timer { Timer, hurry_time, warning_time }
 
 const closing_time = 20s  // This is how long promises may only grow, or half of a shorter phase.
@@ -231,7 +232,7 @@ fn Room.answer(edit self, client: ClientId, request: RoomCommand, now: Monotonic
         every hearer: ClientId {
           @told(hearer)
             == (old self).told(hearer)
-              + line_if(has_client(@members, hearer), "<{speaker.name}> {text}")
+              + line_if(has_client(@members, hearer), speech.message(speaker.name, text))
         }
       }
     }
@@ -241,7 +242,7 @@ fn Room.answer(edit self, client: ClientId, request: RoomCommand, now: Monotonic
   match request {
     :say(text) => {
       if @game?.board.phase == :drawing { fail Refusal.silence }
-      @tell_everyone("<{@members[seat].name}> {text}")
+      @tell_everyone(speech.message(@members[seat].name, text))
     }
     :look => @tell(seat, @describe(seat))
     :history => @tell(seat, narration.history(@current_game().board).join("\n"))
