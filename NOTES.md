@@ -19,6 +19,7 @@
 13. Every rule that holds for a person's promise, chalk and secrets holds for a bot's.
 14. `hurry` never makes a phase longer.
 15. Until a `hurry` brings the count to half of the people connected, a phase runs just as it would without any.
+16. Every line of speech begins with its speaker's name, and is at most 80 bytes.
 
 ## Other rules
 - Whoever most voters don't trust sits out the next night. They draw nothing, but still talk, examine and vote.
@@ -45,6 +46,7 @@
 - A room closes when nobody is connected or waited for, even during a game. Its bots count as neither, and go with it.
 - A name is 1 to 12 letters or digits, begins with a letter, and ignores case. A player can't be called all, but, none, everyone, nobody, you, spot, promised, drawn, spirit, or bot1 to bot7.
 - A line is at most 512 bytes of UTF-8, with no control characters. A refusal begins with `!`, and speech with `<name>`.
+- The 80 bytes of a line of speech don't count its newline, or the spaces at a break. A character is one code point, so a break inside a long word may part an accent from its letter. However many lines a `say` makes, it counts as one toward the pace.
 - After a burst of 50 lines, a client's lines are taken at ten a second. Each of a room's eight seats has the same pace, which counts `join` and `rejoin`, so a new connection brings no new burst.
 - A client is dropped if it falls 64 KB behind in reading, or is silent for ten minutes before it joins a room.
 - `bots N` tells the room who typed it and who is here, with the bots last, even if the number stays the same. While the room is short of five, each line that lists who is here gives the `bots N` that would make five.

@@ -44,6 +44,12 @@ The loyal win when the circle has held on three nights, and the traitor wins whe
 
 Drawing still ends as soon as all who are waited for have drawn, and that can give something away. If it ends early, they all drew. If you know that everyone else has drawn, its ending tells you when the last one did, and its going on tells you that they haven't. If a hurried drawing goes on past its 30 seconds, someone who was cut off hasn't drawn.
 
+## Talking
+
+`say TEXT` talks to the room. No line of speech is longer than 80 bytes, counting the name. Longer speech comes as several lines together, each beginning with the speaker's name. It breaks at the last space that fits, or else between characters, and loses only the spaces at a break.
+
+Use a terminal of at least 80 columns. A narrower one can still be fooled: it wraps the lines itself, so padded speech can pass for another player's, or for the news.
+
 ## Hurrying a slow player
 
 In any phase, anyone may type `hurry`, whether or not they've moved, and even if they sit out. The room hears who typed it, and how many of the people now connected have typed it in this phase, as in "2 of 5". Bots don't count.
@@ -101,7 +107,8 @@ Below, a *request* is any command but `join`, `rejoin`, `quit`, `help` and `rule
 - A game has five to eight apprentices, and one of them is the traitor throughout.
 - If most voters doubt anyone, one of the least trusted sits out, and otherwise nobody does.
 - The phases come in order. A game is over exactly when a side has three nights, and that side is the winner.
-- Speech carries the speaker's own name, and a promise, drawing or pick is recorded as the sender's. For a vote, that's only tested. `rejoin` takes a seat only with that seat's key.
+- Every line that speech is broken into begins with the speaker's own name, and is at most 80 bytes. Where it breaks, that no words are lost, and that a player can't type a line break of their own are only tested.
+- A promise, drawing or pick is recorded as the sender's. For a vote, that's only tested. `rejoin` takes a seat only with that seat's key.
 - A new key is 128 random bits, and nothing else goes into it. That each `start` deals a new one to each player, and tells them alone, is only tested.
 - A player who is cut off is given a minute. While it runs, even after a `rejoin`, nothing but their own move or `quit` ends a phase that needs their move before its time limit, hurried or not. Telling a lost connection from `quit`, keeping the room open, and ending the wait are only tested.
 - Every phase has a time limit, which no request can move. No request but `hurry` changes when slow players' time is up. That `rejoin` and `quit` leave the clock alone isn't proved.
@@ -141,6 +148,6 @@ A connection can't take a second seat in a room. If that check or another guard 
 | board, game | what everyone knows about a game, and its rules and secrets |
 | bot | the bots' names, and how they promise, cheat and vote |
 | rules, bot_rules, secrecy | the rules as the claims state them, and the proofs that a request leaks nothing |
-| narration, chart, guide, refusal | what players are told |
+| narration, chart, speech, guide, refusal | what players are told |
 | command, pace, talk | a line from a player, how fast lines are taken, and one connection |
 | room, timer, seat_key, hall, main | a room, a phase's clock, the key to a seat, the state that connections share, and the options |

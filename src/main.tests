@@ -321,9 +321,8 @@ test "a player who stops reading holds nobody up, and is dropped" with scenarios
   with_server(() => {
     for name in ["ann", "bob"] { _ = send(name, "join attic {name}") }
     speech = "x".repeat(500)
-    for _ in 0..300 {
-      expect send("ann", "say {speech}").contains("<ann> {speech}\n")
-    }
+    lines = "<ann> {speech[..74]}\n".repeat(6) + "<ann> {speech[..56]}\n"
+    for _ in 0..300 { expect send("ann", "say {speech}").contains(lines) }
 
     backlog = write_bytes_until("bob", "", 5s, reply => reply.is_closed())
     expect backlog.bytes().ends_with("! You fell too far behind.\n")

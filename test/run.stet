@@ -40,14 +40,16 @@ fn main() {
 // Returns whether this player won.
 fn play(edit connection: Connection, room: Int, seat: Int) -> Bool {
   speech = "x".repeat(max_line_size - "say ".size)
-  connection.send("join room{room.zero_pad(8)} apprentice{seat.zero_pad(2)}\nsay {speech}\n")
-  var has_heard_speech = false
+  name = "apprentice{seat.zero_pad(2)}"
+  connection.send("join room{room.zero_pad(8)} {name}\nsay {speech}\n")
+  var heard_speech = ""
   loop {
     line = connection.read_line(2 * max_line_size).utf8_lossy()
     if line.starts_with("!") { panic("a line was refused") }
-    if line.ends_with(speech) { has_heard_speech = true }
+    if line.starts_with("<") and line.size > 80 { panic("a line of speech was too long") }
+    if line.strip_prefix("<{name}> ") is some(said) { heard_speech.add(said) }
     if line.ends_with("You win!") or line.ends_with("You lose.") {
-      if not has_heard_speech { panic("the longest line was lost") }
+      if heard_speech != speech { panic("the longest line was lost") }
       return line.ends_with("You win!")
     }
 
