@@ -1291,3 +1291,37 @@ test "a word that's too long for a line is broken between characters" with scena
       == counts.map(count => "<ann> {letter.repeat(count)}\n").join("")
   })
 }
+
+// Returns the part of the text that's a game's reveal.
+fn reveal_in(heard: Str) -> Text {
+  heard.cut_text("At dawn").1?.cut_text("\n\n== Game over").0 else panic("there's no reveal")
+}
+
+test "a player who is cut off as the game ends learns from `history` who won" with scenarios {
+  with_server(() => {
+    heard = start_game()
+    traitor = heard.find_where(text => text.contains("the TRAITOR")) else panic("no traitor")
+    for line in plain_moves + plain_moves + ["ready"] { _ = all_send(line) }
+    for name in five[1..] { _ = send(name, "draw none") }
+    close("bob")
+    revealed = reveal_in(send("ann", "draw none"))
+    expect revealed.count("-- Night ") == 3
+    expect revealed.ends_with("The traitor was {five[traitor]}.")
+
+    expect send("phone", rejoin_line(heard[1])).ends_with(refused(:wrong_key))
+    expect ["`join`", "`history`"].all(word => refused(:wrong_key).contains(word))
+    for name in ["bob", "flo"] {
+      _ = send(name, "join attic {name}")
+      history = send(name, "history")
+      expect reveal_in(history) == revealed and history.ends_with("\nThe traitor won.\n")
+    }
+
+    _ = send("ann", "start")
+    history = send("ann", "history")
+    expect history.starts_with("\n-- Night 1 --\n") and history.count("-- Night ") == 1
+    expect ["traitor", "held", "drawn", "x"].all(word => not history.contains(word))
+
+    _ = send("zed", "join cellar zed")
+    expect send("zed", "history") == refused(:no_game)
+  })
+}
