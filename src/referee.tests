@@ -549,6 +549,7 @@ fn Referee.learn_secrets(edit self, seat: Int, revealed: [List<Text>]) {
 }
 
 // Everyone is shown each night and the traitor, and only the winning side is told that it won.
+// Afterward, `history` shows the same, and which side won.
 fn Referee.end_game(edit self, heard: [Text]) {
   traitor = @names.find_where(name => heard[0].contains("\nThe traitor was {name}.\n"))
     else panic("no traitor")
@@ -567,6 +568,12 @@ fn Referee.end_game(edit self, heard: [Text]) {
     expect text.contains("You win!") == ((seat == traitor) == (@breaches() == 3))
     expect text.contains("You lose.") != text.contains("You win!")
   }
+
+  @send(0, "history")
+  recalled = @listen()[0]
+  expect sections(recalled) == sections(heard[0])
+  expect recalled.contains("\nThe traitor was {@names[traitor]}.\n")
+  expect recalled.ends_with("\nThe {if @breaches() == 3 { "traitor" } else { "loyal" }} won.\n")
 }
 
 fn Referee.play_game(edit self) {

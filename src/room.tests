@@ -470,3 +470,50 @@ test "nobody has a key before their first game" with Random = FakeRandom.new() {
   expect attic.members[0].key is none
   expect attic.rejoin(ClientId(1), each("", "none", "ann")) fails :wrong_key
 }
+
+fn Room.reply_to(edit self, client: ClientId, request: RoomCommand) -> Text {
+  _ = @take_letters()
+  @run(client, request) catch reason { return "! {reason.message}" }
+  [letter] = @take_letters() else panic("there isn't just one reply")
+  expect letter.to == client
+  letter.text
+}
+
+// Ann stays to the end, so she's told the reveal as it happens.
+test "however a game ends, `history` gives all in the room its reveal, until the next begins" (
+  seed: u16,
+  games: [List<List<Step>>; 2],
+) {
+  with Random = FakeRandom { seed } {
+    var attic = started_room()
+    for rounds in games {
+      for step in rounds.flat_map(round => round + [:time_out]) + List.filled(18, Step.time_out) {
+        if step is :leave(0) | :cut_off(0) { continue }
+        expect not attic.reply_to(ClientId(0), :history).contains("traitor")
+        attic.take_step(step)
+        if attic.game is none { break }
+      }
+
+      told = attic.take_letters().filter(letter => letter.to == ClientId(0))
+      revealed = told.first_where(letter => letter.text.contains("At dawn"))?.text
+        else panic("there's no reveal")
+      is_breached = told.any(letter => letter.text.contains(", breached 3) =="))
+      ending = if is_breached { "\nThe traitor won." } else { "\nThe loyal won." }
+
+      // Those who were away join again, and until then a `start` is refused.
+      for seat, name in names {
+        if not attic.members.any(member => member.name == name) {
+          expect attic.run(ClientId(0), :start) fails :too_few
+          attic.join(ClientId(seat), name)
+        }
+
+        history = attic.reply_to(ClientId(seat), :history)
+        expect history.starts_with(revealed) and history.ends_with(ending)
+      }
+
+      // A step takes each client's number to be their seat.
+      attic.members.sort_by(member => names.find(member.name) else panic("that isn't a player"))
+      attic.run(ClientId(0), :start)
+    }
+  }
+}
