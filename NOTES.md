@@ -20,6 +20,7 @@
 14. `hurry` never makes a phase longer.
 15. Until a `hurry` brings the count to half of the people connected, a phase runs just as it would without any.
 16. Every line of speech begins with its speaker's name, and is at most 80 bytes.
+17. `history` gives away no secret of a game that's going on.
 
 ## Other rules
 - Whoever most voters don't trust sits out the next night. They draw nothing, but still talk, examine and vote.
@@ -42,7 +43,8 @@
 - Nobody can join a game that has begun. A player who disconnects keeps their seat until it ends, and takes it back with `rejoin` and the key that they were told at its start. That closes their old connection, and a wrong key closes the new one.
 - Each `start` gives each person a new key, and the earlier ones are then wrong keys. Until then, the last game's key still works for a player who has stayed in the room.
 - Any end of a connection during a game but `quit` cuts its player off, including being dropped as too slow. Each time brings a new minute. The room hears that they're cut off, and isn't told when the minute is up.
-- The reveal is told once, to those who are connected. The others lose their seats then, even if their minute isn't up. After a game, the room can start another.
+- The reveal is told to those who are connected as the game ends. The others lose their seats then, even if their minute isn't up. After a game, the room can start another.
+- The last game's reveal outlasts a refused `start`, but goes with the room. So it's lost if nobody is connected as the game ends, or if everyone then leaves.
 - A room closes when nobody is connected or waited for, even during a game. Its bots count as neither, and go with it.
 - A name is 1 to 12 letters or digits, begins with a letter, and ignores case. A player can't be called all, but, none, everyone, nobody, you, spot, promised, drawn, spirit, or bot1 to bot7.
 - A line is at most 512 bytes of UTF-8, with no control characters. A refusal begins with `!`, and speech with `<name>`.

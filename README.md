@@ -40,7 +40,7 @@ The circle has five spots for each player, and its last spot is next to spot 1.
   spirit    18-2  ~~                  ~~~ ~~~~~
 ```
 
-The loyal win when the circle has held on three nights, and the traitor wins when it's been breached on three. Then every drawing is shown, and each gap is traced to its broken promise.
+The loyal win when the circle has held on three nights, and the traitor wins when it's been breached on three. Then every drawing is shown, and each gap is traced to its broken promise. Until the next `start`, `history` gives that reveal, and which side won, to anyone in the room.
 
 Drawing still ends as soon as all who are waited for have drawn, and that can give something away. If it ends early, they all drew. If you know that everyone else has drawn, its ending tells you when the last one did, and its going on tells you that they haven't. If a hurried drawing goes on past its 30 seconds, someone who was cut off hasn't drawn.
 
@@ -80,6 +80,8 @@ The suspect is whoever has the most points. A tie goes to the one whom the most 
 ## Losing a connection
 
 At the start of each game you're told a new key, and `rejoin attic KEY` takes back your seat for as long as the game goes on. If you're cut off, the game waits a minute for you as if you were connected, across phases, though each phase keeps its time limit. The others can't cut that minute short with `hurry`. Nobody waits for a player who types `quit`.
+
+If the game ends while you're away, your `rejoin` is refused. As long as anyone has stayed in the room, you can `join` it again and type `history` to see how the game ended.
 
 A game with nobody connected is kept, with its clock running, until the last such minute is up or the game ends. The server keeps 1,000 such games at most, and any further one closes at once.
 
@@ -129,7 +131,7 @@ Below, a *request* is any command but `join`, `rejoin`, `quit`, `help` and `rule
 
 ## What's only tested
 
-- Reading commands, and the rest of the words and charts. A referee that shares no code with the game plays whole games, and checks what the players are told against its own record, including the history and the reveal.
+- Reading commands, and the rest of the words and charts. A referee that shares no code with the game plays whole games, and checks what the players are told against its own record, including the reveal, and `history` during and after a game.
 - The rest of secrecy: that the lots, rations and stretch give nothing more away, and what's told on starting, leaving, being cut off, rejoining, being warned of the time and running out of it. The tests play a game twice with one secret changed, and compare all that the others are told, including refusals. Nothing checks how long a reply takes.
 - That a bot's drawing depends on no other's secret, and that the bots' lot and timing give none away. The code that chooses is handed only the public board and, for a drawing, that bot's own role and chalk. The tests play twice with the secrets changed.
 - That nobody waits for a bot, that bots keep no room open and stay for the next game, and that no person can take their names. The referee plays with any number of bots, and works out their promises and votes for itself.

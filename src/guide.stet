@@ -19,7 +19,7 @@ pub const help: Str = """
   trust NAME ...       vote, or `trust all`, `trust all but NAME ...` or `trust none`
   hurry                ask to end this phase early, which takes half of the people here
   look                 show where things stand
-  history              show each night so far
+  history              show each night so far, or between games, how the last one ended
   rules, help, quit
   """
 

@@ -502,7 +502,7 @@ test "phases of under a second end on time too" with scenarios {
     // Five nights have 18 phases at most.
     wait(max(phase_time * 18 - attic.elapsed(), 0s))
     _ = receive("ann")
-    expect send("ann", "history") == refused(:no_game)
+    expect send("ann", "ready") == refused(:no_game)
   })
 }
 

@@ -86,17 +86,15 @@ spec fn tells_outcome(line: Str, night: Night) -> Bool {
 
 // Shows where things stand, and what the seat should do next.
 pub fn scene(board: Board, seat: Int, secrets: Secrets) -> List<Text> {
-  score = "held {board.holds()}, breached {board.breaches()}"
-  if board.phase == :over {
-    return ["", "== Game over ({score}) ==", prompt(board, seat, secrets)]
-  }
+  if board.phase == :over { return ["", heading(board), prompt(board, seat, secrets)] }
 
-  [
-    "",
-    "== Night {board.past.size + 1}: {board.phase.name} ({score}) ==",
-    chart.promises(board, board.tonight),
-    prompt(board, seat, secrets),
-  ]
+  ["", heading(board), chart.promises(board, board.tonight), prompt(board, seat, secrets)]
+}
+
+fn heading(board: Board) -> Text {
+  score = "held {board.holds()}, breached {board.breaches()}"
+  if board.phase == :over { return "== Game over ({score}) ==" }
+  "== Night {board.past.size + 1}: {board.phase.name} ({score}) =="
 }
 
 // The answer to `look`.
@@ -116,7 +114,7 @@ fn progress(board: Board, seat: Int, secrets: Secrets, awaited: [Int]) -> Text {
   if secrets.hand.has_drawn { "You have drawn." } else { "You still have to draw." }
 }
 
-// The answer to `history`.
+// The answer to `history` during a game.
 pub fn history(board: Board) -> List<Text> {
   var lines = List<Text>()
   for index, night in board.nights() {
@@ -127,6 +125,12 @@ pub fn history(board: Board) -> List<Text> {
   }
 
   lines
+}
+
+// The answer to `history` after a game. Whoever asks may not have played in it.
+pub fn recap(board: Board, truth: Truth) -> List<Text> {
+  winner = board.winner() else panic("the game is over")
+  revelation(board, truth) + ["", heading(board), "The {winner.name} won."]
 }
 
 // Traces each breach back to the promises that were broken, and names the traitor.

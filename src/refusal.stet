@@ -27,7 +27,7 @@ pub table Refusal  | message: Str {
   game_going_on    | "A game is going on in that room."
   silence          | "Hush! The circle is drawn in silence."
   bad_rejoin       | "Type `rejoin ROOM KEY`, as you were told when the game began."
-  wrong_key        | "That room has no seat with that key. Its game may be over."
+  wrong_key        | "That room has no seat with that key. Its game may be over. If so, connect again, `join` the room and type `history`."
   bad_bots         | "Type `bots N`, with a number from 0 to 7, as in `bots 4`."
   too_many_bots    | "That would make more than eight apprentices."
   late_hurry       | "This phase has 30 seconds or less left, so it's too late to hurry it."

@@ -44,10 +44,14 @@ pub type Room {
   bot_count: BotCount = 0,
   game: Game? = none,
   timer: Timer? = none,
+  recap: Text? = none,  // what `history` says of the last game
   letters: List<Letter> = [],
 }
   // Silence can't hold up a game, since its clock is always running.
   claim (@game is none) == (@timer is none)
+
+  // A recap is kept only between games.
+  claim @game is none or @recap is none
 
   // Overtime comes only to a phase that was hurried.
   claim if @timer is some(running) and running.stage == :overtime { running.end < running.limit }
@@ -245,7 +249,7 @@ fn Room.answer(edit self, client: ClientId, request: RoomCommand, now: Monotonic
       @tell_everyone(speech.message(@members[seat].name, text))
     }
     :look => @tell(seat, @describe(seat))
-    :history => @tell(seat, narration.history(@current_game().board).join("\n"))
+    :history => @tell(seat, @history())
     :bots(count) => @set_bots(seat, count)
     :start => @start()
     :hurry => @hurry(seat, now)
@@ -330,6 +334,7 @@ fn Room.start(edit self) {
 
   @tell_everyone("Each phase ends when everyone has moved, or after {@phase_time}.")
   @announce_phase(started)
+  @recap = none
   @game = started
   @timer = Timer(Clock.monotonic(), @phase_time)
 }
@@ -453,9 +458,10 @@ fn Room.advance(edit self) {
   var current = copy (@game else panic("only a game has phases"))
   current.advance()
   @announce_phase(current)
-  if current.board.phase == :over {
+  if current.truth() is some(truth) {
     @game = none
     @timer = none
+    @recap = narration.recap(current.board, truth).join("\n")
     @free_empty_seats()
     @tell_everyone(@describe_lobby())
   } else {
@@ -523,6 +529,10 @@ fn Room.describe(self, seat: Int) -> Text {
   current = @game else return @describe_lobby()
   awaited = current.board.awaited_seats(@attendance())
   narration.status(current.board, seat, current.secrets_of(seat), awaited).join("\n")
+}
+
+fn Room.history(self) -> Text {
+  @recap else narration.history(@current_game().board).join("\n")
 }
 
 fn Room.describe_lobby(self) -> Text {
