@@ -1009,13 +1009,15 @@ const all_but_ed: List<Text> = ["ann", "bob", "cy", "di"]
 
 fn hurry_news(name: Str, count: Str) -> Text { "{name} wants to hurry, which makes {count}.\n" }
 
-// Returns just the answer to a `hurry` that's typed at that time.
-fn TimedGame.hurry_at(self, time: Duration, name: Str) -> Text {
+// Returns just the answer to a line that's typed at that time.
+fn TimedGame.send_at(self, time: Duration, name: Str, line: Str) -> Text {
   @wait_until(time - 300ms)
   _ = receive(name)
   @wait_until(time)
-  send(name, "hurry")
+  send(name, line)
 }
+
+fn TimedGame.hurry_at(self, time: Duration, name: Str) -> Text { @send_at(time, name, "hurry") }
 
 // All but Ed are ready, and Ann and Bob have typed `hurry` by 30 s.
 fn game_with_two_hurries() -> TimedGame {
@@ -1323,5 +1325,48 @@ test "a player who is cut off as the game ends learns from `history` who won" wi
 
     _ = send("zed", "join cellar zed")
     expect send("zed", "history") == refused(:no_game)
+  })
+}
+
+fn time_left(seconds: Int, is_hurried: Bool) -> Text {
+  hurried = if is_hurried { "has been hurried" } else { "hasn't been hurried" }
+  "\n{seconds} {if seconds == 1 { "second" } else { "seconds" }} left. This phase {hurried}.\n"
+}
+
+// Ed is cut off, and a second later Ann and Bob type `hurry`.
+fn TimedGame.hurry_without_ed(self, time: Duration) {
+  @wait_until(time - 1s)
+  close("ed")
+  _ = @hurry_at(time - 500ms, "ann")
+  expect @hurry_at(time, "bob").contains("2 of 4. Slow players have 30 seconds more.")
+}
+
+test "`rejoin` and `look` say that the phase was hurried, and how long is left" with scenarios {
+  with_server(() => {
+    attic = TimedGame()
+    for name in all_but_ed { _ = write_bytes(name, "ready\n", 1ms) }
+    attic.hurry_without_ed(2s)
+    expect attic.send_at(11.5s, "ann", "look").contains(time_left(20, is_hurried: true))
+    expect attic.send_at(40s, "ann", "look").contains(time_left(0, is_hurried: true))
+    back = attic.send_at(54.5s, "phone", attic.rejoin_lines[4])
+    expect back.contains(time_left(6, is_hurried: true))
+    attic.expect_at(61s, "ann", "Night 1: drawing")
+    expect attic.send_at(61s + 99.5s, "ann", "look").contains(time_left(80, is_hurried: false))
+  })
+}
+
+test "the time left doesn't show whether a player who is cut off has drawn" with scenarios {
+  has_ed_drawn = each(true, false)
+  with_server(() => {
+    var attic = TimedGame()
+    for name in five[1..] { _ = send(name, "ready") }
+    attic.begin_phase("ann", "ready")
+    before = attic.send_at(500ms, "cy", "look")
+    if has_ed_drawn { _ = send("ed", "draw none") }
+    attic.hurry_without_ed(2s)
+    look = attic.send_at(11.5s, "cy", "look")
+    expect look.contains(time_left(20, is_hurried: true))
+    expect look
+      == before.replace(time_left(179, is_hurried: false), time_left(20, is_hurried: true))
   })
 }
