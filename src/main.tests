@@ -749,10 +749,25 @@ fn Timekeeper.run_until(edit self, time: Duration) {
 const phase_names: List<Text> = ["promising", "drawing", "examining", "voting"]
 const plain_moves: List<Text> = ["ready", "draw none", "examine 1", "trust all"]
 
+// Counts the whole seconds until the seat's time is up.
+fn Timekeeper.seconds_left(self, seat: Int, now: Duration) -> Int {
+  var seconds = 0
+  loop {
+    later = now + 1s * (seconds + 1)
+    has_own_minute = not @has_moved[seat] and later <= @minute_ends[seat]
+    if later > @deadline or (later > (@hurried_end else @deadline) and not has_own_minute) {
+      return seconds
+    }
+
+    seconds += 1
+  }
+}
+
 fn Timekeeper.check_look(self, seat: Int, now: Duration, look: Str) {
   phase = phase_names[@phases_ended % 4]
-  expect look.split_text("== Night ").last() is some(scene)
-    and scene.starts_with("{@phases_ended / 4 + 1}: {phase}")
+  scene = look.split_text("== Night ").last() else panic("there's no scene")
+  expect scene.starts_with("{@phases_ended / 4 + 1}: {phase}")
+  expect scene.contains(time_left(@seconds_left(seat, now), @hurried_end is not none))
   if phase == "drawing" {
     expect look.ends_with(if @has_moved[seat] { "You have drawn.\n" } else { "to draw.\n" })
   } else {
@@ -794,10 +809,11 @@ fn check_turns(turns: [Turn]) {
             keeper.has_moved[seat] = true
           }
           :rejoin => {
-            expect send(name, attic.rejoin_lines[seat]).ends_with(refused(:wrong_key))
-              == keeper.is_closed()
+            reply = send(name, attic.rejoin_lines[seat])
+            expect reply.ends_with(refused(:wrong_key)) == keeper.is_closed()
             if keeper.is_closed() { return }
             keeper.seats[seat] = :connected
+            keeper.check_look(seat, now, reply)
           }
           :quit => {
             _ = send(name, "quit")
@@ -811,8 +827,10 @@ fn check_turns(turns: [Turn]) {
         keeper.end_phase_if_due(now)
       }
 
-      if keeper.seats.find(:connected) is some(seat) {
-        keeper.check_look(seat, attic.elapsed(), send(five[seat], "look"))
+      for seat, name in five {
+        if keeper.seats[seat] == :connected {
+          keeper.check_look(seat, attic.elapsed(), send(name, "look"))
+        }
       }
     }
   })
