@@ -1,7 +1,7 @@
 # Notes
 
 ## Open questions about the spec
-- Should `hurry` cut short the minute of a player who was cut off? The ticket that added it ends a hurried phase after 30 seconds, but rule 10 forbids that while such a player hasn't moved. The ticket doesn't name rule 10, so it stands, even once they've rejoined. The phase goes on until they move or quit, their minute is up, or it reaches its own time limit.
+None.
 
 ## Rules that must always hold
 1. The spirit enters exactly when some spot has no chalk on it, including where the numbering wraps.
@@ -13,14 +13,14 @@
 7. No phase outlasts its time limit, so nobody can hold up a game by going silent or leaving. Nobody can act or speak as someone else.
 8. When the game is over, each night is shown as it was really drawn, with the chalk that each held. Each gap is traced to just those who promised that spot, or to nobody if nobody did.
 9. No spot loses a promise in the closing seconds of promising, which are the last 20, or the last half of a phase shorter than 40 seconds.
-10. For a minute after a player is cut off, no phase ends early without their move.
+10. For a minute after a player is cut off, no phase ends early without their move, even if it's hurried or they've rejoined.
 11. Nothing that a bot does in public, or when it does it, depends on anyone's role, chalk or drawing, even its own, beyond what the whole room has been told.
 12. A bot's drawing depends on no secret but its own role and chalk.
 13. Every rule that holds for a person's promise, chalk and secrets holds for a bot's.
 14. `hurry` never makes a phase longer.
 15. Until a `hurry` brings the count to half of the people connected, a phase runs just as it would without any.
 16. Every line of speech begins with its speaker's name, and is at most 80 bytes.
-17. `history` gives away no secret of a game that's going on.
+17. Neither `history` nor the time left gives away a secret of a game that's going on.
 
 ## Other rules
 - Whoever most voters don't trust sits out the next night. They draw nothing, but still talk, examine and vote.

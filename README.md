@@ -60,6 +60,8 @@ A `hurry` can't be taken back, and a changed promise doesn't undo it. Each phase
 
 A `hurry` doesn't cut short the minute of a player who was cut off and hasn't moved, even once they've rejoined. The phase goes on until they move or quit, their minute is up, or it reaches its own time limit.
 
+During a game, `look` and `rejoin` say whether the phase has been hurried, and how many whole seconds are left, rounded down. That's until slow players' time is up, or 0 once it is. If you still have to move and your own minute runs later, it's until that minute ends, but never past the phase's limit. Nobody else's minute counts.
+
 ## Bots
 
 Between games, anyone may type `bots N`, from 0 to 7, as long as the room then has eight apprentices at most. The bots are bot1 to bot7, and stay from game to game. A person who joins a full room takes the place of the highest-numbered one.
@@ -116,6 +118,7 @@ Below, a *request* is any command but `join`, `rejoin`, `quit`, `help` and `rule
 - Every phase has a time limit, which no request can move. No request but `hurry` changes when slow players' time is up. That `rejoin` and `quit` leave the clock alone isn't proved.
 - `hurry` is accepted exactly when a phase has over 30 seconds left and hasn't been hurried. It's recorded as the sender's, and changes nothing in the game.
 - If half of the people connected have then typed it, slow players' time is set to end 30 seconds later, and otherwise the clock stays as it was. It's never set past the phase's time limit. That each phase begins a new count, and the words that the room hears, are only tested.
+- The time left is worked out as said above, and never reaches past the phase's limit. That it's given the player's own minute just when they still have to move, and its rounding and words, are only tested.
 
 **Bots,** to whom all that's said above of promises and chalk applies too
 - `bots N` is accepted exactly when it's between games and they fit. A bot never keeps a person out, and gives up its place only when the room is full.
@@ -136,7 +139,7 @@ Below, a *request* is any command but `join`, `rejoin`, `quit`, `help` and `rule
 - That a bot's drawing depends on no other's secret, and that the bots' lot and timing give none away. The code that chooses is handed only the public board and, for a drawing, that bot's own role and chalk. The tests play twice with the secrets changed.
 - That nobody waits for a bot, that bots keep no room open and stay for the next game, and that no person can take their names. The referee plays with any number of bots, and works out their promises and votes for itself.
 - That the traitor, the gap, a traitor bot's spot and a tie are chosen at random, that the offered arcs split the circle evenly, and that a latecomer draws the least overlapped spots first.
-- Delivering each line to the right connection, time limits, leaving, floods, the limit of 1,000 kept games, and players who act at the same time. A timekeeper that shares no code with the room checks when each phase ends, as players come, go and hurry.
+- Delivering each line to the right connection, time limits, leaving, floods, the limit of 1,000 kept games, and players who act at the same time. A timekeeper that shares no code with the room checks when each phase ends, and the time left that each player is told, as players come, go and hurry.
 
 ## What's checked as it runs
 

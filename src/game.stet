@@ -88,8 +88,11 @@ pub fn Game.awaited_seats(self, is_waited_for: [Bool]) -> List<Int> {
   @board.awaited_seats(is_waited_for).filter(seat => @awaits(seat))
 }
 
-fn Game.awaits(self, seat: Int) -> Bool {
-  @board.awaits(seat) and not (@board.phase == :drawing and @hands[seat].has_drawn)
+fn Game.awaits(self, seat: Int) -> Bool { has_to_move(@board, seat, @hands[seat]) }
+
+// Whether the phase still needs the seat's move, given that seat's own hand.
+pub fn has_to_move(board: Board, seat: Int, hand: Hand) -> Bool {
+  board.awaits(seat) and not (board.phase == :drawing and hand.has_drawn)
 }
 
 pub fn Game.truth(self) -> Truth? {

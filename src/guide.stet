@@ -18,7 +18,7 @@ pub const help: Str = """
   examine SPOT         choose where to count the layers
   trust NAME ...       vote, or `trust all`, `trust all but NAME ...` or `trust none`
   hurry                ask to end this phase early, which takes half of the people here
-  look                 show where things stand
+  look                 show where things stand, and how long is left
   history              show each night so far, or between games, how the last one ended
   rules, help, quit
   """

@@ -219,6 +219,12 @@ fn rejoin_line(heard: Str) -> Text {
   heard.split('`').first_where(part => part.starts_with("rejoin attic ")) else panic("no key")
 }
 
+// Returns what that answer to `look` should be later, if nothing has changed but the time.
+fn with_seconds_left(look: Str, seconds: Int) -> Text {
+  (earlier, later) = look.cut_text(" seconds left.")
+  "{earlier.cut_last('\n').0}\n{seconds} seconds left.{later else panic("there's no time")}"
+}
+
 test "only a player's key takes back their seat" with scenarios {
   with_server(() => {
     heard = start_game()
@@ -432,8 +438,8 @@ test "nobody is told that another has drawn, in the news, in `look` or on rejoin
     before = send("bob", "look")
     expect send("ann", "draw none").starts_with("In secret, you draw none,")
     expect receive("bob") == ""
-    expect send("bob", "look") == before
-    expect send("phone", line).ends_with("bob is back.\n{before}")
+    expect send("bob", "look") == with_seconds_left(before, 178)
+    expect send("phone", line).ends_with("bob is back.\n{with_seconds_left(before, 178)}")
 
     expect before.ends_with("You still have to draw.\n")
     expect send("ann", "look").ends_with("You have drawn.\n")
@@ -657,10 +663,10 @@ test "a game in which all are cut off is kept for a minute" with scenarios {
 
     attic.wait_until(59s)
     expect send("zed", "join attic zed").ends_with(refused(:game_going_on))
-    attic.wait_until(if is_ann_in_time { 60s } else { 75s })
+    attic.wait_until(if is_ann_in_time { 60.5s } else { 75s })
     reply = send("phone", attic.rejoin_lines[0])
     if is_ann_in_time {
-      expect reply.ends_with("ann is back.\n{before}")
+      expect reply.ends_with("ann is back.\n{with_seconds_left(before, 119)}")
     } else {
       expect reply.ends_with(refused(:wrong_key))
       expect send("zed", "join attic zed").starts_with("zed joins. Here: zed.")
@@ -763,7 +769,8 @@ fn Timekeeper.seconds_left(self, seat: Int, now: Duration) -> Int {
   }
 }
 
-fn Timekeeper.check_look(self, seat: Int, now: Duration, look: Str) {
+fn Timekeeper.check_look(self, seat: Int, now: Duration, heard: Str) {
+  look = heard.trim_suffix("Hurry! You have 20s left to move.\n")  // It may come just afterward.
   phase = phase_names[@phases_ended % 4]
   scene = look.split_text("== Night ").last() else panic("there's no scene")
   expect scene.starts_with("{@phases_ended / 4 + 1}: {phase}")
@@ -781,15 +788,23 @@ type Pause = Int where 0 <= it <= 3
 // In each turn, some of the five do the same thing.
 type Turn = (Pause, Event, [Bool; 5])
 
-// Every time limit is a multiple of 30 seconds, and each turn comes later in its 30 than the last,
+// The test's clock and the server's can be a millisecond or two apart. No number of these steps
+// under 125 comes within 8 ms of a whole second, so both round the time left alike.
+const step_time = 208ms
+
+fn TimedGame.take_step(self, edit time: Duration) {
+  time += step_time
+  @wait_until(time)
+}
+
+// Every time limit is a multiple of 30 seconds, and each step comes later in its 30 than the last,
 // so that none ties with an alarm.
 fn check_turns(turns: [Turn]) {
   with_phase_time(150s, () => {
     attic = TimedGame()
-    var keeper = Timekeeper { phase_time: 150s, deadline: 150s }, time = 0s
+    var keeper = Timekeeper { phase_time: 150s, deadline: 150s }, time = step_time * 3
     for (pause, event, is_chosen) in turns {
-      time += 30s * pause + 1500ms
-      attic.wait_until(time)
+      time += 30s * pause
       keeper.run_until(time)
       for seat, name in five {
         if keeper.phases_ended >= 8 { return }  // The third night could end the game.
@@ -797,12 +812,12 @@ fn check_turns(turns: [Turn]) {
           continue
         }
 
-        now = attic.elapsed()
+        attic.take_step(edit time)
         match event {
           :hang_up => {
             close(name)
-            keeper.seats[seat] = :cut_off(now + 1m)
-            keeper.minute_ends[seat] = now + 1m
+            keeper.seats[seat] = :cut_off(time + 1m)
+            keeper.minute_ends[seat] = time + 1m
           }
           :move => {
             _ = send(name, plain_moves[keeper.phases_ended % 4])
@@ -813,7 +828,7 @@ fn check_turns(turns: [Turn]) {
             expect reply.ends_with(refused(:wrong_key)) == keeper.is_closed()
             if keeper.is_closed() { return }
             keeper.seats[seat] = :connected
-            keeper.check_look(seat, now, reply)
+            keeper.check_look(seat, time, reply)
           }
           :quit => {
             _ = send(name, "quit")
@@ -821,16 +836,16 @@ fn check_turns(turns: [Turn]) {
             keeper.seats[seat] = :gone
             keeper.minute_ends[seat] = 0s
           }
-          :hurry => expect send(name, "hurry").contains(keeper.hurry(seat, now))
+          :hurry => expect send(name, "hurry").contains(keeper.hurry(seat, time))
         }
 
-        keeper.end_phase_if_due(now)
+        keeper.end_phase_if_due(time)
       }
 
       for seat, name in five {
-        if keeper.seats[seat] == :connected {
-          keeper.check_look(seat, attic.elapsed(), send(name, "look"))
-        }
+        if keeper.seats[seat] != :connected { continue }
+        attic.take_step(edit time)
+        keeper.check_look(seat, time, send(name, "look"))
       }
     }
   })
@@ -1001,8 +1016,9 @@ test "bots wait for a person who is cut off" with scenarios {
     before = send("ann", "look")
     attic.wait_until(10s)
     close("ann")
-    attic.wait_until(60s)
-    expect send("phone", attic.rejoin_lines[0]).ends_with("ann is back.\n{before}")
+    attic.wait_until(60.5s)
+    expect send("phone", attic.rejoin_lines[0])
+      .ends_with("ann is back.\n{with_seconds_left(before, 119)}")
   })
 }
 
@@ -1386,5 +1402,19 @@ test "the time left doesn't show whether a player who is cut off has drawn" with
     expect look.contains(time_left(20, is_hurried: true))
     expect look
       == before.replace(time_left(179, is_hurried: false), time_left(20, is_hurried: true))
+  })
+}
+
+test "a player's own minute doesn't count while they sit out" with scenarios {
+  with_server(() => {
+    var attic = TimedGame()
+    for line in plain_moves[..3] + ["trust all but ed"] {
+      for name in five[1..] { _ = send(name, line) }
+      attic.begin_phase("ann", line)
+    }
+
+    attic.hurry_without_ed(2s)
+    back = attic.send_at(11.5s, "phone", attic.rejoin_lines[4])
+    expect back.contains("You sit out") and back.contains(time_left(20, is_hurried: true))
   })
 }

@@ -97,12 +97,26 @@ fn heading(board: Board) -> Text {
   "== Night {board.past.size + 1}: {board.phase.name} ({score}) =="
 }
 
+// A phase's clock, as one player sees it.
+pub data Countdown { seconds: Int, is_hurried: Bool }
+
 // The answer to `look`.
-pub fn status(board: Board, seat: Int, secrets: Secrets, awaited: [Int]) -> List<Text> {
+pub fn status(
+  board: Board,
+  seat: Int,
+  secrets: Secrets,
+  awaited: [Int],
+  countdown: Countdown,
+) -> List<Text> {
   var lines = scene(board, seat, secrets) + findings(board.tonight)
   lines.push(role(secrets))
   if not secrets.hand.drawn.is_empty() { lines.push(own_drawing(board, secrets)) }
-  lines + [progress(board, seat, secrets, awaited)]
+  lines + [time_left(countdown), progress(board, seat, secrets, awaited)]
+}
+
+fn time_left(countdown: Countdown) -> Text {
+  hurried = if countdown.is_hurried { "has been hurried" } else { "hasn't been hurried" }
+  "{countdown.seconds.with_noun("second", "seconds")} left. This phase {hurried}."
 }
 
 fn progress(board: Board, seat: Int, secrets: Secrets, awaited: [Int]) -> Text {

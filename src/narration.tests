@@ -22,7 +22,8 @@ test "the room is told nothing of a drawing" {
 test "`look` doesn't ask for a drawing from someone who sits out" {
   var drawing = Board { ..example(), phase: :drawing }
   drawing.tonight.promises[0] = none
-  expect status(drawing, 0, Secrets { is_traitor: false, hand: Hand() }, [1, 2]).last()
+  countdown = Countdown { seconds: 60, is_hurried: false }
+  expect status(drawing, 0, Secrets { is_traitor: false, hand: Hand() }, [1, 2], countdown).last()
     == "You don't draw tonight."
 }
 

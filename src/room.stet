@@ -5,7 +5,7 @@ import ./board { Board }
 import ./bot { BotCount }
 import ./command { Name, RoomCommand }
 import ./game { Game, Move, Secrets, max_players, min_players }
-import ./narration
+import ./narration { Countdown }
 import ./pace { Allowance, TooSoon }
 import ./refusal { Refusal }
 import ./seat_key { SeatKey }
@@ -119,7 +119,7 @@ pub fn Room.rejoin(edit self, client: ClientId, key: Str) -> ClientId? fails Ref
     else fail Refusal.wrong_key
   replaced = replace(edit @members[seat].client, client)
   @tell_everyone("{@members[seat].name} is back.")
-  @tell(seat, @describe(seat))
+  @tell(seat, @describe(seat, Clock.monotonic()))
   replaced
 }
 
@@ -248,7 +248,7 @@ fn Room.answer(edit self, client: ClientId, request: RoomCommand, now: Monotonic
       if @game?.board.phase == :drawing { fail Refusal.silence }
       @tell_everyone(speech.message(@members[seat].name, text))
     }
-    :look => @tell(seat, @describe(seat))
+    :look => @tell(seat, @describe(seat, now))
     :history => @tell(seat, @history())
     :bots(count) => @set_bots(seat, count)
     :start => @start()
@@ -525,10 +525,19 @@ fn Room.free_empty_seats(edit self) {
   @members.retain(member => member.client is not none)
 }
 
-fn Room.describe(self, seat: Int) -> Text {
+fn Room.describe(self, seat: Int, now: MonotonicTime) -> Text {
   current = @game else return @describe_lobby()
   awaited = current.board.awaited_seats(@attendance())
-  narration.status(current.board, seat, current.secrets_of(seat), awaited).join("\n")
+  secrets = current.secrets_of(seat)
+  countdown = @countdown(seat, game.has_to_move(current.board, seat, secrets.hand), now)
+  narration.status(current.board, seat, secrets, awaited, countdown).join("\n")
+}
+
+// Nobody else's minute counts, or the time would show whether they had drawn.
+fn Room.countdown(self, seat: Int, has_to_move: Bool, now: MonotonicTime) -> Countdown {
+  running = @timer else panic("a game has a timer")
+  left = running.time_left(if has_to_move { @members[seat].grace_end } else { none }, now)
+  Countdown { seconds: left.seconds(), is_hurried: running.is_hurried() }
 }
 
 fn Room.history(self) -> Text {

@@ -38,6 +38,20 @@ pub fn Timer.alarm_time(self) -> MonotonicTime {
   }
 }
 
+// `grace_end` is the end of a player's own minute, if the phase still needs their move.
+pub fn Timer.time_left(self, grace_end: MonotonicTime?, now: MonotonicTime) -> Duration {
+  // Nobody is told of time that the phase can't have.
+  claim result == 0s or (result > 0s and now + result <= @limit)
+
+  // Nobody is told of less than slow players have, and only their own minute can make it more.
+  claim result >= @end - now
+  claim if result > max(@end - now, 0s) { grace_end is some(own) and result <= own - now }
+  claim if grace_end is some(own) { result >= min(own, @limit) - now }
+
+  end = if grace_end is some(own) and own > @end { min(own, @limit) } else { @end }
+  max(end - now, 0s)
+}
+
 // Returns how many of the connected seats have typed `hurry`.
 pub fn Timer.hurry_count(self, connected: [Int]) -> Int {
   connected.count(seat => @hurriers.has(seat))
