@@ -1418,3 +1418,25 @@ test "a player's own minute doesn't count while they sit out" with scenarios {
     expect back.contains("You sit out") and back.contains(time_left(20, is_hurried: true))
   })
 }
+
+// Sends the lines, and then returns all that's heard in ten seconds, reading it as it comes.
+fn paste_and_listen(name: Str, lines: Str) -> Text {
+  write_bytes_until(name, lines, 10s, reply => reply.is_closed()).bytes().utf8_lossy()
+}
+
+test "a player whose paste is being slowed goes on hearing the room" with scenarios {
+  with_server(() => {
+    _ = start_game()
+    heard = tasks.map(five, name => {
+      if name == "ann" { return paste_and_listen(name, "say hello\n".repeat(70)) }
+      if name == "ed" { return paste_and_listen(name, "") }
+      _ = tasks.sleep(500ms)
+      paste_and_listen(name, "say {"x".repeat(500)}\n".repeat(45))
+    })
+
+    for text in heard {
+      expect not text.contains("too far behind") and not text.contains("cut off")
+      expect text.count("<ann> hello\n") == 70 and text.count("x") == 3 * 45 * 500
+    }
+  })
+}
