@@ -1440,3 +1440,59 @@ test "a player whose paste is being slowed goes on hearing the room" with scenar
     }
   })
 }
+
+type Paste = speech | refused | blank | overlong
+type Unfinished = nothing | line | overlong_line
+type LineCount = Int where 0 <= it <= 40
+
+table line_of(paste: Paste) -> Text {
+  :speech   => "say hello\n"
+  :refused  => "dance\n"
+  :blank    => "\n"
+  :overlong => "{"y".repeat(600)}\n"
+}
+
+table reply_to(paste: Paste) -> Text? {
+  :speech   => "<ann> hello\n"
+  :refused  => refused(:unknown_command)
+  :blank    => none
+  :overlong => refused(:line_too_long)
+}
+
+table start_of(unfinished: Unfinished) -> Text {
+  :nothing       => ""
+  :line          => "say hel"
+  :overlong_line => "y".repeat(600)
+}
+
+// With a new connection, it's the seat's pace that slows Ann, and not the connection's.
+test "whatever a player is in the middle of sending, they hear all that the room says" (
+  pastes: [(Paste, LineCount); 3],
+) with scenarios {
+  (is_new_connection, unfinished) = (each(false, true), each(Unfinished.all))
+  with_server(() => {
+    rejoin = rejoin_line(start_game()[0])
+    var device = "ann", lines = ""
+    if is_new_connection {
+      _ = write_bytes("ann", "look\n".repeat(50), 1ms)
+      device = "phone"
+      lines = "{rejoin}\n"
+    }
+
+    for (paste, count) in pastes { lines += line_of(paste).repeat(count) }
+    heard = tasks.map(five[..4], name => {
+      if name == "ann" {
+        return paste_and_listen(device, lines + start_of(unfinished))
+      }
+
+      _ = tasks.sleep(550ms)
+      paste_and_listen(name, "say {"z".repeat(500)}\n".repeat(45))
+    })
+
+    expect heard.all(text => not text.contains("too far behind") and text.count("z") == 67_500)
+    for paste in Paste.all {
+      reply = reply_to(paste) else continue
+      expect heard[0].count(reply) == pastes.filter(sent => sent.0 == paste).sum(sent => sent.1)
+    }
+  })
+}
