@@ -50,6 +50,7 @@ None.
 - A line is at most 512 bytes of UTF-8, with no control characters. A refusal begins with `!`, and speech with `<name>`.
 - The 80 bytes of a line of speech don't count its newline, or the spaces at a break. A character is one code point, so a break inside a long word may part an accent from its letter. However many lines a `say` makes, it counts as one toward the pace.
 - After a burst of 50 lines, a client's lines are taken at ten a second. Each of a room's eight seats has the same pace, which counts `join` and `rejoin`, so a new connection brings no new burst.
+- A client goes on hearing the room while its own lines are slowed, or while it's partway through a line of any length.
 - A client is dropped if it falls 64 KB behind in reading, or is silent for ten minutes before it joins a room.
 - `bots N` tells the room who typed it and who is here, with the bots last, even if the number stays the same. While the room is short of five, each line that lists who is here gives the `bots N` that would make five.
 - A bot that gave its place to a person doesn't come back when they leave.

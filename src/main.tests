@@ -1419,9 +1419,9 @@ test "a player's own minute doesn't count while they sit out" with scenarios {
   })
 }
 
-// Sends the lines, and then returns all that's heard in ten seconds, reading it as it comes.
+// Sends the lines, and then returns all that's heard in 15 seconds, reading it as it comes.
 fn paste_and_listen(name: Str, lines: Str) -> Text {
-  write_bytes_until(name, lines, 10s, reply => reply.is_closed()).bytes().utf8_lossy()
+  write_bytes_until(name, lines, 15s, reply => reply.is_closed()).bytes().utf8_lossy()
 }
 
 test "a player whose paste is being slowed goes on hearing the room" with scenarios {
@@ -1468,8 +1468,9 @@ table start_of(unfinished: Unfinished) -> Text {
 // With a new connection, it's the seat's pace that slows Ann, and not the connection's.
 test "whatever a player is in the middle of sending, they hear all that the room says" (
   pastes: [(Paste, LineCount); 3],
+  unfinished: Unfinished,
+  is_new_connection: Bool,
 ) with scenarios {
-  (is_new_connection, unfinished) = (each(false, true), each(Unfinished.all))
   with_server(() => {
     rejoin = rejoin_line(start_game()[0])
     var device = "ann", lines = ""
@@ -1494,5 +1495,33 @@ test "whatever a player is in the middle of sending, they hear all that the room
       reply = reply_to(paste) else continue
       expect heard[0].count(reply) == pastes.filter(sent => sent.0 == paste).sum(sent => sent.1)
     }
+  })
+}
+
+test "no part of an overlong line is taken for a command, however it arrives" with scenarios {
+  (size, ending) = (each(509, 510, 1020, 100_000), each("\n", "\r\n"))
+  is_split = each(false, true)
+  with_server(() => {
+    _ = receive("ann")
+    if is_split {
+      expect write_bytes("ann", " ".repeat(size), 200ms).bytes().is_empty()
+    }
+
+    padding = " ".repeat(if is_split { 0 } else { size })
+    expect send("ann", "{padding}quit{ending}help") == "{refused(:line_too_long)}{guide.help}\n"
+  })
+}
+
+test "a connection that's being slowed is closed when its seat is taken back" with scenarios {
+  with_server(() => {
+    rejoin = rejoin_line(start_game()[0])
+    replies = tasks.map(["ann", "phone"], device => {
+      if device == "ann" { return paste_and_listen(device, "dance\n".repeat(1000)) }
+      _ = tasks.sleep(550ms)
+      send(device, rejoin)
+    })
+
+    expect replies[0].ends_with("! You have rejoined from another connection.\n")
+    expect replies[1].contains("ann is back.") and receive("bob") == "ann is back.\n"
   })
 }

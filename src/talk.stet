@@ -28,25 +28,35 @@ fn disconnect(client: ClientId) {
   shared_state.change(Shared, (state, tx) => state.disconnect(edit tx, client))
 }
 
+// The client has been sent its last line.
+data Dismissed {}
+
 pub fn handle_connection(edit connection: listener.Connection) {
   session = Session { client: shared_state.change(Shared, (state, _) => state.connect()) }
   tell(session.client, guide.welcome)
+  run_lines(edit connection, session.client) catch Dismissed(_) {}
+}
+
+fn run_lines(edit connection: listener.Connection, client: ClientId) {
   var allowance = Allowance()
   loop {
-    outbox = shared_state.change(Shared, (state, _) => state.take_outbox(session.client))
-    connection.send(outbox.text)
-    if outbox.is_last { return }
-
-    connection.mark_idle()
-    run_next_line(edit connection, edit allowance, session.client) catch Refusal(reason) {
+    run_next_line(edit connection, edit allowance, client) catch Refusal(reason) {
       reply = "! {reason.message}"
-      if reason == :wrong_key {
-        dismiss(session.client, reply)
-      } else {
-        tell(session.client, reply)
-      }
+      if reason == :wrong_key { dismiss(client, reply) } else { tell(client, reply) }
     }
   }
+}
+
+// Call this before each wait, and end the wait when there's more output. Otherwise the outbox can
+// fill, and a client that reads everything is dropped.
+fn send_outbox(edit connection: listener.Connection, client: ClientId) {
+  outbox = shared_state.change(Shared, (state, _) => state.take_outbox(client))
+  connection.send(outbox.text)
+  if outbox.is_last { fail Dismissed {} }
+}
+
+fn has_output(client: ClientId) -> Bool {
+  shared_state.read(Shared, state => state.has_output(client))
 }
 
 // Every line spends the connection's allowance. One that a room accepts spends its seat's too.
@@ -55,23 +65,29 @@ fn run_next_line(
   edit allowance: Allowance,
   client: ClientId,
 ) {
-  line = read_line(edit connection, client) else return
-  if not when_allowed(edit connection, () => allowance.spend()) { return }
+  line = read_line(edit connection, client)
+  if not when_allowed(edit connection, client, () => allowance.spend()) { return }
 
   :whole(bytes) = line else fail Refusal.line_too_long
   parsed = command.parse(bytes) else return
-  if not when_allowed(edit connection, () => run_command(client, parsed)) { return }
+  if not when_allowed(edit connection, client, () => run_command(client, parsed)) { return }
 
   // A player may only listen. Keepalive drops a dead one.
   if parsed is :join(_, _) | :rejoin(_, _) { connection.idle_timeout = forever }
 }
 
 // Tries `act` until it isn't too soon. Returns false if the task is canceled first.
-fn when_allowed(edit connection: listener.Connection, act: fn() fails TooSoon | Refusal) -> Bool {
+fn when_allowed(
+  edit connection: listener.Connection,
+  client: ClientId,
+  act: fn() fails TooSoon | Refusal,
+) -> Bool {
   loop {
     act() catch TooSoon { delay } {
+      send_outbox(edit connection, client)
       connection.flush()
-      if tasks.sleep(delay) is not :woke { return false }
+      _ = hall.output_signal(client).wait_until(delay, () => has_output(client))
+      if tasks.is_canceled() { return false }
       continue
     }
 
@@ -98,18 +114,26 @@ fn run_command(client: ClientId, parsed: Command) {
 
 type Line = whole(List<u8>) | too_long
 
-// Returns none if there's output to send before a whole line has arrived.
-fn read_line(edit connection: listener.Connection, client: ClientId) -> Line? {
-  bytes = connection.read_line_or(
-    max_line_size,
-    hall.output_signal(client),
-    () => shared_state.read(Shared, state => state.has_output(client)),
-  ) catch :too_long {
-    connection.skip_line()
-    return :too_long
-  }
+fn read_line(edit connection: listener.Connection, client: ClientId) -> Line {
+  var is_too_long = false
+  loop {
+    send_outbox(edit connection, client)
+    connection.mark_idle()
+    line = connection.read_line_or(
+      max_line_size,
+      hall.output_signal(client),
+      () => has_output(client),
+    ) catch :too_long {
+      // `skip_line` would hold up the outbox. One byte is kept, so that the line is still begun.
+      connection.skip(connection.buffered().find_or_end('\n') - 1)
+      is_too_long = true
+      continue
+    }
 
-  :whole(try bytes)
+    if line is some(bytes) {
+      return if is_too_long { :too_long } else { :whole(bytes) }
+    }
+  }
 }
 
 // Replies go through the outbox too, so that they stay in order with the room's news.
