@@ -1525,3 +1525,21 @@ test "a connection that's being slowed is closed when its seat is taken back" wi
     expect replies[1].contains("ann is back.") and receive("bob") == "ann is back.\n"
   })
 }
+
+// The alarms are listed once a second, so the delay puts the limit at each point of that second.
+test "a `hurry` with just over 30 seconds left doesn't make the phase longer" with scenarios {
+  delay = 100ms * each(0..10)
+  with_server(() => {
+    wait(delay)
+    attic = TimedGame()
+    attic.wait_until(140s)
+    close("ed")
+    _ = attic.hurry_at(149.4s, "ann")
+    expect attic.hurry_at(149.9s, "bob").contains("2 of 4. Slow players have 30 seconds more.")
+    attic.wait_until(179s)
+    _ = receive("bob")
+    attic.expect_at(180s, "ann", "Time is up.\nThe promises are made.\n")
+    attic.wait_until(180.3s)
+    expect send("bob", "promise 1-25").ends_with(refused(:wrong_phase))
+  })
+}
