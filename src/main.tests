@@ -1543,3 +1543,23 @@ test "a `hurry` with just over 30 seconds left doesn't make the phase longer" wi
     expect send("bob", "promise 1-25").ends_with(refused(:wrong_phase))
   })
 }
+
+type Jitter = Int where 0 <= it <= 2000
+
+test "a hurried phase ends on time, however close its end, a minute's end and its limit are" (
+  delay: Jitter,
+  cut_off_delay: Jitter,
+  hurry_lead: Jitter,
+) with scenarios {
+  cut_off_time = 118.5s + 1ms * cut_off_delay
+  hurry_time = 149.99s - 1ms * hurry_lead
+  with_server(() => {
+    wait(1ms * delay)
+    attic = TimedGame()
+    attic.wait_until(cut_off_time)
+    close("ed")
+    _ = attic.hurry_at(140s, "ann")
+    expect attic.hurry_at(hurry_time, "bob").contains("Slow players have 30 seconds more.")
+    attic.expect_at(min(max(hurry_time + 30s, cut_off_time + 1m), 180s), "ann", "Time is up.")
+  })
+}

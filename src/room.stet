@@ -265,6 +265,11 @@ fn Room.answer(edit self, client: ClientId, request: RoomCommand, now: Monotonic
 
 // Lists the times at which the room has something to do, unless a request comes first.
 pub fn Room.alarm_times(self) -> List<MonotonicTime> {
+  // The hall reads these ahead of time, so none may wait for an earlier one to ring.
+  claim if @timer is some(running) {
+    result.has(running.limit) and (running.stage == :overtime or result.has(running.end))
+  }
+
   running = @timer else return []
   @members.filter_map(member => member.grace_end) + [running.alarm_time()]
 }
