@@ -10,7 +10,7 @@ None.
 4. Nobody draws more chalk than they hold.
 5. Until the game is over, nobody is told another player's role, chalk or drawing, even by a refusal. While the circle is drawn, nothing that a player is told depends on whether another has drawn, except that the phase ends.
 6. A game has five to eight apprentices, and exactly one is the traitor.
-7. No phase outlasts its time limit, so nobody can hold up a game by going silent or leaving. Nobody can act or speak as someone else.
+7. No phase outlasts its time limit, hurried or not, so nobody can hold up a game by going silent or leaving. Nobody can act or speak as someone else.
 8. When the game is over, each night is shown as it was really drawn, with the chalk that each held. Each gap is traced to just those who promised that spot, or to nobody if nobody did.
 9. No spot loses a promise in the closing seconds of promising, which are the last 20, or the last half of a phase shorter than 40 seconds.
 10. For a minute after a player is cut off, no phase ends early without their move, even if it's hurried or they've rejoined.

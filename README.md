@@ -91,7 +91,7 @@ A game with nobody connected is kept, with its clock running, until the last suc
 
 The proofs cover the rules of a game and of a room. They don't rule out a panic, and don't cover reading a player's line or delivering the answer. That a room passes each move on to its game is only tested.
 
-They cover the times that are set for a phase, but that it really ends on time is only tested. One case is known to be late: a phase that's hurried with just over 30 seconds left, while a player is cut off, can run up to a second past its limit (see REVIEWS.md).
+They cover the times that are set for a phase, and that its end and its limit are among the alarms that its room asks for. That the alarms ring, and it really ends on time, is only tested.
 
 Below, a *request* is any command but `join`, `rejoin`, `quit`, `help` and `rules`. The *board* is what the whole room knows of a game.
 

@@ -271,7 +271,7 @@ pub fn Room.alarm_times(self) -> List<MonotonicTime> {
   }
 
   running = @timer else return []
-  @members.filter_map(member => member.grace_end) + [running.alarm_time()]
+  @members.filter_map(member => member.grace_end) + running.alarm_times()
 }
 
 pub fn Room.ring_alarm_if_due(edit self, now: MonotonicTime) {

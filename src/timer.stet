@@ -38,6 +38,14 @@ pub fn Timer.alarm_time(self) -> MonotonicTime {
   }
 }
 
+// Lists the next alarm and all those after it.
+pub fn Timer.alarm_times(self) -> List<MonotonicTime> {
+  var times: List<MonotonicTime> = [@alarm_time()]
+  if @stage != :overtime { times.push_unique(@end) }
+  times.push_unique(@limit)
+  times
+}
+
 // `grace_end` is the end of a player's own minute, if the phase still needs their move.
 pub fn Timer.time_left(self, grace_end: MonotonicTime?, now: MonotonicTime) -> Duration {
   // Nobody is told of time that the phase can't have.
