@@ -460,6 +460,8 @@ fn Room.attendance(self) -> List<Bool> {
 fn Room.is_in_overtime(self) -> Bool { @timer?.stage == :overtime }
 
 fn Room.advance(edit self) {
+  claim if @game is not none { @members == old @members }
+
   var current = copy (@game else panic("only a game has phases"))
   current.advance()
   @announce_phase(current)
