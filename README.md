@@ -128,7 +128,7 @@ Below, a *request* is any command but `join`, `rejoin`, `quit`, `help` and `rule
 - As voting ends, the people's votes stand and every bot votes. They share one suspect, who has the most points and, among those, the most people's doubts. With no points, they trust everyone. The points come from the public board alone.
 
 **Secrets,** until the game is over
-- The reply or refusal to a player's request doesn't depend on another's role, chalk, drawing or key, or on whether another has drawn. Nor does what they're told of another's speech or public move.
+- The reply or refusal to a player's request doesn't depend on another's role, chalk, drawing or key, or on whether another has drawn. That includes `history`, and the time left in `look`. Nor does what they're told of another's speech or public move.
 - When someone draws, changes a drawing or has one refused, the others are told nothing.
 - Those proofs stop where a request ends the phase. As the next begins, the news and each player's chart and prompt are made from the public board and that player's own secrets alone.
 
@@ -139,7 +139,7 @@ Below, a *request* is any command but `join`, `rejoin`, `quit`, `help` and `rule
 - That a bot's drawing depends on no other's secret, and that the bots' lot and timing give none away. The code that chooses is handed only the public board and, for a drawing, that bot's own role and chalk. The tests play twice with the secrets changed.
 - That nobody waits for a bot, that bots keep no room open and stay for the next game, and that no person can take their names. The referee plays with any number of bots, and works out their promises and votes for itself.
 - That the traitor, the gap, a traitor bot's spot and a tie are chosen at random, that the offered arcs split the circle evenly, and that a latecomer draws the least overlapped spots first.
-- Delivering each line to the right connection, time limits, leaving, floods, the limit of 1,000 kept games, and players who act at the same time. A timekeeper that shares no code with the room checks when each phase ends, and the time left that each player is told, as players come, go and hurry.
+- Delivering each line to the right connection, time limits, leaving, floods, hearing the room while one's own lines are slowed, the limit of 1,000 kept games, and players who act at the same time. A timekeeper that shares no code with the room checks when each phase ends, and the time left that each player is told, as players come, go and hurry.
 
 ## What's checked as it runs
 
