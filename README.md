@@ -87,6 +87,16 @@ If the game ends while you're away, your `rejoin` is refused. As long as anyone 
 
 A game with nobody connected is kept, with its clock running, until the last such minute is up or the game ends. The server keeps 1,000 such games at most, and any further one closes at once.
 
+## Known limits
+
+- The reveal may say that a traitor bot ran out of chalk, when it skipped a spot on purpose and spent its last piece on a shared one.
+- A player who rejoins isn't shown the spots that have been picked for examining so far.
+- A cut-off player's minute carries into the room's next game, if they rejoin and it starts before the minute is up.
+- A player who keeps dropping and rejoining gets a new minute each time, and so can hold a hurried phase to its limit.
+- One player can hurry a table while the others are briefly cut off, since only those who are connected count.
+- A stranger can fill the 1,000 kept games, and then any other game closes as soon as nobody is connected to it.
+- With phases of between 20 and 21 seconds, the warning can be a second late.
+
 ## What's proved
 
 The proofs cover the rules of a game and of a room. They don't rule out a panic, and don't cover reading a player's line or delivering the answer. That a room passes each move on to its game is only tested.
