@@ -1,4 +1,5 @@
 import tasks
+import ./seat_key { key_in }
 
 const five: List<Name> = ["ann", "bob", "cy", "di", "ed"]
 
@@ -17,7 +18,7 @@ fn Hall.abandon_game(edit self, edit tx: Tx, number: Int) -> Text {
   clients = @start_game(edit tx, number)
   heard = @take_outbox(clients[0]).text
   for client in clients { @disconnect(edit tx, client) }
-  heard.cut_text("`rejoin {room_name(number)} ").1?.cut('`').0 else panic("no key")
+  key_in(heard, room_name(number)) else panic("no key")
 }
 
 test "a thousand games are kept with nobody connected, and any further one closes at once" {

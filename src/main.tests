@@ -3,6 +3,7 @@ import tasks
 import server/scenarios { checkpoint, close, send_sigterm, wait, write_bytes, write_bytes_until }
 import ./guide
 import ./refusal { Refusal }
+import ./seat_key { key_in }
 
 fn with_server(scenario: fn()) {
   scenarios.run(main, settings: ["--listen", "127.0.0.1:8090"], scenario)
@@ -215,9 +216,7 @@ test "a game in which nobody moves still ends" with scenarios {
   })
 }
 
-fn rejoin_line(heard: Str) -> Text {
-  heard.split('`').first_where(part => part.starts_with("rejoin attic ")) else panic("no key")
-}
+fn rejoin_line(heard: Str) -> Text { "rejoin attic {key_in(heard, "attic") else panic("no key")}" }
 
 // Returns what that answer to `look` should be later, if nothing has changed but the time.
 fn with_seconds_left(look: Str, seconds: Int) -> Text {
@@ -872,7 +871,7 @@ test "however players come and go, a hurried phase ends just when the rules say"
 fn deal_keys(room_name: Str, connections: [Text]) -> List<Text> {
   started = send(connections[0], "start")
   heard = [started] + connections[1..].map(connection => receive(connection))
-  heard.map(text => text.cut_text("`rejoin {room_name} ").1?.cut('`').0 else panic("no key"))
+  heard.map(text => key_in(text, room_name) else panic("no key"))
 }
 
 // The five start a game in the attic, one in the cellar, and then a second in the attic. Their

@@ -7,6 +7,7 @@ import tasks
 import ./board { Phase }
 import ./circle { Arc }
 import ./dice { LoadedDice }
+import ./seat_key { key_in }
 
 const names: List<Name> = ["ann", "bob", "cy", "di", "ed"]
 
@@ -417,8 +418,7 @@ test "a promise is news, and undoes `ready`, just when it changes who has which 
 
 // Returns the keys in the letters, in the order of the seats.
 fn Room.take_keys(edit self) -> List<Text> {
-  @take_letters()
-    .filter_map(letter => Text(try letter.text.cut_text("`rejoin attic ").1?.cut('`').0))
+  @take_letters().filter_map(letter => key_in(letter.text, "attic"))
 }
 
 test "during a game, a key takes a seat just if this game dealt it for that seat" (
