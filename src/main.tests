@@ -98,12 +98,49 @@ fn with_the_rest(replies: [Text]) -> List<Text> {
 
 fn all_send(line: Str) -> List<Text> { with_the_rest(five.map(name => send(name, line))) }
 
-// Returns what each of the five has heard, from joining on.
-fn start_game() -> List<Text> {
-  joined = five.map(name => send(name, "join attic {name}"))
-  started = all_send("start")
-  List.filled_by(five.size, seat => joined[seat] + started[seat])
+// A game, whose times count from the start of its first phase. The lists have an item for each
+// person.
+data TimedGame {
+  room_name: Text,
+  connections: List<Text>,
+  began_ms: Int = 0,
+  heard: List<Text>,  // all that they had been sent once the game began
 }
+
+// The people join the room, and the first of them starts a game. Each one's connection has their
+// name, after `prefix`.
+fn start_game(
+  people: [Text] = five,
+  bot_count: Int = 0,
+  room_name: Str = "attic",
+  prefix: Str = "",
+) -> TimedGame {
+  connections = people.map(name => "{prefix}{name}")
+  heard = people.map(name => send("{prefix}{name}", "join {room_name} {name}"))
+  var game = TimedGame { room_name, connections, heard }
+  if bot_count > 0 { game.heard[0] += send(connections[0], "bots {bot_count}") }
+  game.type_start()
+  game
+}
+
+fn TimedGame.type_start(edit self) {
+  @began_ms = checkpoint().at
+  for seat, connection in @connections {
+    @heard[seat] += if seat == 0 { send(connection, "start") } else { receive(connection) }
+  }
+}
+
+// The same people play again, once this game is over.
+fn TimedGame.start_next_game(edit self) {
+  @heard = @heard.map(_ => Text(""))
+  @type_start()
+}
+
+fn TimedGame.keys(self) -> List<Text> {
+  @heard.map(text => key_in(text, @room_name) else panic("there's no key"))
+}
+
+fn TimedGame.rejoin_line(self, seat: Int) -> Text { "rejoin {@room_name} {@keys()[seat]}" }
 
 test "a game needs five, has one traitor, and shuts the door" with scenarios {
   with_server(() => {
@@ -111,9 +148,10 @@ test "a game needs five, has one traitor, and shuts the door" with scenarios {
     expect send("zed", "start") == refused(:too_few)
     expect send("zed", "ready") == refused(:no_game)
 
-    heard = start_game()
+    heard = start_game().heard
     expect heard.count(text => text.contains("You are the TRAITOR")) == 1
     expect heard.count(text => text.contains("You are LOYAL")) == 4
+    expect send("bob", "start") == refused(:game_going_on)
     expect send("flo", "join attic flo").ends_with(refused(:game_going_on))
   })
 }
@@ -216,8 +254,6 @@ test "a game in which nobody moves still ends" with scenarios {
   })
 }
 
-fn rejoin_line(heard: Str) -> Text { "rejoin attic {key_in(heard, "attic") else panic("no key")}" }
-
 // Returns what that answer to `look` should be later, if nothing has changed but the time.
 fn with_seconds_left(look: Str, seconds: Int) -> Text {
   (earlier, later) = look.cut_text(" seconds left.")
@@ -226,7 +262,7 @@ fn with_seconds_left(look: Str, seconds: Int) -> Text {
 
 test "only a player's key takes back their seat" with scenarios {
   with_server(() => {
-    heard = start_game()
+    attic = start_game()
     before = send("bob", "look")
     close("bob")
 
@@ -234,22 +270,22 @@ test "only a player's key takes back their seat" with scenarios {
     guess = write_bytes("thief", "rejoin attic {"0".repeat(32)}\n", 1s)
     expect guess.bytes() == refused(:wrong_key).bytes and guess.is_closed()
 
-    expect send("phone", rejoin_line(heard[1])).ends_with("bob is back.\n{before}")
+    expect send("phone", attic.rejoin_line(1)).ends_with("bob is back.\n{before}")
     expect receive("ann") == "bob is cut off, and has a minute to rejoin.\nbob is back.\n"
-    expect send("ann", rejoin_line(heard[1])) == refused(:in_a_room)
+    expect send("ann", attic.rejoin_line(1)) == refused(:in_a_room)
   })
 }
 
 test "each player has a key of their own, which nobody else is told" with scenarios {
   with_server(() => {
-    heard = start_game()
-    keys = heard.map(text => Text(rejoin_line(text).trim_prefix("rejoin attic ")))
+    attic = start_game()
+    keys = attic.keys()
     close("bob")
-    _ = send("phone", rejoin_line(heard[1]))
-    later = send("ann", "look") + send("ann", "history")
+    _ = send("phone", attic.rejoin_line(1))
+    later = send("ann", "start") + send("ann", "look") + send("ann", "history")
     for key in keys {
       expect key.size == 32
-      expect heard.count(text => text.contains(key)) == 1 and not later.contains(key)
+      expect attic.heard.count(text => text.contains(key)) == 1 and not later.contains(key)
     }
 
     // A key is good only whole, and only in its own room.
@@ -262,7 +298,7 @@ test "each player has a key of their own, which nobody else is told" with scenar
 
 test "when several rejoin one seat at once, one connection keeps it" with scenarios {
   with_server(() => {
-    line = rejoin_line(start_game()[1])
+    line = start_game().rejoin_line(1)
     devices = ["phone", "laptop", "tablet"]
     replies = simulate(only: [], () => tasks.map(devices, device => send(device, line)))
     expect receive("bob").ends_with("! You have rejoined from another connection.\n")
@@ -276,7 +312,7 @@ test "when several rejoin one seat at once, one connection keeps it" with scenar
 
 test "a player who has rejoined may stay silent, like any other" with scenarios {
   with_server(() => {
-    _ = send("phone", rejoin_line(start_game()[1]))
+    _ = send("phone", start_game().rejoin_line(1))
     wait(11m)
     _ = receive("phone")
     expect send("phone", "history").contains("-- Night 1 --")
@@ -300,7 +336,7 @@ test "after a time limit, a phase that waits only for those who left is skipped"
 
 test "a room closes when its last player quits" with scenarios {
   with_server(() => {
-    line = rejoin_line(start_game()[0])
+    line = start_game().rejoin_line(0)
     for name in five { _ = send(name, "quit") }
     wait(1s)
     expect send("phone", line).ends_with(refused(:wrong_key))
@@ -337,7 +373,7 @@ test "a player who stops reading holds nobody up, and is dropped" with scenarios
 
 test "a player can't knock the others off by rejoining for a fresh burst" with scenarios {
   with_server(() => {
-    line = rejoin_line(start_game()[4])
+    line = start_game().rejoin_line(4)
     burst = "say {"x".repeat(500)}\n".repeat(49)
 
     // Ann doesn't read for these few seconds.
@@ -376,7 +412,8 @@ test "however a player connects, the room hears from them at no more than the pa
     began = checkpoint().at
     var device = "hal", heard_count = 0
     _ = send(device, "join attic hal")
-    rejoin = if is_in_game { rejoin_line(send(device, "start")) } else { "rejoin attic x" }
+    key = key_in(if is_in_game { send(device, "start") } else { "" }, "attic")
+    expect (key is not none) == is_in_game
     _ = receive("ann")
 
     for index, visit in visits {
@@ -385,7 +422,7 @@ test "however a player connects, the room hears from them at no more than the pa
       var lines: Text = match arrival {
         :stay => ""
         :join => "join attic hal\n"
-        :rejoin => "{rejoin}\n"
+        :rejoin => "rejoin attic {key else "x"}\n"
       }
 
       // In a lobby, nothing but talk is heard.
@@ -410,7 +447,7 @@ test "however a player connects, the room hears from them at no more than the pa
 
 test "rejoining too soon is delayed and not refused, and slows nobody else" with scenarios {
   with_server(() => {
-    line = "{rejoin_line(start_game()[4])}\n"
+    line = "{start_game().rejoin_line(4)}\n"
     _ = write_bytes("ed", "say x\n".repeat(50), 1ms)
     _ = simulate(only: [], () => tasks.map_index(5, i => write_bytes("device{i}", line, 1ms)))
     wait(1s)
@@ -421,18 +458,18 @@ test "rejoining too soon is delayed and not refused, and slows nobody else" with
 
 test "`look` doesn't say that the game is waiting for someone who has left" with scenarios {
   with_server(() => {
-    heard = start_game()
+    attic = start_game()
     _ = send("bob", "quit")
     _ = receive("ann")
     expect send("ann", "look").ends_with("Waiting for ann, cy, di, ed.\n")
-    expect send("phone", rejoin_line(heard[1])).ends_with("Waiting for ann, bob, cy, di, ed.\n")
+    expect send("phone", attic.rejoin_line(1)).ends_with("Waiting for ann, bob, cy, di, ed.\n")
   })
 }
 
 test "nobody is told that another has drawn, in the news, in `look` or on rejoining"
     with scenarios {
   with_server(() => {
-    line = rejoin_line(start_game()[1])
+    line = start_game().rejoin_line(1)
     _ = all_send("ready")
     before = send("bob", "look")
     expect send("ann", "draw none").starts_with("In secret, you draw none,")
@@ -445,17 +482,6 @@ test "nobody is told that another has drawn, in the news, in `look` or on rejoin
     for name in ["phone", "cy", "di"] { expect not send(name, "draw none").contains("SPIRIT") }
     expect send("ed", "draw none").contains("THE SPIRIT GETS IN")
   })
-}
-
-// A game in the attic, whose times count from the start of its first phase.
-data TimedGame { began_ms: Int, rejoin_lines: List<Text> }
-
-fn TimedGame.new() -> TimedGame {
-  for name in five { _ = send(name, "join attic {name}") }
-  began_ms = checkpoint().at
-  started = send("ann", "start")
-  heard = [started] + five[1..].map(name => receive(name))
-  TimedGame { began_ms, rejoin_lines: heard.map(text => rejoin_line(text)) }
 }
 
 fn TimedGame.elapsed(self) -> Duration { Duration.from_ms(checkpoint().at - @began_ms) }
@@ -477,7 +503,7 @@ fn TimedGame.expect_at(self, time: Duration, connection: Str, words: Str) {
 
 test "a phase ends at its time limit, and not a moment later" with scenarios {
   with_server(() => {
-    attic = TimedGame()
+    attic = start_game()
     attic.expect_at(160s, "ann", "Hurry!")
     attic.expect_at(180s, "ann", "Night 1: drawing")
   })
@@ -492,7 +518,7 @@ test "phases end on time, however long they are and whenever the game begins" (
   phase_time = 2s + Duration.from_ms(extra)
   with_phase_time(phase_time, () => {
     wait(Duration.from_ms(delay))
-    attic = TimedGame()
+    attic = start_game()
     for index, phase in ["drawing", "examining", "voting"] {
       attic.expect_at(phase_time * (index + 1), "ann", "Night 1: {phase}")
     }
@@ -502,7 +528,7 @@ test "phases end on time, however long they are and whenever the game begins" (
 test "phases of under a second end on time too" with scenarios {
   phase_time = each(10ms, 100ms, 900ms)
   with_phase_time(phase_time, () => {
-    attic = TimedGame()
+    attic = start_game()
 
     // Five nights have 18 phases at most.
     wait(max(phase_time * 18 - attic.elapsed(), 0s))
@@ -520,7 +546,7 @@ fn catch_up() {
 
 test "in the last 20 seconds of promising, a promise may only grow" with scenarios {
   with_server(() => {
-    attic = TimedGame()
+    attic = start_game()
     _ = send("ann", "promise 1-6")
     catch_up()
     attic.wait_until(158s)
@@ -543,7 +569,7 @@ test "in the last 20 seconds of promising, a promise may only grow" with scenari
 
 test "in the last half of a short phase, a promise may only grow" with scenarios {
   with_phase_time(10s, () => {
-    attic = TimedGame()
+    attic = start_game()
     _ = send("ann", "promise 24-3")
     attic.wait_until(4s)
     expect send("ann", "promise 25-3").starts_with("ann promises 25-3.")
@@ -570,7 +596,7 @@ const all_but_bob: List<Text> = ["ann", "cy", "di", "ed"]
 
 // Bob is cut off at 10 s, and the others are ready at 15 s.
 fn game_without_bob() -> TimedGame {
-  attic = TimedGame()
+  attic = start_game()
   attic.wait_until(10s)
   close("bob")
   expect receive("ann") == "bob is cut off, and has a minute to rejoin.\n"
@@ -588,7 +614,7 @@ test "a player who is cut off is waited for, but only for a minute" with scenari
       expect send(name, "draw none").contains("SPIRIT") == (name == "ed")
     }
 
-    expect send("phone", attic.rejoin_lines[1]).ends_with("Waiting for ann, bob, cy, di, ed.\n")
+    expect send("phone", attic.rejoin_line(1)).ends_with("Waiting for ann, bob, cy, di, ed.\n")
   })
 }
 
@@ -597,7 +623,7 @@ test "a player who rejoins is waited for until they move or time is up" with sce
   with_server(() => {
     attic = game_without_bob()
     attic.wait_until(50s)
-    expect send("phone", attic.rejoin_lines[1]).ends_with("Waiting for bob.\n")
+    expect send("phone", attic.rejoin_line(1)).ends_with("Waiting for bob.\n")
     if does_move {
       attic.wait_until(100s)
       expect receive("ann") == "bob is back.\n"
@@ -610,7 +636,7 @@ test "a player who rejoins is waited for until they move or time is up" with sce
 
 test "nobody waits for a player who quits" with scenarios {
   with_server(() => {
-    attic = TimedGame()
+    attic = start_game()
     attic.wait_until(10s)
     expect send("bob", "quit") == "Goodbye.\n"
     expect receive("ann") == "bob leaves.\n"
@@ -624,7 +650,7 @@ test "nobody waits for a player who quits" with scenarios {
 test "nobody waits for a player who rejoins and then quits" with scenarios {
   with_server(() => {
     attic = game_without_bob()
-    _ = send("phone", attic.rejoin_lines[1])
+    _ = send("phone", attic.rejoin_line(1))
     _ = send("phone", "quit")
     expect receive("ann").contains("bob leaves.\nThe promises are made.\n")
   })
@@ -632,7 +658,7 @@ test "nobody waits for a player who rejoins and then quits" with scenarios {
 
 test "the minute runs on into the next phase, and doesn't extend this one" with scenarios {
   with_server(() => {
-    attic = TimedGame()
+    attic = start_game()
     for name in all_but_bob { _ = send(name, "ready") }
     attic.wait_until(150s)
     close("bob")
@@ -654,7 +680,7 @@ test "when four are cut off, the fifth can't play on without them" with scenario
 test "a game in which all are cut off is kept for a minute" with scenarios {
   is_ann_in_time = each(true, false)
   with_server(() => {
-    attic = TimedGame()
+    attic = start_game()
     _ = send("ann", "promise 24-7")
     before = send("ann", "look")
     attic.wait_until(10s)
@@ -663,7 +689,7 @@ test "a game in which all are cut off is kept for a minute" with scenarios {
     attic.wait_until(59s)
     expect send("zed", "join attic zed").ends_with(refused(:game_going_on))
     attic.wait_until(if is_ann_in_time { 60.5s } else { 75s })
-    reply = send("phone", attic.rejoin_lines[0])
+    reply = send("phone", attic.rejoin_line(0))
     if is_ann_in_time {
       expect reply.ends_with("ann is back.\n{with_seconds_left(before, 119)}")
     } else {
@@ -676,10 +702,10 @@ test "a game in which all are cut off is kept for a minute" with scenarios {
 test "a game with nobody connected plays on by its clock, and its end closes the room"
     with scenarios {
   with_phase_time(2s, () => {
-    attic = TimedGame()
+    attic = start_game()
     for name in five { close(name) }
     attic.wait_until(9s)
-    expect send("phone", attic.rejoin_lines[0]).contains("Night 2: promising")
+    expect send("phone", attic.rejoin_line(0)).contains("Night 2: promising")
     close("phone")
 
     attic.wait_until(37s)  // Five nights have 18 phases at most.
@@ -800,7 +826,7 @@ fn TimedGame.take_step(self, edit time: Duration) {
 // so that none ties with an alarm.
 fn check_turns(turns: [Turn]) {
   with_phase_time(150s, () => {
-    attic = TimedGame()
+    attic = start_game()
     var keeper = Timekeeper { phase_time: 150s, deadline: 150s }, time = step_time * 3
     for (pause, event, is_chosen) in turns {
       time += 30s * pause
@@ -823,7 +849,7 @@ fn check_turns(turns: [Turn]) {
             keeper.has_moved[seat] = true
           }
           :rejoin => {
-            reply = send(name, attic.rejoin_lines[seat])
+            reply = send(name, attic.rejoin_line(seat))
             expect reply.ends_with(refused(:wrong_key)) == keeper.is_closed()
             if keeper.is_closed() { return }
             keeper.seats[seat] = :connected
@@ -867,29 +893,17 @@ test "however players come and go, a hurried phase ends just when the rules say"
   check_turns(opening + [(each(0, 1), :rejoin, is_back)] + turns)
 }
 
-// Starts a game, and returns the key that each connection is told.
-fn deal_keys(room_name: Str, connections: [Text]) -> List<Text> {
-  started = send(connections[0], "start")
-  heard = [started] + connections[1..].map(connection => receive(connection))
-  heard.map(text => key_in(text, room_name) else panic("no key"))
-}
-
 // The five start a game in the attic, one in the cellar, and then a second in the attic. Their
 // connections' names begin with `prefix`.
 fn keys_of_three_games(prefix: Str) -> List<Text> {
-  var keys = List<Text>()
-  for room_name in ["attic", "cellar"] {
-    connections = five.map(name => "{prefix}{room_name}{name}")
-    for seat, name in five { _ = send(connections[seat], "join {room_name} {name}") }
-    keys += deal_keys(room_name, connections)
-  }
-
-  in_attic = five.map(name => "{prefix}attic{name}")
+  var attic = start_game(prefix: "{prefix}attic")
+  keys = attic.keys() + start_game(room_name: "cellar", prefix: "{prefix}cellar").keys()
   for line in plain_moves + plain_moves + plain_moves[..2] {
-    for connection in in_attic { _ = send(connection, line) }
+    for connection in attic.connections { _ = send(connection, line) }
   }
 
-  keys + deal_keys("attic", in_attic)
+  attic.start_next_game()
+  keys + attic.keys()
 }
 
 test "each game has new keys, which a restart doesn't repeat, and the old ones are wrong"
@@ -990,16 +1004,9 @@ test "when people join and ask for bots at once, all the people get in" with sce
   })
 }
 
-// Ann plays with four bots.
-fn game_with_bots() -> TimedGame {
-  _ = send("ann", "join attic ann\nbots 4")
-  began_ms = checkpoint().at
-  TimedGame { began_ms, rejoin_lines: [rejoin_line(send("ann", "start"))] }
-}
-
 test "nobody waits for a bot, and a vote can name one" with scenarios {
   with_server(() => {
-    _ = game_with_bots()
+    _ = start_game(["ann"], bot_count: 4)
     expect send("ann", "look").ends_with("Waiting for ann.\n")
     expect send("ann", "ready").starts_with("ann is ready.\nThe promises are made.\n")
     expect send("ann", "draw none").contains("THE SPIRIT GETS IN")
@@ -1011,12 +1018,12 @@ test "nobody waits for a bot, and a vote can name one" with scenarios {
 
 test "bots wait for a person who is cut off" with scenarios {
   with_server(() => {
-    attic = game_with_bots()
+    attic = start_game(["ann"], bot_count: 4)
     before = send("ann", "look")
     attic.wait_until(10s)
     close("ann")
     attic.wait_until(60.5s)
-    expect send("phone", attic.rejoin_lines[0])
+    expect send("phone", attic.rejoin_line(0))
       .ends_with("ann is back.\n{with_seconds_left(before, 119)}")
   })
 }
@@ -1024,7 +1031,7 @@ test "bots wait for a person who is cut off" with scenarios {
 test "bots don't keep a room open" with scenarios {
   has_quit = each(true, false)
   with_server(() => {
-    attic = game_with_bots()
+    attic = start_game(["ann"], bot_count: 4)
     attic.wait_until(10s)
     if has_quit {
       _ = send("ann", "quit")
@@ -1033,7 +1040,7 @@ test "bots don't keep a room open" with scenarios {
       attic.wait_until(75s)
     }
 
-    expect send("phone", attic.rejoin_lines[0]).ends_with(refused(:wrong_key))
+    expect send("phone", attic.rejoin_line(0)).ends_with(refused(:wrong_key))
     expect send("zed", "join attic zed").contains("zed joins. Here: zed. ")
   })
 }
@@ -1054,7 +1061,7 @@ fn TimedGame.hurry_at(self, time: Duration, name: Str) -> Text { @send_at(time, 
 
 // All but Ed are ready, and Ann and Bob have typed `hurry` by 30 s.
 fn game_with_two_hurries() -> TimedGame {
-  attic = TimedGame()
+  attic = start_game()
   for name in all_but_ed { _ = send(name, "ready") }
   expect attic.hurry_at(20s, "ann") == hurry_news("ann", "1 of 5")
   expect attic.hurry_at(25s, "ann") == hurry_news("ann", "1 of 5")
@@ -1078,7 +1085,7 @@ test "a `hurry` is counted only while its player is connected" with scenarios {
     attic = game_with_two_hurries()
     close("bob")
     expect attic.hurry_at(35s, "ann") == hurry_news("ann", "1 of 4")
-    _ = send("phone", attic.rejoin_lines[1])
+    _ = send("phone", attic.rejoin_line(1))
     expect attic.hurry_at(40s, "ann") == hurry_news("ann", "2 of 5")
   })
 }
@@ -1103,7 +1110,7 @@ test "`hurry` is refused outside a game, and `hurry up` at any time" with scenar
 test "`hurry` is refused in the last 30 seconds, which may be the whole phase" with scenarios {
   (phase_time, time) = each((3m, 150.01s), (3m, 170s), (31s, 2s), (30s, 2s), (10s, 2s))
   with_phase_time(phase_time, () => {
-    attic = TimedGame()
+    attic = start_game()
     expect attic.hurry_at(time, "ann") == refused(:late_hurry)
     expect not receive("bob").contains("wants to hurry")
     attic.expect_at(phase_time, "ann", "Night 1: drawing")
@@ -1154,7 +1161,7 @@ test "a hurried phase ends sooner if everyone moves, and the next has its whole 
 test "a changed promise doesn't undo a `hurry`, and the closing seconds come sooner"
     with scenarios {
   with_server(() => {
-    attic = TimedGame()
+    attic = start_game()
     _ = send("cy", "promise 1-5")
     _ = attic.hurry_at(9s, "ann")
     _ = attic.hurry_at(10s, "bob")
@@ -1179,9 +1186,7 @@ fn TimedGame.begin_phase(edit self, name: Str, line: Str) {
 
 test "bots don't count toward a `hurry`, and vote as the hurried vote ends" with scenarios {
   with_server(() => {
-    _ = send("bob", "join attic bob")
-    _ = send("ann", "join attic ann\nbots 3\nstart")
-    var attic = TimedGame { began_ms: 0, rejoin_lines: [] }
+    var attic = start_game(["bob", "ann"], bot_count: 3)
     for line in plain_moves[..3] {
       _ = send("bob", line)
       attic.begin_phase("ann", line)
@@ -1198,7 +1203,7 @@ test "bots don't count toward a `hurry`, and vote as the hurried vote ends" with
 
 test "whoever sits out counts toward a `hurry`, and whoever quit doesn't" with scenarios {
   with_server(() => {
-    var attic = TimedGame()
+    var attic = start_game()
     _ = send("ed", "quit")
     for line in plain_moves[..3] + ["trust all but di"] {
       for name in ["bob", "cy", "di"] { _ = send(name, line) }
@@ -1220,7 +1225,7 @@ test "the third `hurry` shortens the examination only if it comes in time" with 
     (155s, refused(:late_hurry), 180s),
   )
   with_server(() => {
-    var attic = TimedGame()
+    var attic = start_game()
     for line in plain_moves[..2] {
       for name in five[1..] { _ = send(name, line) }
       attic.begin_phase("ann", line)
@@ -1254,7 +1259,7 @@ test "the minute holds a hurried phase until its player moves or quits, even onc
     attic.wait_until(45s)
     close("ed")
     attic.wait_until(80s)
-    expect send("phone", attic.rejoin_lines[4]).ends_with("Waiting for ed.\n")
+    expect send("phone", attic.rejoin_line(4)).ends_with("Waiting for ed.\n")
 
     // Ed's next move may end the phase, so no spot can be given up.
     expect send("di", "promise 1-24").ends_with(refused(:late_shrink))
@@ -1290,7 +1295,7 @@ test "leaving doesn't hurry a phase, but the next `hurry` counts again" with sce
 
 test "when everyone types `hurry` at once, the phase is hurried once" with scenarios {
   with_server(() => {
-    attic = TimedGame()
+    attic = start_game()
     replies = simulate(only: [], () => tasks.map(five, name => send(name, "hurry")))
     heard = with_the_rest(replies)
     expect heard.all(text => text.count("wants to hurry") == 3 and text.count("Slow players") == 1)
@@ -1334,8 +1339,8 @@ fn reveal_in(heard: Str) -> Text {
 
 test "a player who is cut off as the game ends learns from `history` who won" with scenarios {
   with_server(() => {
-    heard = start_game()
-    traitor = heard.find_where(text => text.contains("the TRAITOR")) else panic("no traitor")
+    attic = start_game()
+    traitor = attic.heard.find_where(text => text.contains("the TRAITOR")) else panic("no traitor")
     for line in plain_moves + plain_moves + ["ready"] { _ = all_send(line) }
     for name in five[1..] { _ = send(name, "draw none") }
     close("bob")
@@ -1343,7 +1348,7 @@ test "a player who is cut off as the game ends learns from `history` who won" wi
     expect revealed.count("-- Night ") == 3
     expect revealed.ends_with("The traitor was {five[traitor]}.")
 
-    expect send("phone", rejoin_line(heard[1])).ends_with(refused(:wrong_key))
+    expect send("phone", attic.rejoin_line(1)).ends_with(refused(:wrong_key))
     expect ["`join`", "`history`"].all(word => refused(:wrong_key).contains(word))
     for name in ["bob", "flo"] {
       _ = send(name, "join attic {name}")
@@ -1376,12 +1381,12 @@ fn TimedGame.hurry_without_ed(self, time: Duration) {
 
 test "`rejoin` and `look` say that the phase was hurried, and how long is left" with scenarios {
   with_server(() => {
-    attic = TimedGame()
+    attic = start_game()
     for name in all_but_ed { _ = write_bytes(name, "ready\n", 1ms) }
     attic.hurry_without_ed(2s)
     expect attic.send_at(11.5s, "ann", "look").contains(time_left(20, is_hurried: true))
     expect attic.send_at(40s, "ann", "look").contains(time_left(0, is_hurried: true))
-    back = attic.send_at(54.5s, "phone", attic.rejoin_lines[4])
+    back = attic.send_at(54.5s, "phone", attic.rejoin_line(4))
     expect back.contains(time_left(6, is_hurried: true))
     attic.expect_at(61s, "ann", "Night 1: drawing")
     expect attic.send_at(61s + 99.5s, "ann", "look").contains(time_left(80, is_hurried: false))
@@ -1391,7 +1396,7 @@ test "`rejoin` and `look` say that the phase was hurried, and how long is left" 
 test "the time left doesn't show whether a player who is cut off has drawn" with scenarios {
   has_ed_drawn = each(true, false)
   with_server(() => {
-    var attic = TimedGame()
+    var attic = start_game()
     for name in five[1..] { _ = send(name, "ready") }
     attic.begin_phase("ann", "ready")
     before = attic.send_at(500ms, "cy", "look")
@@ -1406,14 +1411,14 @@ test "the time left doesn't show whether a player who is cut off has drawn" with
 
 test "a player's own minute doesn't count while they sit out" with scenarios {
   with_server(() => {
-    var attic = TimedGame()
+    var attic = start_game()
     for line in plain_moves[..3] + ["trust all but ed"] {
       for name in five[1..] { _ = send(name, line) }
       attic.begin_phase("ann", line)
     }
 
     attic.hurry_without_ed(2s)
-    back = attic.send_at(11.5s, "phone", attic.rejoin_lines[4])
+    back = attic.send_at(11.5s, "phone", attic.rejoin_line(4))
     expect back.contains("You sit out") and back.contains(time_left(20, is_hurried: true))
   })
 }
@@ -1471,7 +1476,7 @@ test "whatever a player is in the middle of sending, they hear all that the room
   is_new_connection: Bool,
 ) with scenarios {
   with_server(() => {
-    rejoin = rejoin_line(start_game()[0])
+    rejoin = start_game().rejoin_line(0)
     var device = "ann", lines = ""
     if is_new_connection {
       _ = write_bytes("ann", "look\n".repeat(50), 1ms)
@@ -1513,7 +1518,7 @@ test "no part of an overlong line is taken for a command, however it arrives" wi
 
 test "a connection that's being slowed is closed when its seat is taken back" with scenarios {
   with_server(() => {
-    rejoin = rejoin_line(start_game()[0])
+    rejoin = start_game().rejoin_line(0)
     replies = tasks.map(["ann", "phone"], device => {
       if device == "ann" { return paste_and_listen(device, "dance\n".repeat(1000)) }
       _ = tasks.sleep(550ms)
@@ -1530,7 +1535,7 @@ test "a `hurry` with just over 30 seconds left doesn't make the phase longer" wi
   delay = 100ms * each(0..10)
   with_server(() => {
     wait(delay)
-    attic = TimedGame()
+    attic = start_game()
     attic.wait_until(140s)
     close("ed")
     _ = attic.hurry_at(149.4s, "ann")
@@ -1554,7 +1559,7 @@ test "a hurried phase ends on time, however close its end, a minute's end and it
   hurry_time = 149.99s - 1ms * hurry_lead
   with_server(() => {
     wait(1ms * delay)
-    attic = TimedGame()
+    attic = start_game()
     attic.wait_until(cut_off_time)
     close("ed")
     _ = attic.hurry_at(140s, "ann")
