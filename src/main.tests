@@ -2,26 +2,11 @@
 import tasks
 import server/scenarios { checkpoint, close, send_sigterm, wait, write_bytes, write_bytes_until }
 import ./guide
-import ./refusal { Refusal }
+import ./scenes/helpers {
+  TimedGame, all_send, catch_up, five, hurried_news, hurry_news, plain_moves, receive, refused,
+  send, start_game, time_left, with_phase_time, with_seconds_left, with_server, with_the_rest,
+}
 import ./seat_key { key_in }
-
-fn with_server(scenario: fn()) {
-  scenarios.run(main, settings: ["--listen", "127.0.0.1:8090"], scenario)
-}
-
-fn with_phase_time(phase_time: Duration, scenario: fn()) {
-  settings: List<Text> = ["--listen", "127.0.0.1:8090", "--phase-time", "{phase_time.ms()}ms"]
-  scenarios.run(main, settings: settings.map(word => word[..]), scenario)
-}
-
-// Sends a line on the named connection, and returns all that has arrived since it was last read.
-fn send(connection: Str, line: Str) -> Text {
-  write_bytes(connection, "{line}\n", 200ms).bytes().utf8_lossy()
-}
-
-fn receive(connection: Str) -> Text { write_bytes(connection, "", 200ms).bytes().utf8_lossy() }
-
-fn refused(reason: Refusal) -> Text { "! {reason.message}\n" }
 
 test "players in a room hear each other, and nobody else does" with scenarios {
   with_server(() => {
@@ -88,59 +73,6 @@ test "a shutdown tells the players, and doesn't wait for them" with scenarios {
     expect receive("ann") == "! The server is shutting down.\n"
   })
 }
-
-const five: List<Text> = ["ann", "bob", "cy", "di", "ed"]
-
-// Adds what each of the five has heard since their own reply.
-fn with_the_rest(replies: [Text]) -> List<Text> {
-  List.filled_by(five.size, seat => replies[seat] + receive(five[seat]))
-}
-
-fn all_send(line: Str) -> List<Text> { with_the_rest(five.map(name => send(name, line))) }
-
-// A game, whose times count from the start of its first phase. The lists have an item for each
-// person.
-data TimedGame {
-  room_name: Text,
-  connections: List<Text>,
-  began_ms: Int = 0,
-  heard: List<Text>,  // all that they had been sent once the game began
-}
-
-// The people join the room, and the first of them starts a game. Each one's connection has their
-// name, after `prefix`.
-fn start_game(
-  people: [Text] = five,
-  bot_count: Int = 0,
-  room_name: Str = "attic",
-  prefix: Str = "",
-) -> TimedGame {
-  connections = people.map(name => "{prefix}{name}")
-  heard = people.map(name => send("{prefix}{name}", "join {room_name} {name}"))
-  var game = TimedGame { room_name, connections, heard }
-  if bot_count > 0 { game.heard[0] += send(connections[0], "bots {bot_count}") }
-  game.type_start()
-  game
-}
-
-fn TimedGame.type_start(edit self) {
-  @began_ms = checkpoint().at
-  for seat, connection in @connections {
-    @heard[seat] += if seat == 0 { send(connection, "start") } else { receive(connection) }
-  }
-}
-
-// The same people play again, once this game is over.
-fn TimedGame.start_next_game(edit self) {
-  @heard = @heard.map(_ => Text(""))
-  @type_start()
-}
-
-fn TimedGame.keys(self) -> List<Text> {
-  @heard.map(text => key_in(text, @room_name) else panic("there's no key"))
-}
-
-fn TimedGame.rejoin_line(self, seat: Int) -> Text { "rejoin {@room_name} {@keys()[seat]}" }
 
 test "a game needs five, has one traitor, and shuts the door" with scenarios {
   with_server(() => {
@@ -252,12 +184,6 @@ test "a game in which nobody moves still ends" with scenarios {
     expect receive("ann").ends_with("Anyone may type `start`.\n")
     expect send("ann", "start").contains("Night 1: promising (held 0, breached 0)")
   })
-}
-
-// Returns what that answer to `look` should be later, if nothing has changed but the time.
-fn with_seconds_left(look: Str, seconds: Int) -> Text {
-  (earlier, later) = look.cut_text(" seconds left.")
-  "{earlier.cut_last('\n').0}\n{seconds} seconds left.{later else panic("there's no time")}"
 }
 
 test "only a player's key takes back their seat" with scenarios {
@@ -484,23 +410,6 @@ test "nobody is told that another has drawn, in the news, in `look` or on rejoin
   })
 }
 
-fn TimedGame.elapsed(self) -> Duration { Duration.from_ms(checkpoint().at - @began_ms) }
-
-fn TimedGame.wait_until(self, time: Duration) {
-  expect @elapsed() <= time
-  wait(time - @elapsed())
-}
-
-// Expects the connection to hear the words from 40 ms before that time to 20 ms after it.
-fn TimedGame.expect_at(self, time: Duration, connection: Str, words: Str) {
-  @wait_until(time - 400ms)
-  expect not receive(connection).contains(words)
-  @wait_until(time - 40ms)
-  expect write_bytes(connection, "", 1ms).bytes().is_empty()
-  @wait_until(time + 20ms)
-  expect write_bytes(connection, "", 1ms).bytes().contains(words)
-}
-
 test "a phase ends at its time limit, and not a moment later" with scenarios {
   with_server(() => {
     attic = start_game()
@@ -538,11 +447,6 @@ test "phases of under a second end on time too" with scenarios {
 }
 
 fn is_told_to_grow(reply: Str) -> Bool { reply.starts_with("! ") and reply.contains("only grow") }
-
-// Reads and drops whatever the five have been sent.
-fn catch_up() {
-  for name in five { _ = receive(name) }
-}
 
 test "in the last 20 seconds of promising, a promise may only grow" with scenarios {
   with_server(() => {
@@ -778,7 +682,6 @@ fn Timekeeper.run_until(edit self, time: Duration) {
 }
 
 const phase_names: List<Text> = ["promising", "drawing", "examining", "voting"]
-const plain_moves: List<Text> = ["ready", "draw none", "examine 1", "trust all"]
 
 // Counts the whole seconds until the seat's time is up.
 fn Timekeeper.seconds_left(self, seat: Int, now: Duration) -> Int {
@@ -1047,18 +950,6 @@ test "bots don't keep a room open" with scenarios {
 
 const all_but_ed: List<Text> = ["ann", "bob", "cy", "di"]
 
-fn hurry_news(name: Str, count: Str) -> Text { "{name} wants to hurry, which makes {count}.\n" }
-
-// Returns just the answer to a line that's typed at that time.
-fn TimedGame.send_at(self, time: Duration, name: Str, line: Str) -> Text {
-  @wait_until(time - 300ms)
-  _ = receive(name)
-  @wait_until(time)
-  send(name, line)
-}
-
-fn TimedGame.hurry_at(self, time: Duration, name: Str) -> Text { @send_at(time, name, "hurry") }
-
 // All but Ed are ready, and Ann and Bob have typed `hurry` by 30 s.
 fn game_with_two_hurries() -> TimedGame {
   attic = start_game()
@@ -1117,10 +1008,6 @@ test "`hurry` is refused in the last 30 seconds, which may be the whole phase" w
   })
 }
 
-fn hurried_news(name: Str, count: Str) -> Text {
-  "{name} wants to hurry, which makes {count}. Slow players have 30 seconds more.\n"
-}
-
 test "when half have typed `hurry`, the slow are warned, and have 30 seconds" with scenarios {
   with_server(() => {
     attic = game_with_two_hurries()
@@ -1176,12 +1063,6 @@ test "a changed promise doesn't undo a `hurry`, and the closing seconds come soo
     expect send("cy", "promise 1-7").starts_with("cy promises 1-7.")
     attic.expect_at(60s, "ann", "Night 1: drawing")
   })
-}
-
-// Makes the last move of a phase, and counts times from the start of the next.
-fn TimedGame.begin_phase(edit self, name: Str, line: Str) {
-  @began_ms = checkpoint().at
-  expect send(name, line).contains("== Night ")
 }
 
 test "bots don't count toward a `hurry`, and vote as the hurried vote ends" with scenarios {
@@ -1364,11 +1245,6 @@ test "a player who is cut off as the game ends learns from `history` who won" wi
     _ = send("zed", "join cellar zed")
     expect send("zed", "history") == refused(:no_game)
   })
-}
-
-fn time_left(seconds: Int, is_hurried: Bool) -> Text {
-  hurried = if is_hurried { "has been hurried" } else { "hasn't been hurried" }
-  "\n{seconds} {if seconds == 1 { "second" } else { "seconds" }} left. This phase {hurried}.\n"
 }
 
 // Ed is cut off, and a second later Ann and Bob type `hurry`.
