@@ -21,6 +21,7 @@ pub fn send(connection: Str, line: Str) -> Text {
 pub fn receive(connection: Str) -> Text { write_bytes(connection, "", 200ms).bytes().utf8_lossy() }
 
 pub const five: List<Text> = ["ann", "bob", "cy", "di", "ed"]
+pub const all_but_ed: List<Text> = ["ann", "bob", "cy", "di"]
 pub const plain_moves: List<Text> = ["ready", "draw none", "examine 1", "trust all"]
 
 // Adds what each of the five has heard since their own reply.
