@@ -1,4 +1,5 @@
-// Most of these tests play a room with loaded dice, and read what Ann is told.
+// Most of these tests play a room with loaded dice, and read what Ann is told. Ann has seat 0,
+// and when she plays alone, each bot's seat is its number.
 import random
 import tasks
 import ./board { Phase }
@@ -10,14 +11,42 @@ import ./room { ClientId, Room }
 const ann = ClientId(0)
 const bob = ClientId(1)
 
-// These rolls offer bot1 1-5, ann 6-10, bot2 11-15, bot3 16-20 and bot4 21-25.
-const usual_offers: List<Int> = [0, 0, 2, 3, 4]
-
 fn loaded_dice(first_rolls: [Int], seed: Int = 0) -> LoadedDice {
   LoadedDice {
     loaded: Map.of_pairs(List.filled_by(first_rolls.size, index => (index, first_rolls[index]))),
     rng: random.new(seed),
   }
+}
+
+// The rolls that offer the arcs to these apprentices in order, clockwise from spot 1. Each seat
+// rolls for its place among the earlier seats, which here are those with earlier names.
+fn offers(order: Str) -> List<Int> {
+  clockwise = order.words().list()
+  clockwise.sorted()
+    .map(name => clockwise.filter(other => other <= name).find(name) else panic("it's there"))
+}
+
+// These offer bot1 1-5, ann 6-10, bot2 11-15, bot3 16-20 and bot4 21-25.
+const usual_offers: List<Int> = offers("bot1 ann bot2 bot3 bot4")
+
+// The chalk that's dealt on the first night.
+type Ration = Int where 4 <= it <= 7
+data Rations { bot1: Ration = 7, bot2: Ration = 7, bot3: Ration = 7, bot4: Ration = 7 }
+
+// The rolls for the usual offers, the traitor's seat and the first night's chalk. Ann gets 7.
+fn dealt(traitor: Int, rations: Rations = Rations {}) -> List<Int> {
+  by_seat: List<Int> = [7, rations.bot1, rations.bot2, rations.bot3, rations.bot4]
+  usual_offers + [traitor] + by_seat.map(ration => ration - 4)
+}
+
+// The roll for a lot that has only one choice.
+const sole_choice = 0
+
+// The rolls that follow `dealt`, if a traitor bot leaves out `gap`, and the spirit gets in there
+// and is told as 8-17. The spots that the traitor alone promised begin at `first_lone_spot`.
+fn breach_at(gap: Int, first_lone_spot: Int = 11) -> List<Int> {
+  (skipped, lead) = (gap - first_lone_spot, gap - 8)
+  [skipped, sole_choice, lead]
 }
 
 // Returns what Ann has been told since the last call.
@@ -72,8 +101,7 @@ test "bots begin with their usual arcs, stretch over open spots, and give them b
 }
 
 test "a bot stretches three spots at most, and never past a person's promise" {
-  // These rolls offer bot1 1-5, ann 6-10, bob 11-15, bot2 16-20 and bot3 21-25.
-  with Random = loaded_dice([0, 1, 0, 3, 4]) {
+  with Random = loaded_dice(offers("bot1 ann bob bot2 bot3")) {
     var attic = room_with_bots(["ann", "bob"])
     expect attic.send("promise 1-2").contains("ann promises 1-2. bot1 promises 1-9. NOBODY has 10!")
     expect attic.send("promise 15-15", bob).starts_with("bob promises 15. NOBODY has 10-14!")
@@ -83,22 +111,16 @@ test "a bot stretches three spots at most, and never past a person's promise" {
 
 test "a bot stretches across the wrap, in either direction" {
   // Ann is offered 21-25, between bot1's 16-20 and bot4's 1-5.
-  with Random = loaded_dice([0, 0, 0, 0, 0]) {
+  with Random = loaded_dice(offers("bot4 bot3 bot2 bot1 ann")) {
     var attic = room_with_bots()
     expect attic.send("promise 10").contains(" bot1 promises 16-24. bot4 promises 23-6. ")
   }
 
   // Ann is offered 1-5, between bot4's 21-25 and bot1's 6-10.
-  with Random = loaded_dice([0, 1, 2, 3, 4]) {
+  with Random = loaded_dice(offers("ann bot1 bot2 bot3 bot4")) {
     var attic = room_with_bots()
     expect attic.send("promise 10").contains(" bot1 promises 3-11. bot4 promises 21-4. ")
   }
-}
-
-// The rolls for the traitor's seat, and then for five rations. Bot2 gets `chalk`, and the rest
-// get 7.
-fn dealt(traitor: Int, chalk: Int = 7) -> List<Int> {
-  usual_offers + [traitor, 3, 3, chalk - 4, 3, 3]
 }
 
 fn game_with_bots() -> Game { Game(["ann"], names(4)) }
@@ -110,7 +132,7 @@ fn Game.advance_to(edit self, phase: Phase) {
 
 test "a loyal bot draws all that it can, and its overlaps last" {
   (chalk, drawn, kept) = each((4, "11-14", 0), (5, "11-15", 0), (6, "11-16", 0), (7, "11-16", 1))
-  with Random = loaded_dice(dealt(0, chalk)) {
+  with Random = loaded_dice(dealt(traitor: 0, rations: Rations { bot2: chalk })) {
     var game = game_with_bots()
     game.advance_to(:examining)
     hand = game.secrets_of(2).hand
@@ -122,7 +144,7 @@ test "a traitor bot leaves out any one spot that it alone promised, and draws th
   (chalk, kept) = each((5, 0), (7, 2))
   var skipped = Set<Int>()
   for seed in 0..60 {
-    with Random = loaded_dice(dealt(2, chalk), seed) {
+    with Random = loaded_dice(dealt(traitor: 2, rations: Rations { bot2: chalk }), seed) {
       var game = game_with_bots()
       game.advance_to(:examining)
       hand = game.secrets_of(2).hand
@@ -135,7 +157,7 @@ test "a traitor bot leaves out any one spot that it alone promised, and draws th
 }
 
 test "a traitor bot draws everything if others promised all of its spots" {
-  with Random = loaded_dice(dealt(2)) {
+  with Random = loaded_dice(dealt(traitor: 2)) {
     var game = game_with_bots()
     game.play(0, :promise(Arc { first: 6, last: 15 }))
     game.advance_to(:examining)
@@ -158,11 +180,6 @@ test "the spirit comes as soon as Ann draws, and until then nothing shows which 
   expect transcripts.size == 1
 }
 
-// Bot2 is the traitor, and leaves out 12 or 13. The spirit gets in somewhere in 8-17.
-fn breach_at(gap: Int, bot2_first: Int = 11) -> List<Int> {
-  dealt(2) + [gap - bot2_first, 0, gap - 8]
-}
-
 // Plays night 1 as far as the vote, with an examination of spot 13. Returns all that Ann is told.
 fn Room.reach_vote(edit self, promise: Str = "6-10") -> Text {
   ["promise {promise}", "ready", "draw all", "examine 13"].map(line => @send(line)).join("")
@@ -176,7 +193,7 @@ fn votes_against(suspect: Str) -> Text {
 }
 
 test "bots vote against whoever has the most points, even if the clock ends the vote" {
-  with Random = loaded_dice(breach_at(13)) {
+  with Random = loaded_dice(dealt(traitor: 2) + breach_at(13)) {
     var attic = room_with_bots()
     heard = attic.reach_vote()
     expect heard.contains("somewhere in 8-17.") and heard.contains("Spot 13 has 0 layers")
@@ -198,9 +215,10 @@ test "bots vote against whoever has the most points, even if the clock ends the 
 }
 
 test "points add up over a game, with one for sitting out while the circle holds" {
-  // Night 2's rolls are one for the bots' lot and one for the verdict's, four for the arcs, and
-  // then four for the rations. Night 1's end with the lot for the spot.
-  with Random = loaded_dice(breach_at(13) + [0] + [0, 0, 0, 0, 0, 0, 3, 3, 3, 3]) {
+  (examined, suspect, sitting_out) = (sole_choice, sole_choice, sole_choice)
+  first_night = dealt(traitor: 2) + breach_at(13) + [examined, suspect, sitting_out]
+  largest_rations = List.filled(4, 3)
+  with Random = loaded_dice(first_night + offers("bot4 bot3 bot1 ann") + largest_rations) {
     var game = game_with_bots()
     game.advance_to(:examining)
     game.play(0, :examine(13))
@@ -214,7 +232,7 @@ test "points add up over a game, with one for sitting out while the circle holds
 }
 
 test "a tie in points goes to the one whom the most people doubt" {
-  with Random = loaded_dice(breach_at(12)) {
+  with Random = loaded_dice(dealt(traitor: 2) + breach_at(12)) {
     var attic = room_with_bots()
     heard = attic.reach_vote()
     expect heard.contains("somewhere in 8-17.") and heard.contains("Spot 13 has 1 layer")
@@ -228,7 +246,7 @@ test "a tie in points goes to the one whom the most people doubt" {
 test "a tie that's left goes by one lot, which all the bots share" {
   var chosen = Set<Text>()
   for seed in 0..40 {
-    with Random = loaded_dice(breach_at(12), seed) {
+    with Random = loaded_dice(dealt(traitor: 2) + breach_at(12), seed) {
       var attic = room_with_bots()
       _ = attic.reach_vote()
       heard = attic.send("trust all")
@@ -243,7 +261,7 @@ test "a tie that's left goes by one lot, which all the bots share" {
 }
 
 test "while nobody has a point, the bots trust everyone, whomever the people doubt" {
-  with Random = loaded_dice(dealt(0)) {
+  with Random = loaded_dice(dealt(traitor: 0)) {
     var attic = room_with_bots()
     expect attic.reach_vote().contains("THE CIRCLE HOLDS")
     heard = attic.send("trust {each("all", "all but bot3")}")
@@ -254,7 +272,7 @@ test "while nobody has a point, the bots trust everyone, whomever the people dou
 }
 
 test "giving up an offered spot is a point, and a night that needs no person's drawing passes at once" {
-  with Random = loaded_dice(breach_at(12, bot2_first: 9)) {
+  with Random = loaded_dice(dealt(traitor: 2) + breach_at(12, first_lone_spot: 9)) {
     var attic = room_with_bots()
     heard = attic.reach_vote("6-8")
     expect heard.contains("somewhere in 8-17.") and heard.contains("Spot 13 has 1 layer")
@@ -273,20 +291,15 @@ test "giving up an offered spot is a point, and a night that needs no person's d
 }
 
 type Spot = Int where 1 <= it <= 25
-type Roll = Int where 0 <= it <= 3
-
-// The rolls for the traitor's seat and five rations, of which Ann's is 7.
-fn dealt_to_bots(traitor: Int, rations: [Roll; 4]) -> List<Int> {
-  usual_offers + [traitor, 3] + rations.map(roll => Int(roll))
-}
+type OneOfFour = Int where 0 <= it < 4
 
 test "whatever Ann promises, bots answer and are shown alike, whatever their roles and chalk" (
   promises: List<(Spot, Spot)>,
-  secrets: [(Roll, [Roll; 4]); 2],
+  secrets: [(OneOfFour, Rations); 2],
 ) {
   var transcripts = Set<Text>()
   for (traitor, rations) in secrets {
-    with Random = loaded_dice(dealt_to_bots(traitor + 1, rations)) {
+    with Random = loaded_dice(dealt(traitor + 1, rations)) {
       var attic = room_with_bots()
       lines = promises.map(((first, last)) => "promise {first}-{last}")
       transcripts.add(
@@ -302,7 +315,11 @@ test "bots vote alike, whichever of them made the gap and whatever chalk they ho
   doubted = each("ann", "bot1", "bot2", "bot3")
 
   // Bot2 leaves out 12 in one game, and bot3 leaves out 17 in the other. Both are told as 8-17.
-  worlds = [dealt_to_bots(2, [3, 3, 3, 3]) + [1, 0, 4], dealt_to_bots(3, [2, 2, 2, 2]) + [0, 0, 9]]
+  less_chalk = Rations { bot1: 6, bot2: 6, bot3: 6, bot4: 6 }
+  worlds = [
+    dealt(traitor: 2) + breach_at(12),
+    dealt(traitor: 3, rations: less_chalk) + breach_at(17, first_lone_spot: 17),
+  ]
   var transcripts = Set<Text>()
   for rolls in worlds {
     with Random = loaded_dice(rolls, seed) {
@@ -319,15 +336,14 @@ test "bots vote alike, whichever of them made the gap and whatever chalk they ho
 test "a bot draws the same, whatever the others' roles, chalk and drawings" (
   promise: (Spot, Spot),
   is_traitor: Bool,
-  own_ration: Roll,
-  others: [(Roll, [Roll; 4], Bool); 2],
+  own_ration: Ration,
+  others: [(OneOfFour, Rations, Bool); 2],
   seed: u8,
 ) {
   var drawings = Set<List<Int>>()
   for (other, rations, does_ann_draw) in others {
-    var rolls = dealt_to_bots(if is_traitor { 2 } else { [0, 1, 3, 4][other] }, rations)
-    rolls[8] = own_ration
-    with Random = loaded_dice(rolls, seed) {
+    traitor = if is_traitor { 2 } else { [0, 1, 3, 4][other] }
+    with Random = loaded_dice(dealt(traitor, Rations { ..rations, bot2: own_ration }), seed) {
       var game = game_with_bots()
       game.play(0, :promise(Arc { first: promise.0, last: promise.1 }))
       game.advance()
