@@ -87,6 +87,13 @@ fn TimedGame.type_start(edit self) {
   }
 }
 
+// Plays a game from its start, with nobody drawing, so that the traitor wins on the third night.
+pub fn TimedGame.play_to_end(self) {
+  for line in plain_moves + plain_moves + plain_moves[..2] {
+    for connection in @connections { _ = send(connection, line) }
+  }
+}
+
 // The same people play again, once this game is over.
 pub fn TimedGame.start_next_game(edit self) {
   @heard = @heard.map(_ => Text(""))

@@ -1,7 +1,7 @@
 // Keys, and taking back a seat with `rejoin`.
 import tasks
 import server/scenarios { close, wait, write_bytes }
-import ./helpers { plain_moves, receive, refused, send, start_game, with_server }
+import ./helpers { catch_up, plain_moves, receive, refused, send, start_game, with_server }
 
 test "only a player's key takes back their seat" with scenarios {
   with_server(() => {
@@ -44,10 +44,7 @@ test "each player has a key of their own, which nobody else is told" with scenar
 fn keys_of_three_games(prefix: Str) -> List<Text> {
   var attic = start_game(prefix: "{prefix}attic")
   keys = attic.keys() + start_game(room_name: "cellar", prefix: "{prefix}cellar").keys()
-  for line in plain_moves + plain_moves + plain_moves[..2] {
-    for connection in attic.connections { _ = send(connection, line) }
-  }
-
+  attic.play_to_end()
   attic.start_next_game()
   keys + attic.keys()
 }
@@ -65,6 +62,22 @@ test "each game has new keys, which a restart doesn't repeat, and the old ones a
     expect receive("atticbob") == ""
     expect send("phone", "rejoin attic {keys[11]}").contains("bob is back.")
     expect receive("atticbob") == "! You have rejoined from another connection.\n"
+  })
+}
+
+test "the last game's key still takes the seat of a player who has stayed" with scenarios {
+  with_server(() => {
+    attic = start_game()
+    attic.play_to_end()
+    catch_up()
+    _ = receive("phone")
+
+    expect send("phone", attic.rejoin_line(1))
+      == "bob is back.\nHere: ann, bob, cy, di, ed. Anyone may type `start`.\n"
+    expect receive("ann") == "bob is back.\n"
+    replaced = write_bytes("bob", "", 1s)
+    expect replaced.bytes() == "! You have rejoined from another connection.\n".bytes
+    expect replaced.is_closed()
   })
 }
 

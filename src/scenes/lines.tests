@@ -12,6 +12,15 @@ test "a mistyped or overlong line is refused, and the connection stays open" wit
   })
 }
 
+test "a `rejoin` with a bad room name is refused, and so is a bare `say`" with scenarios {
+  with_server(() => {
+    _ = receive("ann")
+    expect send("ann", "rejoin 2x abc") == refused(:bad_name)
+    expect send("ann", "join attic ann").starts_with("ann joins. Here: ann.")
+    expect send("ann", "say") == refused(:unknown_command)
+  })
+}
+
 test "no part of an overlong line is taken for a command, however it arrives" with scenarios {
   (size, ending) = (each(509, 510, 1020, 100_000), each("\n", "\r\n"))
   is_split = each(false, true)

@@ -20,6 +20,16 @@ test "a game needs five, has one traitor, and shuts the door" with scenarios {
   })
 }
 
+test "the chart's columns line up under the longest name" with scenarios {
+  with_server(() => {
+    heard = start_game(["abcdefghijkl"], bot_count: 4).heard[0]
+    expect heard.contains("\n  spot{" ".repeat(16)}12345 67890 12345 67890 12345\n")
+    for label in ["abcdefghijkl", "bot1", "bot2", "bot3", "bot4", "promised"] {
+      expect heard.lines().first_where(line => line.starts_with("  {label} "))?.size == 51
+    }
+  })
+}
+
 test "a night goes from promises to a vote" with scenarios {
   with_server(() => {
     _ = start_game()
@@ -143,5 +153,18 @@ test "a player who is cut off as the game ends learns from `history` who won" wi
 
     _ = send("zed", "join cellar zed")
     expect send("zed", "history") == refused(:no_game)
+  })
+}
+
+test "the last game's reveal outlasts `bots`, but goes with its room" with scenarios {
+  with_server(() => {
+    start_game().play_to_end()
+    for name in five[1..] { _ = send(name, "quit") }
+    expect send("ann", "bots 2").contains("ann asks for 2 bots.")
+    expect send("ann", "history").ends_with("\nThe traitor won.\n")
+
+    _ = send("ann", "quit")
+    expect send("flo", "join attic flo").contains("flo joins. Here: flo. ")
+    expect send("flo", "history") == refused(:no_game)
   })
 }
