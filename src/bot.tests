@@ -3,6 +3,7 @@
 import random
 import tasks
 import ./board { Phase }
+import ./chart
 import ./command { Name }
 import ./dice { LoadedDice }
 import ./game { Game }
@@ -121,6 +122,57 @@ test "a bot stretches across the wrap, in either direction" {
     var attic = room_with_bots()
     expect attic.send("promise 10").contains(" bot1 promises 3-11. bot4 promises 21-4. ")
   }
+}
+
+// For two nights Ann draws nothing, and for two she promises the whole circle. The people trust
+// everyone. Returns none if the game is over by then.
+fn game_at_fifth_night(people: [Text]) -> Game? {
+  var game = Game(people, names(4))
+  for is_ann_helping in [false, false, true, true] {
+    does_ann_draw = game.board.takes_part(0)
+    if does_ann_draw and is_ann_helping {
+      game.play(0, :promise(Arc { first: 1, last: game.board.circle_size() }))
+    }
+
+    game.advance_to(:drawing)
+    if does_ann_draw and not is_ann_helping { game.play(0, :draw([])) }
+    game.advance()
+    if game.board.phase == :over { return none }
+    game.advance_to(:voting)
+    everyone = List.filled_by(game.board.names.size, seat => seat)
+    for seat in 0..people.size { game.play(seat, :trust(everyone)) }
+    game.advance_to(:promising)
+  }
+
+  game
+}
+
+// After a breach the bots have a suspect, and they outvote Ann alone, so someone sits out. It takes
+// more people to reach night 5 with nobody sitting out.
+test "on night 5 too, every bot begins with its usual arc, even the traitor" {
+  people: List<Text> = each(["ann"], ["ann", "bob", "cy", "di"])
+  var traitor_bot_count = 0
+  for seed in 0..100 {
+    with Random = loaded_dice([], seed) {
+      game = game_at_fifth_night(people) else continue
+      (night, size) = (game.board.tonight, game.board.circle_size())
+      expect night.promises.has(none) == (people.size == 1)
+
+      var layers = List.filled(size, Text("1"))
+      for seat in people.size..night.offers.size {
+        offered = night.offers[seat] else continue
+        next_spot = offered.last % size + 1
+        expect night.promises[seat] == Arc { ..offered, last: next_spot }
+        layers[next_spot - 1] = "2"
+        if game.secrets_of(seat).is_traitor { traitor_bot_count += 1 }
+      }
+
+      row = chart.promises(game.board, night).cut_text("\n  promised ").1 else panic("no row")
+      expect row.replace(" ", "") == layers.join("")
+    }
+  }
+
+  expect traitor_bot_count >= 5
 }
 
 fn game_with_bots() -> Game { Game(["ann"], names(4)) }
