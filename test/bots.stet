@@ -1,35 +1,19 @@
 // Plays many games at once against the built server, over real sockets, each of one person and
-// seven bots. PROGRAM has the server's path, and PORT has a free port.
-import exec
-import net
-import settings
+// seven bots.
 import tasks
-import unix
 import server/listener { Connection }
+import ./built_server { with_connection, with_server }
 
 const room_count = 400
 
 fn main() {
-  program = Env.get("PROGRAM") else panic("PROGRAM isn't set")
-  port = settings.port("PORT") else panic("PORT isn't set")
-  command = exec.any_program(program, ["--listen", "127.0.0.1:{port}"])
-  :started(server) = exec.start(command, exec.Start { output: :pipe, error: :inherit })
-    else panic("the server didn't start")
-  if Exec.stream(server, :output)?.next() is none { panic("the server didn't start") }
+  with_server(port => {
+    traitors = tasks.map_index(room_count, room => {
+      with_connection(port, connection => play(edit connection, room))
+    })
 
-  traitors = tasks.map_index(room_count, room => {
-    socket = net.connect("127.0.0.1", port)
-    var connection = listener.wrap_outgoing(socket.id(), 30s)
-    play(edit connection, room)
+    if Set.of(traitors).size != 8 { panic("one of the eight was never the traitor") }
   })
-
-  if Set.of(traitors).size != 8 { panic("one of the eight was never the traitor") }
-
-  // On Windows, :term is a kill.
-  stopped = exec.stop(server, :term, 10s)
-  if stopped is not :exited(0) and Process.system() is not :windows {
-    panic("the server didn't stop cleanly")
-  }
 }
 
 // Returns the traitor's name.

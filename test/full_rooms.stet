@@ -1,50 +1,36 @@
 // Plays many full rooms at once against the built server, over real sockets, with the longest names
-// and lines. PROGRAM has the server's path, and PORT has a free port.
-import exec
-import net
-import settings
+// and lines.
 import tasks
-import unix
 import server/listener { Connection }
+import ./built_server { with_connection, with_server }
 
 const room_count = 50
 const players_per_room = 8
-const max_line_size = 512
+const max_typed_line_size = 512
 
 fn main() {
-  program = Env.get("PROGRAM") else panic("PROGRAM isn't set")
-  port = settings.port("PORT") else panic("PORT isn't set")
-  command = exec.any_program(program, ["--listen", "127.0.0.1:{port}"])
-  :started(server) = exec.start(command, exec.Start { output: :pipe, error: :inherit })
-    else panic("the server didn't start")
-  if Exec.stream(server, :output)?.next() is none { panic("the server didn't start") }
+  with_server(port => {
+    endings = tasks.map_index(room_count * players_per_room, player => {
+      with_connection(port, connection => {
+        play(edit connection, player / players_per_room, player % players_per_room)
+      })
+    })
 
-  endings = tasks.map_index(room_count * players_per_room, player => {
-    socket = net.connect("127.0.0.1", port)
-    var connection = listener.wrap_outgoing(socket.id(), 30s)
-    play(edit connection, player / players_per_room, player % players_per_room)
+    // Nobody draws, so each room's traitor is its only winner.
+    if not endings.chunks(players_per_room).all(room => room.count(has_won => has_won) == 1) {
+      panic("a room didn't have exactly one winner")
+    }
   })
-
-  // Nobody draws, so each room's traitor is its only winner.
-  if not endings.chunks(players_per_room).all(room => room.count(has_won => has_won) == 1) {
-    panic("a room didn't have exactly one winner")
-  }
-
-  // On Windows, :term is a kill.
-  stopped = exec.stop(server, :term, 10s)
-  if stopped is not :exited(0) and Process.system() is not :windows {
-    panic("the server didn't stop cleanly")
-  }
 }
 
 // Returns whether this player won.
 fn play(edit connection: Connection, room: Int, seat: Int) -> Bool {
-  speech = "x".repeat(max_line_size - "say ".size)
+  speech = "x".repeat(max_typed_line_size - "say ".size)
   name = "apprentice{seat.zero_pad(2)}"
   connection.send("join room{room.zero_pad(8)} {name}\nsay {speech}\n")
   var heard_speech = ""
   loop {
-    line = connection.read_line(2 * max_line_size).utf8_lossy()
+    line = connection.read_line(2 * max_typed_line_size).utf8_lossy()
     if line.starts_with("!") { panic("a line was refused") }
     if line.starts_with("<") and line.size > 80 { panic("a line of speech was too long") }
     if line.strip_prefix("<{name}> ") is some(said) { heard_speech.add(said) }
