@@ -162,7 +162,7 @@ A connection can't take a second seat in a room. If that check or another guard 
 | circle, chalk, tally | arcs, hands of chalk, and the counting of votes |
 | board, game | what everyone knows about a game, and its rules and secrets |
 | bot | the bots' names, and how they promise, cheat and vote |
-| rules, bot_rules, secrecy | the rules as the claims state them, and the proofs that a request leaks nothing |
+| rules, bot_rules, room_rules, secrecy | the rules as the claims state them, and the proofs that a request leaks nothing |
 | narration, chart, speech, guide, refusal | what players are told |
 | command, pace, talk | a line from a player, how fast lines are taken, and one connection |
 | room, timer, seat_key, hall, main | a room, a phase's clock, the key to a seat, the state that connections share, and the options |

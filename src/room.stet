@@ -1,5 +1,5 @@
 // A room of players: who is in it, the game that they're playing, and who is told what.
-part secrecy
+part room_rules, secrecy
 
 import ./board { Board }
 import ./bot { BotCount }
