@@ -90,7 +90,7 @@ pub fn Hall.run(edit self, edit tx: Tx, client: ClientId, request: RoomCommand) 
 }
 
 // Runs until the server stops. Each round lists the alarms that fall due before the next, and rings
-// each at its time. A round is no longer than a phase, so no deadline is both set and due in one.
+// each at its time. A round is no longer than a phase, so no alarm is both set and due in one.
 // A panic in one room doesn't stop the others' clocks.
 pub fn ring_alarms() {
   phase_time = shared_state.read(Shared, state => state.phase_time)

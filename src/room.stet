@@ -12,8 +12,7 @@ import ./seat_key { SeatKey }
 import ./speech
 import ./timer { Timer, hurry_time, warning_time }
 
-const closing_time = 20s  // This is how long promises may only grow, or half of a shorter phase.
-const grace_time = 1m     // This is how long a game waits for a player who is cut off.
+const grace_time = 1m  // This is how long a game waits for a player who is cut off.
 
 // Identifies one connection.
 pub type ClientId = distinct Int
@@ -53,8 +52,8 @@ pub type Room {
   // A recap is kept only between games.
   claim @game is none or @recap is none
 
-  // Overtime comes only to a phase that was hurried.
-  claim if @timer is some(running) and running.stage == :overtime { running.end < running.limit }
+  // Every phase is timed by the room's own setting.
+  claim if @timer is some(running) { running.phase_time == @phase_time }
 
   // Nobody shares a name or a connection, and nobody's seat moves during a game.
   claim @members.size + @bot_count <= 8
@@ -283,10 +282,10 @@ pub fn Room.ring_alarm_if_due(edit self, now: MonotonicTime) {
   }
 
   // Until slow players' time is up, a phase waits for each of them who is connected.
-  claim if (old self).deadline() is some(end) and now < end and (old @timer)?.stage != :overtime {
+  claim if (old self).end_time() is some(end) and now < end and (old @timer)?.stage != :overtime {
     every seat, member in old @members {
       if member.client is not none and (old self).needs_move_from(seat) {
-        @game == old @game and @deadline() == end
+        @game == old @game and @end_time() == end
       }
     }
   }
@@ -295,15 +294,15 @@ pub fn Room.ring_alarm_if_due(edit self, now: MonotonicTime) {
     if member.grace_end is some(end) and now >= end { member.grace_end = none }
   }
 
-  if edit @timer is some(running) and now >= running.alarm_time() {
-    if running.stage == :before_warning {
-      running.stage = :before_end
-      for seat in @awaited_seats() { @tell(seat, "Hurry! You have {warning_time} left to move.") }
-    } else if now < running.limit {
-      running.stage = :overtime
-    } else {
-      @tell_everyone("Time is up.")
-      @advance()
+  if edit @timer is some(running) and running.ring_if_due(now) is some(alarm) {
+    match alarm {
+      :warning => for seat in @awaited_seats() {
+        @tell(seat, "Hurry! You have {warning_time} left to move.")
+      }
+      :limit_reached => {
+        @tell_everyone("Time is up.")
+        @advance()
+      }
     }
   }
 
@@ -313,7 +312,7 @@ pub fn Room.ring_alarm_if_due(edit self, now: MonotonicTime) {
 fn Room.is_closing(self, now: MonotonicTime) -> Bool {
   claim result == @is_in_closing_seconds(now)
 
-  @timer is some(running) and running.end - now <= min(closing_time, @phase_time / 2)
+  @timer is some(running) and running.is_closing(now)
 }
 
 fn Room.set_bots(edit self, seat: Int, count: BotCount) {
@@ -457,7 +456,7 @@ fn Room.attendance(self) -> List<Bool> {
   })
 }
 
-fn Room.is_in_overtime(self) -> Bool { @timer?.stage == :overtime }
+fn Room.is_in_overtime(self) -> Bool { @timer is some(running) and running.is_in_overtime() }
 
 fn Room.advance(edit self) {
   claim if @game is not none { @members == old @members }

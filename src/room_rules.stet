@@ -35,10 +35,10 @@ spec fn Room.refusal_for(self, seat: Int, move: Move, now: MonotonicTime) -> Ref
 spec fn Room.time_limit(self) -> MonotonicTime? { @timer?.limit }
 
 // Returns when slow players' time is up, which is before the time limit in a hurried phase.
-spec fn Room.deadline(self) -> MonotonicTime? { @timer?.end }
+spec fn Room.end_time(self) -> MonotonicTime? { @timer?.end }
 
 spec fn Room.is_in_closing_seconds(self, now: MonotonicTime) -> Bool {
-  @deadline() is some(end) and end - now <= if @phase_time < 40s { @phase_time / 2 } else { 20s }
+  @end_time() is some(end) and end - now <= if @phase_time < 40s { @phase_time / 2 } else { 20s }
 }
 
 spec fn Room.needs_move_from(self, seat: Int) -> Bool {

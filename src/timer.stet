@@ -1,27 +1,38 @@
-// The clock of one phase. Each phase gets a new one.
+// The clock of one phase: when it warns, when its closing seconds begin and when its time is up.
+// Each phase gets a new one.
 import ./refusal { Refusal }
 
 pub const warning_time = 20s
 pub const hurry_time = 30s  // This is how long slow players have once a phase is hurried.
+const closing_time = 20s    // This is how long promises may only grow, or half of a shorter phase.
 
-// The stage moves on when the room's alarm rings. Only a hurried phase has overtime, which is when
-// its end has passed and it waits for those who were cut off.
+// These come in order, and an alarm ends each. Only a hurried phase has overtime, which is when its
+// end has passed and it waits for those who were cut off.
 pub type Stage = before_warning | before_end | overtime
 
+// What the room has to act on when an alarm rings.
+pub type Alarm = warning | limit_reached
+
 pub type Timer {
+  pub readonly phase_time: Duration,
   pub readonly limit: MonotonicTime,  // The phase never outlasts this, and nothing moves it.
   pub readonly end: MonotonicTime,    // when slow players' time is up
-  pub stage: Stage,
+  pub readonly stage: Stage,
   pub readonly hurriers: List<Int> = [],  // the seats that have typed `hurry`
 }
   // However it's hurried, a phase is never made longer.
   claim @end <= @limit
 
+  // Overtime comes only to a phase that was hurried.
+  claim if @stage == :overtime { @end < @limit }
+
 pub fn Timer.new(now: MonotonicTime, phase_time: Duration) -> Timer {
   claim result.limit == now + phase_time and result.end == result.limit
   claim result.hurriers.is_empty() and result.stage != :overtime
+  claim result.phase_time == phase_time
 
   Timer {
+    phase_time,
     limit: now + phase_time,
     end: now + phase_time,
     stage: if phase_time > warning_time { :before_warning } else { :before_end },
@@ -30,8 +41,15 @@ pub fn Timer.new(now: MonotonicTime, phase_time: Duration) -> Timer {
 
 pub fn Timer.is_hurried(self) -> Bool { @end < @limit }
 
-pub fn Timer.alarm_time(self) -> MonotonicTime {
-  match @stage {
+pub fn Timer.is_in_overtime(self) -> Bool { @stage == :overtime }
+
+// Whether promises may only grow.
+pub fn Timer.is_closing(self, now: MonotonicTime) -> Bool {
+  @end - now <= min(closing_time, @phase_time / 2)
+}
+
+fn Timer.end_of(self, stage: Stage) -> MonotonicTime {
+  match stage {
     :before_warning => @end - warning_time
     :before_end => @end
     :overtime => @limit
@@ -40,10 +58,25 @@ pub fn Timer.alarm_time(self) -> MonotonicTime {
 
 // Lists the next alarm and all those after it.
 pub fn Timer.alarm_times(self) -> List<MonotonicTime> {
-  var times: List<MonotonicTime> = [@alarm_time()]
-  if @stage != :overtime { times.push_unique(@end) }
-  times.push_unique(@limit)
+  var times = List<MonotonicTime>()
+  for stage in Stage.all {
+    if Int(stage) >= Int(@stage) { times.push_unique(@end_of(stage)) }
+  }
+
   times
+}
+
+// Ends this stage if it's due. Overtime begins with no Alarm, since it changes only who is awaited.
+pub fn Timer.ring_if_due(edit self, now: MonotonicTime) -> Alarm? {
+  if now < @end_of(@stage) { return none }
+  if @stage == :before_warning {
+    @stage = :before_end
+    return :warning
+  }
+
+  if now >= @limit { return :limit_reached }
+  @stage = :overtime
+  none
 }
 
 // `grace_end` is the end of a player's own minute, if the phase still needs their move.
@@ -95,6 +128,7 @@ pub spec fn is_hurry_by(
   is_half = 2 * connected.count(other => hurriers.has(other)) >= connected.size
   after.hurriers == hurriers
     and after.end == (if is_half { now + 30s } else { before.end })
+    and after.phase_time == before.phase_time
     and after.limit == before.limit
     and after.stage == before.stage
 }
