@@ -1,11 +1,67 @@
-// Puts a game into words. It's given only the public board, and the secrets of the one who'll read,
-// until the game is over and the truth comes out.
+// Puts a room and its game into words. It's given only what's public, and the secrets of the one
+// who'll read, until the game is over and the truth comes out.
 import ./board { Board, Night, nights_to_win }
+import ./bot { BotCount }
 import ./chalk { Hand }
 import ./chart
 import ./circle
-import ./game { Move, Secrets, Truth }
+import ./game { Move, Secrets, Truth, min_players }
+import ./seat_key { SeatKey }
 import ./tally { Ballot }
+import ./timer { Timer, hurry_time, warning_time }
+
+// Says who is in a room between games.
+pub fn lobby(people: [Text], bot_count: BotCount) -> Text {
+  missing = min_players - (people.size + bot_count)
+  next = if missing > 0 {
+    "Waiting for {missing} more. Type `bots {bot_count + missing}` to make five."
+  } else {
+    "Anyone may type `start`."
+  }
+
+  "Here: {(people + bot.names(bot_count)).join(", ")}. {next}"
+}
+
+pub fn joined(name: Str, who_is_here: Str) -> Text { "{name} joins. {who_is_here}" }
+
+pub fn bots_set(name: Str, count: BotCount, who_is_here: Str) -> Text {
+  "{name} asks for {count.with_noun("bot", "bots")}. {who_is_here}"
+}
+
+pub fn left(name: Str) -> Text { "{name} leaves." }
+
+pub fn cut_off(name: Str) -> Text { "{name} is cut off, and has a minute to rejoin." }
+
+pub fn rejoined(name: Str) -> Text { "{name} is back." }
+
+pub fn how_to_rejoin(room_name: Str, key: SeatKey) -> Text {
+  "If you're cut off, connect again and type `rejoin {room_name} {key.text}`."
+}
+
+pub fn time_limit(phase_time: Duration) -> Text {
+  "Each phase ends when everyone has moved, or after {phase_time}."
+}
+
+pub const warning: Text = "Hurry! You have {warning_time} left to move."
+pub const time_is_up: Str = "Time is up."
+
+// This isn't given who has moved, which is a secret while the circle is drawn.
+pub fn hurry_news(
+  name: Str,
+  running: Timer,
+  connected: [Int],
+  grace_ends: [MonotonicTime?],
+) -> Text {
+  count = running.hurry_count(connected)
+  var news = "{name} wants to hurry, which makes {count} of {connected.size}."
+  if not running.is_hurried() { return news }
+  news.add(" Slow players have {hurry_time.seconds()} seconds more.")
+  if grace_ends.any(grace_end => grace_end is some(end) and end > running.end) {
+    news.add(" Anyone who was cut off still has their minute.")
+  }
+
+  news
+}
 
 pub fn role(secrets: Secrets) -> Text {
   if secrets.is_traitor {

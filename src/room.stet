@@ -4,13 +4,13 @@ part room_rules, secrecy
 import ./board { Board }
 import ./bot { BotCount }
 import ./command { Name, RoomCommand }
-import ./game { Game, Move, Secrets, max_players, min_players }
+import ./game { Game, Move, Secrets, max_players }
 import ./narration { Countdown }
 import ./pace { Allowance, TooSoon }
 import ./refusal { Refusal }
 import ./seat_key { SeatKey }
 import ./speech
-import ./timer { Timer, hurry_time, warning_time }
+import ./timer { Timer }
 
 const grace_time = 1m  // This is how long a game waits for a player who is cut off.
 
@@ -99,7 +99,7 @@ pub fn Room.join(edit self, client: ClientId, name: Name) fails Refusal {
   if @members.any(member => member.name == name) { fail Refusal.name_taken }
   if @apprentice_count() == max_players { @bot_count -= 1 }
   @members.push(Member { name, client })
-  @tell_everyone("{name} joins. {@describe_lobby()}")
+  @tell_everyone(narration.joined(name, @lobby()))
 }
 
 // Returns the connection that had the seat, since the server may not have noticed that it's dead.
@@ -117,7 +117,7 @@ pub fn Room.rejoin(edit self, client: ClientId, key: Str) -> ClientId? fails Ref
   seat = @members.find_where(member => member.key is some(own) and own.matches(key))
     else fail Refusal.wrong_key
   replaced = replace(edit @members[seat].client, client)
-  @tell_everyone("{@members[seat].name} is back.")
+  @tell_everyone(narration.rejoined(@members[seat].name))
   @tell(seat, @describe(seat, Clock.monotonic()))
   replaced
 }
@@ -131,7 +131,7 @@ pub fn Room.leave(edit self, client: ClientId) {
   seat = @seat_of(client)
   @members[seat].client = none
   @members[seat].grace_end = none
-  @tell_everyone("{@members[seat].name} leaves.")
+  @tell_everyone(narration.left(@members[seat].name))
   if @game is none { @free_empty_seats() } else { @advance_while_nobody_is_awaited() }
 }
 
@@ -153,7 +153,7 @@ pub fn Room.cut_off(edit self, client: ClientId, now: MonotonicTime) {
   seat = @seat_of(client)
   @members[seat].client = none
   @members[seat].grace_end = now + grace_time
-  @tell_everyone("{@members[seat].name} is cut off, and has a minute to rejoin.")
+  @tell_everyone(narration.cut_off(@members[seat].name))
 }
 
 pub fn Room.run(edit self, client: ClientId, request: RoomCommand) fails Refusal {
@@ -296,11 +296,9 @@ pub fn Room.ring_alarm_if_due(edit self, now: MonotonicTime) {
 
   if edit @timer is some(running) and running.ring_if_due(now) is some(alarm) {
     match alarm {
-      :warning => for seat in @awaited_seats() {
-        @tell(seat, "Hurry! You have {warning_time} left to move.")
-      }
+      :warning => for seat in @awaited_seats() { @tell(seat, narration.warning) }
       :limit_reached => {
-        @tell_everyone("Time is up.")
+        @tell_everyone(narration.time_is_up)
         @advance()
       }
     }
@@ -319,8 +317,7 @@ fn Room.set_bots(edit self, seat: Int, count: BotCount) {
   if @game is not none { fail Refusal.game_going_on }
   if @members.size + count > max_players { fail Refusal.too_many_bots }
   @bot_count = count
-  bots = count.with_noun("bot", "bots")
-  @tell_everyone("{@members[seat].name} asks for {bots}. {@describe_lobby()}")
+  @tell_everyone(narration.bots_set(@members[seat].name, count, @lobby()))
 }
 
 fn Room.start(edit self) {
@@ -332,11 +329,11 @@ fn Room.start(edit self) {
   for seat in 0..@members.size {
     key = SeatKey()
     @members[seat].key = key
-    @tell(seat, "If you're cut off, connect again and type `rejoin {@name} {key.text}`.")
+    @tell(seat, narration.how_to_rejoin(@name, key))
     @tell(seat, narration.role(started.secrets_of(seat)))
   }
 
-  @tell_everyone("Each phase ends when everyone has moved, or after {@phase_time}.")
+  @tell_everyone(narration.time_limit(@phase_time))
   @announce_phase(started)
   @recap = none
   @game = started
@@ -358,7 +355,7 @@ fn Room.hurry(edit self, seat: Int, now: MonotonicTime) {
 
   // The whole room hears the same.
   claim if succeeds and @timer is some(after) {
-    news = hurry_news(@members[seat].name, after, @connected_seats(), @grace_ends())
+    news = narration.hurry_news(@members[seat].name, after, @connected_seats(), @grace_ends())
     every client: ClientId {
       @told(client) == (old self).told(client) + line_if(has_client(@members, client), news)
     }
@@ -367,20 +364,7 @@ fn Room.hurry(edit self, seat: Int, now: MonotonicTime) {
   connected = @connected_seats()
   edit running = @timer else fail Refusal.no_game
   running.hurry(seat, connected, now)
-  @tell_everyone(hurry_news(@members[seat].name, running, connected, @grace_ends()))
-}
-
-// This isn't given who has moved, which is a secret while the circle is drawn.
-fn hurry_news(name: Str, running: Timer, connected: [Int], grace_ends: [MonotonicTime?]) -> Text {
-  count = running.hurry_count(connected)
-  var news = "{name} wants to hurry, which makes {count} of {connected.size}."
-  if not running.is_hurried() { return news }
-  news.add(" Slow players have {hurry_time.seconds()} seconds more.")
-  if grace_ends.any(grace_end => grace_end is some(end) and end > running.end) {
-    news.add(" Anyone who was cut off still has their minute.")
-  }
-
-  news
+  @tell_everyone(narration.hurry_news(@members[seat].name, running, connected, @grace_ends()))
 }
 
 fn Room.play(edit self, seat: Int, move: Move, now: MonotonicTime) {
@@ -439,7 +423,7 @@ fn Room.advance_while_nobody_is_awaited(edit self) {
 
   while @game is not none and not @is_deserted() and @awaited_seats().is_empty() {
     // This is said even if everyone has moved, or it would show whether the slow had drawn.
-    if @is_in_overtime() { @tell_everyone("Time is up.") }
+    if @is_in_overtime() { @tell_everyone(narration.time_is_up) }
     @advance()
   }
 }
@@ -469,7 +453,7 @@ fn Room.advance(edit self) {
     @timer = none
     @recap = narration.recap(current.board, truth).join("\n")
     @free_empty_seats()
-    @tell_everyone(@describe_lobby())
+    @tell_everyone(@lobby())
   } else {
     @game = current
     @timer = Timer(Clock.monotonic(), @phase_time)
@@ -532,7 +516,7 @@ fn Room.free_empty_seats(edit self) {
 }
 
 fn Room.describe(self, seat: Int, now: MonotonicTime) -> Text {
-  current = @game else return @describe_lobby()
+  current = @game else return @lobby()
   awaited = current.board.awaited_seats(@attendance())
   secrets = current.secrets_of(seat)
   countdown = @countdown(seat, game.has_to_move(current.board, seat, secrets.hand), now)
@@ -550,16 +534,7 @@ fn Room.history(self) -> Text {
   @recap else narration.history(@current_game().board).join("\n")
 }
 
-fn Room.describe_lobby(self) -> Text {
-  missing = min_players - @apprentice_count()
-  next = if missing > 0 {
-    "Waiting for {missing} more. Type `bots {@bot_count + missing}` to make five."
-  } else {
-    "Anyone may type `start`."
-  }
-
-  "Here: {(@member_names() + bot.names(@bot_count)).join(", ")}. {next}"
-}
+fn Room.lobby(self) -> Text { narration.lobby(@member_names(), @bot_count) }
 
 fn Room.member_names(self) -> List<Text> { @members.map(member => Text(member.name)) }
 
