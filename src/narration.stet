@@ -99,14 +99,13 @@ fn bot_changes(before: Board, board: Board) -> Text {
   text
 }
 
-// Answers a move that the room doesn't hear of, which is a drawing or a repeated promise.
-pub fn private_reply(board: Board, seat: Int, secrets: Secrets) -> Text {
-  if board.phase == :drawing { return own_drawing(board, secrets) }
+// Answers a promise of just the spots that the seat already holds.
+pub fn repeated_promise(board: Board, seat: Int) -> Text {
   promise = board.tonight.promises[seat] else panic("whoever sits out can't promise")
   "Your arc is already {promise}, so nothing changes."
 }
 
-fn own_drawing(board: Board, secrets: Secrets) -> Text {
+pub fn own_drawing(board: Board, secrets: Secrets) -> Text {
   drawn = spot_list(board, secrets.hand.drawn)
   "In secret, you draw {drawn}, and keep {secrets.hand.unused()} chalk."
 }

@@ -386,7 +386,12 @@ fn Room.play(edit self, seat: Int, move: Move, now: MonotonicTime) {
       if news is some(line) and not game.is_repeat(before.board, seat, move) {
         @told(client) == (old self).told(client) + line_if(has_client(@members, client), line)
       } else {
-        reply = narration.private_reply(after.board, seat, after.secrets_of(seat))
+        reply = if move is :promise(_) {
+          narration.repeated_promise(after.board, seat)
+        } else {
+          narration.own_drawing(after.board, after.secrets_of(seat))
+        }
+
         @told(client) == (old self).told(client) + line_if(@members[seat].client == client, reply)
       }
     }
@@ -396,10 +401,12 @@ fn Room.play(edit self, seat: Int, move: Move, now: MonotonicTime) {
   is_repeat = move is :promise(arc) and current.board.repeats_promise(seat, arc)
   var played = copy current
   played.play(seat, move, @is_closing(now))
-  if not is_repeat and narration.move_made(current.board, played.board, seat, move) is some(news) {
+  if is_repeat {
+    @tell(seat, narration.repeated_promise(played.board, seat))
+  } else if narration.move_made(current.board, played.board, seat, move) is some(news) {
     @tell_everyone(news)
   } else {
-    @tell(seat, narration.private_reply(played.board, seat, played.secrets_of(seat)))
+    @tell(seat, narration.own_drawing(played.board, played.secrets_of(seat)))
   }
 
   @game = played
