@@ -124,12 +124,14 @@ pub fn Board.takes_part(self, seat: Int) -> Bool {
   }
 }
 
-// Whether this phase still needs a move from the seat, for all that the room knows.
-pub fn Board.awaits(self, seat: Int) -> Bool { @takes_part(seat) and not @is_done[seat] }
+// Whether this phase still needs a move from the seat, for all that the room knows. While the
+// circle is drawn, this stays true after the seat has drawn.
+pub fn Board.publicly_awaits(self, seat: Int) -> Bool { @takes_part(seat) and not @is_done[seat] }
 
-// Nobody waits for a bot, or for a person who has quit or has been cut off for too long.
-pub fn Board.awaited_seats(self, is_waited_for: [Bool]) -> List<Int> {
-  List.filled_by(@person_count, seat => seat).filter(seat => @awaits(seat) and is_waited_for[seat])
+// `can_hold_up` says whether each person could keep the phase going by not moving. A bot never can.
+pub fn Board.publicly_awaited_seats(self, can_hold_up: [Bool]) -> List<Int> {
+  people = List.filled_by(@person_count, seat => seat)
+  people.filter(seat => @publicly_awaits(seat) and can_hold_up[seat])
 }
 
 // A night's ration is an even share of the circle, give or take a little. It's usually enough, but

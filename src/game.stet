@@ -1,5 +1,5 @@
 // The rules of one game. Its secrets are private to this module, so the code that writes to players
-// can learn them only from `secrets_of`, `awaited_seats` and `truth`.
+// can learn them only from `secrets_of`, `secretly_awaited_seats` and `truth`.
 part rules
 
 import ./board { Board, Examination, Night, Phase, nights_breached, nights_held }
@@ -83,16 +83,17 @@ pub fn Game.secrets_of(self, seat: Int) -> Secrets {
   Secrets { is_traitor: seat == @traitor, hand: @hands[seat] }
 }
 
-// Lists those whose moves the phase still needs. While the circle is drawn, that's a secret.
-pub fn Game.awaited_seats(self, is_waited_for: [Bool]) -> List<Int> {
-  @board.awaited_seats(is_waited_for).filter(seat => @awaits(seat))
+// Lists those whose moves the phase really still needs. This shows who has drawn, so what a player
+// is told has to come from `Board.publicly_awaited_seats` instead.
+pub fn Game.secretly_awaited_seats(self, can_hold_up: [Bool]) -> List<Int> {
+  @board.publicly_awaited_seats(can_hold_up)
+    .filter(seat => secretly_awaits(@board, seat, @hands[seat]))
 }
 
-fn Game.awaits(self, seat: Int) -> Bool { has_to_move(@board, seat, @hands[seat]) }
-
-// Whether the phase still needs the seat's move, given that seat's own hand.
-pub fn has_to_move(board: Board, seat: Int, hand: Hand) -> Bool {
-  board.awaits(seat) and not (board.phase == :drawing and hand.has_drawn)
+// Whether the phase really still needs the seat's move. It takes that seat's own hand, and only
+// that seat may be told the answer.
+pub fn secretly_awaits(board: Board, seat: Int, hand: Hand) -> Bool {
+  board.publicly_awaits(seat) and not (board.phase == :drawing and hand.has_drawn)
 }
 
 pub fn Game.truth(self) -> Truth? {
@@ -275,7 +276,9 @@ fn Game.draw_for_latecomers(edit self) {
       hand_follows(@board, done, @traitor, (old @hands)[done], @hands[done])
     }
 
-    if @awaits(seat) { draw_late(edit @hands[seat], @board, seat, seat == @traitor) }
+    if secretly_awaits(@board, seat, @hands[seat]) {
+      draw_late(edit @hands[seat], @board, seat, seat == @traitor)
+    }
   }
 }
 

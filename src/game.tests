@@ -40,9 +40,9 @@ test "a changed promise asks everyone to be ready again" {
   expect game.play(1, :promise(arc(20, 26))) fails :no_such_spot
   expect game.play(1, :promise(arc(0, 3))) fails :no_such_spot
   expect game.play(1, :draw_all) fails :wrong_phase
-  expect not game.board.awaits(0)
+  expect not game.board.publicly_awaits(0)
   game.play(1, :promise(arc(20, 2)))
-  expect game.board.awaits(0)
+  expect game.board.publicly_awaits(0)
 }
 
 test "chalk is dealt after the promises, from one less than a share to two more" {
@@ -62,7 +62,7 @@ test "a drawing has to fit the promise and the chalk" {
   expect game.play(0, :draw_all) fails :not_enough_chalk
   expect game.play(0, :draw([arc(4, 5)])) fails :not_promised
   expect game.play(0, :draw([arc(24, 26)])) fails :no_such_spot
-  expect game.awaits(0)
+  expect secretly_awaits(game.board, 0, game.hands[0])
 
   // Going over a spot twice makes one layer, and takes one piece.
   game.play(0, :draw([arc(24, 2), arc(1, 2), arc(4, 4)]))
@@ -113,7 +113,7 @@ test "the least trusted sits out one night, and the others get more chalk" {
   game.advance()
   game.play(3, :examine(1))
   while game.board.phase != :promising { game.advance() }
-  expect game.board.awaits(3)
+  expect game.board.publicly_awaits(3)
 }
 
 test "three nights win the game for either side" {

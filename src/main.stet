@@ -13,7 +13,7 @@ import ./talk
 claim never uses Game.secrets_of except [Room.start, Room.play, Room.describe, Room.announce_phase]
 
 // Who has yet to draw decides only when the phase ends, and who is told to hurry.
-claim never uses Game.awaited_seats except [
+claim never uses Game.secretly_awaited_seats except [
   Room.advance_while_nobody_is_awaited,
   Room.ring_alarm_if_due,
 ]

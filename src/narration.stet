@@ -160,13 +160,13 @@ pub fn status(
   board: Board,
   seat: Int,
   secrets: Secrets,
-  awaited: [Int],
+  publicly_awaited: [Int],
   countdown: Countdown,
 ) -> List<Text> {
   var lines = scene(board, seat, secrets) + findings(board.tonight)
   lines.push(role(secrets))
   if not secrets.hand.drawn.is_empty() { lines.push(own_drawing(board, secrets)) }
-  lines + [time_left(countdown), progress(board, seat, secrets, awaited)]
+  lines + [time_left(countdown), progress(board, seat, secrets, publicly_awaited)]
 }
 
 fn time_left(countdown: Countdown) -> Text {
@@ -174,9 +174,9 @@ fn time_left(countdown: Countdown) -> Text {
   "{countdown.seconds.with_noun("second", "seconds")} left. This phase {hurried}."
 }
 
-fn progress(board: Board, seat: Int, secrets: Secrets, awaited: [Int]) -> Text {
+fn progress(board: Board, seat: Int, secrets: Secrets, publicly_awaited: [Int]) -> Text {
   if board.phase != :drawing {
-    return "Waiting for {names_where(board, other => awaited.has(other))}."
+    return "Waiting for {names_where(board, other => publicly_awaited.has(other))}."
   }
 
   if not board.takes_part(seat) { return "You don't draw tonight." }

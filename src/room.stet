@@ -30,7 +30,7 @@ data Member {
   grace_end: MonotonicTime? = none,
 }
 
-fn Member.is_waited_for(self) -> Bool { @client is not none or @grace_end is not none }
+fn Member.is_connected_or_in_grace(self) -> Bool { @client is not none or @grace_end is not none }
 
 // The members are the people. During a game, a member's position is their seat in it, and the bots
 // sit after them. `allowances` has one for each position, which outlasts whoever is there, so that
@@ -75,7 +75,9 @@ pub fn Room.new(name: Name, phase_time: Duration) -> Room {
 pub fn Room.is_anyone_connected(self) -> Bool { @members.any(member => member.client is not none) }
 
 // Whether nobody is connected, and nobody's minute is still running.
-pub fn Room.is_deserted(self) -> Bool { not @members.any(member => member.is_waited_for()) }
+pub fn Room.is_deserted(self) -> Bool {
+  not @members.any(member => member.is_connected_or_in_grace())
+}
 
 pub fn Room.take_letters(edit self) -> List<Letter> { replace(edit @letters, []) }
 
@@ -296,7 +298,7 @@ pub fn Room.ring_alarm_if_due(edit self, now: MonotonicTime) {
 
   if edit @timer is some(running) and running.ring_if_due(now) is some(alarm) {
     match alarm {
-      :warning => for seat in @awaited_seats() { @tell(seat, narration.warning) }
+      :warning => for seat in @secretly_awaited_seats() { @tell(seat, narration.warning) }
       :limit_reached => {
         @tell_everyone(narration.time_is_up)
         @advance()
@@ -428,22 +430,24 @@ fn Room.advance_while_nobody_is_awaited(edit self) {
     }
   }
 
-  while @game is not none and not @is_deserted() and @awaited_seats().is_empty() {
+  while @game is not none and not @is_deserted() and @secretly_awaited_seats().is_empty() {
     // This is said even if everyone has moved, or it would show whether the slow had drawn.
     if @is_in_overtime() { @tell_everyone(narration.time_is_up) }
     @advance()
   }
 }
 
-fn Room.awaited_seats(self) -> List<Int> {
+// This shows who has drawn, so it may decide only when a phase ends and who is warned.
+fn Room.secretly_awaited_seats(self) -> List<Int> {
   current = @game else return []
-  current.awaited_seats(@attendance())
+  current.secretly_awaited_seats(@can_hold_up())
 }
 
-// Whether each member is waited for. In overtime, only those whose minute is running are.
-fn Room.attendance(self) -> List<Bool> {
+// Whether each member could keep the phase going by not moving. In overtime, only those whose
+// minute is running can. This is public, since it doesn't depend on who has moved.
+fn Room.can_hold_up(self) -> List<Bool> {
   @members.map(member => {
-    if @is_in_overtime() { member.grace_end is not none } else { member.is_waited_for() }
+    if @is_in_overtime() { member.grace_end is not none } else { member.is_connected_or_in_grace() }
   })
 }
 
@@ -522,18 +526,22 @@ fn Room.free_empty_seats(edit self) {
   @members.retain(member => member.client is not none)
 }
 
+// The answer to `look` and `rejoin`.
 fn Room.describe(self, seat: Int, now: MonotonicTime) -> Text {
+  // It names only those who are publicly awaited, or it would show who has drawn.
+  claim never uses Game.secretly_awaited_seats
+
   current = @game else return @lobby()
-  awaited = current.board.awaited_seats(@attendance())
+  publicly_awaited = current.board.publicly_awaited_seats(@can_hold_up())
   secrets = current.secrets_of(seat)
-  countdown = @countdown(seat, game.has_to_move(current.board, seat, secrets.hand), now)
-  narration.status(current.board, seat, secrets, awaited, countdown).join("\n")
+  countdown = @countdown(seat, game.secretly_awaits(current.board, seat, secrets.hand), now)
+  narration.status(current.board, seat, secrets, publicly_awaited, countdown).join("\n")
 }
 
 // Nobody else's minute counts, or the time would show whether they had drawn.
-fn Room.countdown(self, seat: Int, has_to_move: Bool, now: MonotonicTime) -> Countdown {
+fn Room.countdown(self, seat: Int, is_own_move_due: Bool, now: MonotonicTime) -> Countdown {
   running = @timer else panic("a game has a timer")
-  left = running.time_left(if has_to_move { @members[seat].grace_end } else { none }, now)
+  left = running.time_left(if is_own_move_due { @members[seat].grace_end } else { none }, now)
   Countdown { seconds: left.seconds(), is_hurried: running.is_hurried() }
 }
 

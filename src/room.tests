@@ -333,7 +333,8 @@ fn Room.last_line_of_look(edit self, seat: Seat) -> Text {
 fn Room.awaited_by_look(edit self, viewer: Seat) -> List<Int> {
   if @game?.board.phase == :drawing {
     return [0, 1, 2, 3, 4].filter(seat => {
-      @members[seat].is_waited_for() and @last_line_of_look(seat) == "You still have to draw."
+      @members[seat].is_connected_or_in_grace()
+        and @last_line_of_look(seat) == "You still have to draw."
     })
   }
 
@@ -355,7 +356,7 @@ test "a phase ends just when the last of those whom `look` names has moved" (
 
   phase = attic.current_game().board.phase
   for seat in attic.awaited_by_look(viewer) {
-    expect attic.members[seat].is_waited_for() and attic.game?.board.phase == phase
+    expect attic.members[seat].is_connected_or_in_grace() and attic.game?.board.phase == phase
     attic.take_step(plain_move(phase, seat))
   }
 

@@ -42,7 +42,7 @@ pub fn a_request_shows_nothing(
   claim result
 
   prove one.seat_of(sender) == other.seat_of(sender)
-  prove one.attendance() == other.attendance()
+  prove one.can_hold_up() == other.can_hold_up()
   prove one.bot_count == other.bot_count
   prove has_client(one.members, viewer) == has_client(other.members, viewer)
   prove every seat, member in one.members { member.name == other.members[seat].name }
