@@ -10,7 +10,8 @@ pub type Phase = promising | drawing | examining | voting | over
 pub type Side = loyal | traitor
 pub type Outcome = held | breached(stretch: Arc)
 
-// It has no room for a name.
+// An examination must name nobody. This holds only a count, so the words that are made from it
+// can't give away who drew on the spot.
 pub data Examination { spot: Int, layers: Int }
 
 pub data Night {

@@ -1,5 +1,5 @@
-// The circle, and the chalk on it. Its spots are numbered clockwise from 1 to its size, and the
-// last is next to the first.
+// The circle's spots and arcs. Its spots are numbered clockwise from 1 to its size, and the last is
+// next to the first.
 
 // The spots from `first` clockwise to `last`, including both. If `last` is the smaller, the arc
 // passes the point where the numbering wraps.

@@ -125,7 +125,8 @@ pub fn Room.rejoin(edit self, client: ClientId, key: Str) -> ClientId? fails Ref
   replaced
 }
 
-// The client has quit, so nobody waits for them.
+// The client goes, and nobody waits for them. Either they typed `quit`, or their connection ended
+// between games.
 pub fn Room.leave(edit self, client: ClientId) {
   claim every seat, member in old @members {
     if member.grace_end is not none and member.client != client { waits_for(old self, self, seat) }
@@ -138,7 +139,7 @@ pub fn Room.leave(edit self, client: ClientId) {
   if @game is none { @free_empty_seats() } else { @advance_while_nobody_is_awaited() }
 }
 
-// The client's connection has ended without a `quit`.
+// The client's connection has ended without a `quit`. Between games, that's the same as leaving.
 pub fn Room.cut_off(edit self, client: ClientId, now: MonotonicTime) {
   // A game stays as it was, and begins to wait a minute for them.
   claim if old @game is not none {

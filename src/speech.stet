@@ -2,7 +2,7 @@
 // another's speech or for the news. So each line is short, and has the speaker's name.
 import ./command { Name }
 
-const max_line_size = 80
+const terminal_width = 80
 
 // The lines are one message, so that nothing comes between them.
 pub fn message(speaker: Name, text: Str) -> Text { lines(speaker, text).join("\n") }
@@ -11,7 +11,7 @@ fn lines(speaker: Name, text: Str) -> List<Text> {
   claim every line in result { line.starts_with("<{speaker}> ") and line.size <= 80 }
 
   label = "<{speaker}> "
-  wrap(text, max_line_size - label.size).map(piece => label + piece)
+  wrap(text, terminal_width - label.size).map(piece => label + piece)
 }
 
 fn wrap(text: Str, width: Size) -> List<Text> {

@@ -10,7 +10,7 @@ import ./pace { Allowance, TooSoon }
 import ./refusal { Refusal }
 import ./room { ClientId }
 
-const max_line_size = 512
+const max_typed_line_size = 512
 
 pub const options: listener.Options = listener.Options {
   idle_timeout: 10m,
@@ -120,7 +120,7 @@ fn read_line(edit connection: listener.Connection, client: ClientId) -> Line {
     send_outbox(edit connection, client)
     connection.mark_idle()
     line = connection.read_line_or(
-      max_line_size,
+      max_typed_line_size,
       hall.output_signal(client),
       () => has_output(client),
     ) catch :too_long {
