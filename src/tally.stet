@@ -11,12 +11,11 @@ pub spec fn is_favorite(size: Int, picks: [Int?], spot: Int) -> Bool {
 
 // Returns the spots that were picked most, which is all of them if nobody picked.
 pub fn favorite_spots(size: Size, picks: [Int?]) -> List<Int> {
-  claim every spot in result { 1 <= spot <= size }
-  claim every spot in result {
-    every other in 1..=size { votes_for(picks, other) <= votes_for(picks, spot) }
-  }
-
   claim every spot: Int { result.has(spot) == is_favorite(size, picks, spot) }
+
+  // This follows from that, but `is_favorite` is opaque, so Game.examine's proof is slow without
+  // it.
+  claim every spot in result { 1 <= spot <= size }
 
   spots = circle.all_spots(size)
   favorite = spots.max_by(spot => votes_for(picks, spot)) else return []
@@ -50,10 +49,6 @@ spec fn votes_against(ballots: [Ballot?], seat: Int) -> Int {
 
 // Returns the seats that the most voters doubt, if that's more than half of those who voted.
 pub fn least_trusted(ballots: [Ballot?]) -> List<Int> {
-  claim every seat in result {
-    0 <= seat < ballots.size and 2 * doubters(ballots, seat) > turnout(ballots)
-  }
-
   claim every seat: Int { result.has(seat) == is_least_trusted(ballots, seat) }
 
   seats = List.filled_by(ballots.size, seat => seat)
