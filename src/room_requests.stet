@@ -173,21 +173,28 @@ fn Room.play(edit self, seat: Int, move: Move, now: MonotonicTime) {
       and is_played(before, after, seat, move, (old self).is_in_closing_seconds(now))
   }
 
-  // The room hears of a public move. Only the sender hears of a drawing or a repeated promise.
+  // The room hears of a public move.
   claim if succeeds and old @game is some(before) and @game is some(after) {
     news = narration.move_made(before.board, after.board, seat, move)
     every client: ClientId {
       if news is some(line) and not game.is_repeat(before.board, seat, move) {
         @told(client) == (old self).told(client) + line_if(has_client(@members, client), line)
-      } else {
-        reply = if move is :promise(_) {
-          narration.repeated_promise(after.board, seat)
-        } else {
-          narration.own_drawing(after.board, after.secrets_of(seat))
-        }
-
-        @told(client) == (old self).told(client) + line_if(@members[seat].client == client, reply)
       }
+    }
+  }
+
+  // Only the sender hears of a repeated promise or a drawing.
+  claim if succeeds and old @game is some(before) and game.is_repeat(before.board, seat, move) {
+    reply = narration.repeated_promise(before.board, seat)
+    every client: ClientId {
+      @told(client) == (old self).told(client) + line_if(@members[seat].client == client, reply)
+    }
+  }
+
+  claim if succeeds and move is :draw(_) | :draw_all and @game is some(after) {
+    reply = narration.own_drawing(after.board, after.secrets_of(seat))
+    every client: ClientId {
+      @told(client) == (old self).told(client) + line_if(@members[seat].client == client, reply)
     }
   }
 

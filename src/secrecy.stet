@@ -66,6 +66,8 @@ pub fn a_request_shows_nothing(
   prove one.game is some(a) and other.game is some(b) and a.board == b.board by { cases request }
   prove if request is :hurry { one.timer == other.timer }
   prove if request is :hurry { one.told(viewer) == other.told(viewer) }
+  prove if is_a_drawing(request) { one.told(viewer) == other.told(viewer) }
+  prove if request is :play(:promise(_)) { one.told(viewer) == other.told(viewer) }
   prove if request is :play(_) { one.told(viewer) == other.told(viewer) }
   prove if request is :trust(_) { one.told(viewer) == other.told(viewer) }
   prove if request is :trust_all_but(_) { one.told(viewer) == other.told(viewer) }
